@@ -1,0 +1,147 @@
+// What can still happen, when some members have made up their minds and others haven't.
+import ./voting { Division, Members, Outcome, Rules, max_seats }
+
+// `firm` has the members who are committed. Each of the others may vote either way, abstain or
+// stay away, whatever the rest of their bloc does.
+pub data Count { firm: Division, uncommitted: Members }
+  where firm.seats() + uncommitted <= max_seats
+
+pub type Choice = aye | no | abstain | stay_away
+
+// `cannot_pass` is for a motion that's lost, though it may be either defeated or short of a quorum.
+pub type Verdict = certain(Outcome) | cannot_pass | open
+
+// Whether some choice by the uncommitted members leads to this division.
+pub spec fn can_end_as(count: Count, division: Division) -> Bool {
+  division.ayes >= count.firm.ayes
+    and division.noes >= count.firm.noes
+    and division.abstaining >= count.firm.abstaining
+    and division.absent >= count.firm.absent
+    and division.seats() == count.firm.seats() + count.uncommitted
+}
+
+// The count once this many of the uncommitted have made the same choice.
+pub fn Count.after(self, members: Members, choice: Choice) -> Count {
+  require members <= @uncommitted
+
+  firm = match choice {
+    :aye => Division { ..@firm, ayes: @firm.ayes + members }
+    :no => Division { ..@firm, noes: @firm.noes + members }
+    :abstain => Division { ..@firm, abstaining: @firm.abstaining + members }
+    :stay_away => Division { ..@firm, absent: @firm.absent + members }
+  }
+
+  Count { firm, uncommitted: @uncommitted - members }
+}
+
+pub fn Count.if_all(self, choice: Choice) -> Division {
+  claim can_end_as(self, result)
+
+  @after(@uncommitted, choice).firm
+}
+
+pub fn best_case(rules: Rules, count: Count) -> Division {
+  claim can_end_as(count, result)
+  claim every division: Division {
+    if can_end_as(count, division) { rules.decide(division).rank <= rules.decide(result).rank }
+  }
+
+  count.if_all(:aye)
+}
+
+// Voting against isn't always the worst that members can do, since it helps to make the quorum.
+pub fn worst_choice(rules: Rules, count: Count) -> Choice {
+  against = rules.decide(count.if_all(:no))
+  away = rules.decide(count.if_all(:stay_away))
+  if away.rank < against.rank { :stay_away } else { :no }
+}
+
+pub fn worst_case(rules: Rules, count: Count) -> Division {
+  claim can_end_as(count, result)
+  claim every division: Division {
+    if can_end_as(count, division) { rules.decide(division).rank >= rules.decide(result).rank }
+  }
+
+  count.if_all(worst_choice(rules, count))
+}
+
+pub type Quorum = assured | at_risk | out_of_reach
+
+pub fn quorum(rules: Rules, count: Count) -> Quorum {
+  claim (result == :assured) == every division: Division {
+    if can_end_as(count, division) { rules.decide(division) != :no_quorum }
+  }
+
+  claim (result == :out_of_reach) == every division: Division {
+    if can_end_as(count, division) { rules.decide(division) == :no_quorum }
+  }
+
+  if rules.decide(count.if_all(:stay_away)) != :no_quorum { return :assured }
+  if rules.decide(count.if_all(:aye)) == :no_quorum { :out_of_reach } else { :at_risk }
+}
+
+// Three extremes settle it, out of all the ways in which the uncommitted could divide.
+pub fn verdict(rules: Rules, count: Count) -> Verdict {
+  // A result is called certain if, and only if, no choice by the uncommitted could change it.
+  claim every outcome in Outcome.all {
+    (result == :certain(outcome)) == every division: Division {
+      if can_end_as(count, division) { rules.decide(division) == outcome }
+    }
+  }
+
+  claim if result == :cannot_pass {
+    every division: Division {
+      if can_end_as(count, division) { rules.decide(division).rank == 0 }
+    }
+  }
+
+  // Nobody is told that a vote is open when it's already won or lost.
+  claim if result == :open {
+    rules.decide(best_case(rules, count)).rank > rules.decide(worst_case(rules, count)).rank
+  }
+
+  best = rules.decide(count.if_all(:aye))
+  against = rules.decide(count.if_all(:no))
+  away = rules.decide(count.if_all(:stay_away))
+  if best == against and best == away { return :certain(best) }
+  if best.rank == 0 { :cannot_pass } else { :open }
+}
+
+// What one side is after. Those who want to pass a motion vote for it, and the others against.
+pub table Goal | choice: Choice {
+  pass         | :aye
+  block        | :no
+}
+
+// Whether the goal is reached, whatever the members who are still uncommitted do.
+pub fn is_secured(rules: Rules, count: Count, goal: Goal) -> Bool {
+  claim result == every division: Division {
+    if can_end_as(count, division) {
+      match goal {
+        :pass => rules.decide(division) == :passes
+        :block => rules.decide(division).rank == 0
+      }
+    }
+  }
+
+  match goal {
+    :pass => rules.decide(worst_case(rules, count)) == :passes
+    :block => rules.decide(best_case(rules, count)).rank == 0
+  }
+}
+
+// The fewest uncommitted members who can secure the goal, or none if even all of them can't.
+pub fn members_needed(rules: Rules, count: Count, goal: Goal) -> Members? {
+  claim every members in 0..=count.uncommitted {
+    is_secured(rules, count.after(members, goal.choice), goal)
+      == (result is some(needed) and members >= needed)
+  }
+
+  claim if result is some(needed) { needed <= count.uncommitted }
+
+  for members in 0..count.uncommitted + 1 {
+    if is_secured(rules, count.after(members, goal.choice), goal) { return members }
+  }
+
+  none
+}
