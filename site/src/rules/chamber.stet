@@ -49,6 +49,10 @@ pub fn Chamber.blocs_that_are(self, stance: Stance) -> List<Bloc> {
   @blocs.filter(bloc => bloc.stance == stance)
 }
 
+pub fn Chamber.uncommitted_blocs(self) -> List<Bloc> {
+  @blocs.filter(bloc => bloc.stance.is_uncommitted)
+}
+
 pub fn Chamber.seats_that_are(self, stance: Stance) -> Members {
   @blocs.sum(bloc => if bloc.stance == stance { bloc.seats } else { 0 })
 }
