@@ -1,0 +1,34 @@
+// The columns that blocs are dragged among.
+import extra/sortable
+import ../rules/chamber { Bloc, Stance }
+import ../session
+
+pub view Board() {
+  live lists = Stance.all.map(stance => session.current.blocs_that_are(stance))
+  live board = sortable.board(@lists, bloc => bloc.id, bloc => bloc.name, on.move: drop(value))
+
+  <section class="board" aria-label="Where the blocs stand">
+    for at, stance in Stance.all key stance {
+      <div class="column" id="column-{stance.name}" data-stance={stance.name}>
+        <header>
+          <h3>{stance.label}</h3>
+          <span class="total">{session.current.seats_that_are(stance).with_commas()}</span>
+        </header>
+        <sortable.Column board={@board} index={at} label={stance.label} class="blocs">
+          view row(bloc) { <Card bloc={bloc}/> }
+        </sortable.Column>
+      </div>
+    }
+  </section>
+}
+
+fn drop(move: sortable.Move<Int>) {
+  session.change(it => it.move(move.id, Stance.all[move.to.list], before: move.before))
+}
+
+view Card(bloc: Bloc) {
+  <div class="bloc">
+    <span class="name">{bloc.name}</span>
+    <span class="seats">{bloc.seats.with_commas()}</span>
+  </div>
+}
