@@ -53,3 +53,15 @@ main {
   font: 600 1.05rem var(--font-heading);
   white-space: nowrap;
 }
+
+.heading { display: flex; flex-wrap: wrap; align-items: end; justify-content: space-between; gap: 0.5rem 2rem }
+.heading hgroup { min-width: 0; overflow-wrap: anywhere }
+.heading h1 { margin: 0; font-size: 1.75rem; line-height: 1.15 }
+.heading p { margin: 0; color: var(--muted-foreground) }
+
+.panel {
+  padding: 1rem 1.25rem;
+  border: 1px solid var(--line);
+  border-radius: 12px;
+  background: var(--panel);
+}

@@ -2,6 +2,8 @@
 import icons { Icon }
 import ./session
 import ./views/board { Board }
+import ./views/prospects { Prospects }
+import ./wording
 
 view Page() {
   <div class="page">
@@ -25,7 +27,23 @@ view Page() {
       </button>
     </header>
     <main>
+      <Heading/>
+      <div class="panel overview"><Prospects/></div>
       <Board/>
     </main>
   </div>
+}
+
+view Heading() {
+  chamber = session.current
+
+  <header class="heading">
+    <hgroup>
+      <h1>
+        {if chamber.motion.is_blank() { "Untitled motion" } else { chamber.motion }}
+      </h1>
+      <p id="chamber">"{chamber.name}, {Int(chamber.seats()).with_noun("seat", "seats")}"</p>
+    </hgroup>
+    <p id="rules">{wording.rules_summary(chamber.rules)}</p>
+  </header>
 }

@@ -1,6 +1,8 @@
 // Steps and questions that the page tests share.
-import test_tabs { BrowserTab, css }
-import ./rules/chamber { Stance }
+import json
+import test_tabs { BrowserTab, css, open_blank_tab }
+import ./rules/chamber { Chamber, Stance }
+import ./rules/voting { Rules }
 
 // A column's cards, each as its name and its seats.
 pub fn cards(tab: BrowserTab, stance: Stance) -> List<Text> {
@@ -15,3 +17,21 @@ pub fn totals(tab: BrowserTab) -> Text { tab.texts(css(".column .total")).join("
 pub fn drag(tab: BrowserTab, bloc: Str, to: Stance) {
   tab.drag(css(".bloc .name", text: bloc), css("#column-{to.name} ul"))
 }
+
+pub fn open_with(chamber: Chamber) -> BrowserTab {
+  tab = open_blank_tab()
+  tab.store(:local, "chamber", json.encode(chamber))
+  tab.visit("/")
+  tab
+}
+
+// A chamber whose blocs are called Ayes, Noes, Bloc 1, Bloc 2 and so on.
+pub fn chamber_of(rules: Rules, ayes: Int, noes: Int, undecided: [Int]) -> Chamber {
+  var chamber = Chamber("Senate", "The motion", rules)
+  chamber.add("Ayes", ayes, :firmly_for)
+  chamber.add("Noes", noes, :firmly_against)
+  for at, seats in undecided { chamber.add("Bloc {at + 1}", seats, :undecided) }
+  chamber
+}
+
+pub fn text_of(tab: BrowserTab, selector: Str) -> Text { tab.texts(css(selector)).join(" | ") }

@@ -1,0 +1,54 @@
+.prospects { display: grid; align-content: center; gap: 0.7rem }
+
+[data-tone="won"] { --ink: var(--for) }
+[data-tone="lost"] { --ink: var(--against) }
+[data-tone="open"] { --ink: var(--open) }
+
+.verdict h2 { margin: 0; color: var(--ink); font-size: 2rem; line-height: 1.15 }
+.verdict p { margin: 0.15rem 0 0 }
+
+.scenarios { margin: 0; padding: 0; list-style: none }
+
+.scenarios li {
+  display: grid;
+  grid-template-columns: 12.5rem minmax(0, 1fr) 6.5rem;
+  align-items: center;
+  gap: 0.2rem 0.75rem;
+  padding-block: 0.5rem;
+  border-top: 1px solid var(--line);
+  line-height: 1.3;
+}
+
+.scenarios li:last-child { border-bottom: 1px solid var(--line) }
+small { display: block; color: var(--muted-foreground); font-size: 0.8125rem }
+
+.track { position: relative; display: flex; height: 0.75rem; margin-block: 0.3rem }
+.segment { background: var(--tone); transition: flex-grow 0.3s; print-color-adjust: exact }
+
+/* The ayes have to reach this post. */
+.post {
+  position: absolute;
+  inset-block: -0.25rem;
+  border-inline-start: 2px solid var(--foreground);
+  outline: 1px solid var(--panel);
+  translate: -1px;
+  transition: left 0.3s;
+}
+
+.result { text-align: end; white-space: nowrap }
+.score { font: 600 1.2rem/1.1 var(--font-heading); font-variant-numeric: lining-nums }
+.outcome { color: var(--ink); font-weight: 650 }
+
+.quorum { display: flex; gap: 0.5rem; margin: 0; font-size: 0.875rem }
+.quorum :global(svg) { flex: none; margin-top: 0.15rem }
+.quorum[data-state="at_risk"] b { color: var(--open) }
+.quorum[data-state="out_of_reach"] b { color: var(--against) }
+
+@media (max-width: 36rem) {
+  .scenarios li { grid-template-columns: minmax(0, 1fr) auto }
+  .gauge { grid-area: 2 / 1 / auto / -1 }
+}
+
+@media (prefers-reduced-motion: reduce) {
+  .segment, .post { transition: none }
+}

@@ -1,0 +1,67 @@
+// The verdict, the best and worst cases, and whether enough members will attend.
+import icons { Icon }
+import ../rules/chamber { Stance }
+import ../rules/outlook { Verdict, quorum, verdict }
+import ../scenarios { Scenario, scenarios }
+import ../session
+import ../wording
+
+table tone_of(found: Verdict) -> Literal {
+  :certain(:passes)        => "won"
+  :open or :certain(:tied) => "open"
+  _                        => "lost"
+}
+
+pub view Prospects() {
+  live rules = session.current.rules
+  live count = session.current.count()
+  live found = verdict(@rules, @count)
+
+  <section class="prospects" aria-label="Prospects">
+    <div class="verdict" role="status" data-tone={tone_of(@found)}>
+      <h2>{wording.headline(@found)}</h2>
+      <p>{wording.explanation(@rules, @count)}</p>
+    </div>
+    <ul class="scenarios">
+      for scenario in scenarios(session.current) { <ScenarioRow scenario={scenario}/> }
+    </ul>
+    if @rules.quorum > 0 {
+      state = quorum(@rules, @count)
+      <p class="quorum" data-state={state.name}>
+        <Icon name={if state == :assured { icons.user_check } else { icons.user_x }}/>
+        <span><b>"{wording.quorum_label(state)}. "</b>{wording.attendance(@rules, @count)}</span>
+      </p>
+    }
+  </section>
+}
+
+view ScenarioRow(scenario: Scenario) {
+  division = scenario.division
+
+  <li data-tone={tone_of(:certain(scenario.outcome))}>
+    <div class="premise"><b>{scenario.title}</b><small>{scenario.premise}</small></div>
+    <div class="gauge">
+      <div class="track" aria-hidden="true">
+        <Segment stance={:firmly_for} members={division.ayes}/>
+        <Segment stance={:firmly_against} members={division.noes}/>
+        <Segment stance={:abstaining} members={division.abstaining}/>
+        <Segment stance={:absent} members={division.absent}/>
+        <span class="post" style.left="{percent(scenario.ayes_needed, division.seats())}%"></span>
+      </div>
+      <small class="figures">{scenario.figures(session.current.rules)}</small>
+    </div>
+    <div class="result">
+      <b class="score">{scenario.score()}</b>
+      <small class="outcome">{wording.outcome_label(scenario.outcome)}</small>
+    </div>
+  </li>
+}
+
+view Segment(stance: Stance, members: Int) {
+  <span class="segment" data-stance={stance.name} style.flex-grow={members}></span>
+}
+
+// More ayes may be needed than there are seats, and then the post stands at the end of the track.
+fn percent(part: Int, whole: Int) -> F64 {
+  if part >= whole { 100.0 } else { F64(part) * 100.0 / F64(whole) }
+}

@@ -1,0 +1,117 @@
+// The sentences in which the page gives a chamber's rules and its prospects.
+import ./rules/outlook { Count, Verdict, best_case, members_needed, quorum, verdict, worst_case }
+import ./rules/voting { Base, Outcome, Rules, Share, TieRule, outcome_of_tie }
+
+pub table outcome_label(outcome: Outcome) -> Str {
+  :passes    => "Passes"
+  :tied      => "Chair decides"
+  :defeated  => "Defeated"
+  :no_quorum => "No quorum"
+}
+
+pub table headline(found: Verdict) -> Str {
+  :certain(:passes)    => "Certain to pass"
+  :certain(:tied)      => "Up to the chair"
+  :certain(:defeated)  => "Certain to be defeated"
+  :certain(:no_quorum) => "Certain to lack a quorum"
+  :cannot_pass         => "Cannot pass"
+  :open                => "Still open"
+}
+
+pub table base_label(base: Base) -> Str {
+  :votes_cast      => "the votes cast"
+  :members_present => "the members present"
+  :all_seats       => "all seats"
+}
+
+pub table tie_label(tie: TieRule) -> Str {
+  :falls            => "the motion falls"
+  :carries          => "the motion passes"
+  :chair_for        => "the chair casts a vote for"
+  :chair_against    => "the chair casts a vote against"
+  :chair_undeclared => "the chair decides, and hasn't said how"
+}
+
+pub fn members(count: Int) -> Text {
+  "{count.with_commas()} {if count == 1 { "member" } else { "members" }}"
+}
+
+fn share_label(share: Share) -> Text {
+  match (share.numerator, share.denominator) {
+    (1, 2) => "half"
+    (2, 3) => "two thirds"
+    (3, 4) => "three quarters"
+    (3, 5) => "three fifths"
+    else => "{share.numerator}/{share.denominator}"
+  }
+}
+
+pub fn rules_summary(rules: Rules) -> Text {
+  bound = if rules.tie == :carries { "at least" } else { "more than" }
+  var summary = "Needs {bound} {share_label(rules.share)} of {base_label(rules.base)}."
+  if rules.tie is not :falls | :carries { summary += " On a tie, {tie_label(rules.tie)}." }
+  if rules.quorum == 0 { return summary + " No quorum is required." }
+  summary + " The quorum is {rules.quorum.with_commas()} {attending(rules)}."
+}
+
+pub fn attending(rules: Rules) -> Str {
+  if rules.abstainers_make_quorum { "present" } else { "voting" }
+}
+
+// Why the verdict is what it is, and what would settle it if it's open.
+pub fn explanation(rules: Rules, count: Count) -> Text {
+  found = verdict(rules, count)
+  if found == :open {
+    return "{members(count.uncommitted)} uncommitted. {to_pass(rules, count)} {to_block(rules, count)}"
+  }
+
+  if found == :cannot_pass {
+    return "It's defeated if there's a quorum, even with every uncommitted member for it."
+  }
+
+  reason = if count.uncommitted == 0 {
+    "Every member is committed."
+  } else {
+    "Nothing that the {members(count.uncommitted)} still uncommitted can do would change that."
+  }
+
+  if found == :certain(:tied) { "The vote is tied. {reason}" } else { reason }
+}
+
+fn to_pass(rules: Rules, count: Count) -> Text {
+  needed = members_needed(rules, count, :pass) else return "At best it ties, and the chair decides."
+  "{needed.with_commas()} more for would make sure of it."
+}
+
+fn to_block(rules: Rules, count: Count) -> Text {
+  if members_needed(rules, count, :block) is some(needed) {
+    return "{needed.with_commas()} more against would stop it."
+  }
+
+  if rules.decide(worst_case(rules, count)) == :no_quorum {
+    "Too few are left to vote it down, but a walkout could stop it."
+  } else {
+    "At worst it ties, and the chair decides."
+  }
+}
+
+pub table quorum_label(state: outlook.Quorum) -> Str {
+  :assured      => "Quorum assured"
+  :at_risk      => "Quorum at risk"
+  :out_of_reach => "Quorum out of reach"
+}
+
+pub fn attendance(rules: Rules, count: Count) -> Text {
+  least = rules.attendance(count.if_all(:stay_away))
+  most = rules.attendance(best_case(rules, count))
+  required = rules.quorum.with_commas()
+  match quorum(rules, count) {
+    :assured => "At least {least.with_commas()} will be {attending(rules)}, of {required} required."
+    :out_of_reach =>
+      "At most {most.with_commas()} can be {attending(rules)}, of {required} required."
+    :at_risk => {
+      way = if rules.abstainers_make_quorum { "staying away" } else { "not voting" }
+      "Only {least.with_commas()} of the {required} required can be relied on. {members(most - rules.quorum + 1)} could break it by {way}."
+    }
+  }
+}
