@@ -65,3 +65,9 @@ main {
   border-radius: 12px;
   background: var(--panel);
 }
+
+.overview { display: grid; grid-template-columns: minmax(0, 5fr) minmax(0, 6fr); align-items: center; gap: 1rem 2.5rem }
+
+@media (max-width: 60rem) {
+  .overview { grid-template-columns: minmax(0, 1fr) }
+}

@@ -2,6 +2,7 @@
 import icons { Icon }
 import ./session
 import ./views/board { Board }
+import ./views/hemicycle { Hemicycle }
 import ./views/prospects { Prospects }
 import ./wording
 
@@ -28,7 +29,10 @@ view Page() {
     </header>
     <main>
       <Heading/>
-      <div class="panel overview"><Prospects/></div>
+      <div class="panel overview">
+        <Hemicycle/>
+        <Prospects/>
+      </div>
       <Board/>
     </main>
   </div>

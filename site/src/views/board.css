@@ -44,6 +44,8 @@ h3 { margin: 0; font: 600 0.875rem var(--font-sans) }
   box-shadow: 0 1px 2px #0000000f;
 }
 
+.blocs > :global(li:has(.lit)) { border-color: var(--tone); box-shadow: 0 0 0 1px var(--tone) }
+
 .bloc { display: flex; flex: 1; align-items: center; gap: 0.3rem; min-width: 0 }
 .name { flex: 1; min-width: 0; font-size: 0.875rem; line-height: 1.2; overflow-wrap: anywhere }
 .seats { font-weight: 650; font-variant-numeric: tabular-nums }

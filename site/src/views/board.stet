@@ -2,6 +2,7 @@
 import extra/sortable
 import ../rules/chamber { Bloc, Stance }
 import ../session
+import ../spotlight
 
 pub view Board() {
   live lists = Stance.all.map(stance => session.current.blocs_that_are(stance))
@@ -27,7 +28,12 @@ fn drop(move: sortable.Move<Int>) {
 }
 
 view Card(bloc: Bloc) {
-  <div class="bloc">
+  <div
+    class="bloc"
+    class.lit={spotlight.is_on(bloc.id)}
+    on.pointerenter={spotlight.shine([bloc.id])}
+    on.pointerleave={spotlight.clear()}
+  >
     <span class="name">{bloc.name}</span>
     <span class="seats">{bloc.seats.with_commas()}</span>
   </div>

@@ -4,7 +4,7 @@
 [data-tone="lost"] { --ink: var(--against) }
 [data-tone="open"] { --ink: var(--open) }
 
-.verdict h2 { margin: 0; color: var(--ink); font-size: 2rem; line-height: 1.15 }
+.verdict h2 { margin: 0; color: var(--ink); font: 700 2.1rem/1.15 var(--font-heading) }
 .verdict p { margin: 0.15rem 0 0 }
 
 .scenarios { margin: 0; padding: 0; list-style: none }
