@@ -71,3 +71,8 @@ main {
 @media (max-width: 60rem) {
   .overview { grid-template-columns: minmax(0, 1fr) }
 }
+
+h2 { font-family: var(--font-heading) }
+dialog h2 { margin: 0; font-size: 1.35rem; overflow-wrap: anywhere }
+dialog p { margin: 0 }
+.pair { display: grid; grid-template-columns: repeat(2, minmax(0, 1fr)); align-items: start; gap: 0.75rem }

@@ -1,6 +1,9 @@
 // A board for counting a chamber's votes before they're cast.
 import icons { Icon }
+import widgets/toasts
+import ./forms
 import ./session
+import ./views/bloc_form { BlocForm }
 import ./views/board { Board }
 import ./views/hemicycle { Hemicycle }
 import ./views/prospects { Prospects }
@@ -29,13 +32,37 @@ view Page() {
     </header>
     <main>
       <Heading/>
-      <div class="panel overview">
-        <Hemicycle/>
-        <Prospects/>
-      </div>
+      <Overview/>
       <Board/>
     </main>
+    <OpenForm/>
+    <toasts.ToastList/>
   </div>
+}
+
+view Overview() {
+  if session.current.blocs.is_empty() {
+    <div class="panel empty">
+      <h2>"The chamber is empty"</h2>
+      <p>
+        "Add a bloc for each party, group or independent member, and the count will appear here."
+      </p>
+    </div>
+  } else {
+    <div class="panel overview">
+      <Hemicycle/>
+      <Prospects/>
+    </div>
+  }
+}
+
+view OpenForm() {
+  form = forms.shown else return
+
+  match form {
+    :add_bloc => <BlocForm key="new" existing={none}/>
+    :edit_bloc(bloc) => <BlocForm key={bloc.id} existing={bloc}/>
+  }
 }
 
 view Heading() {

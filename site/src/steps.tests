@@ -35,3 +35,9 @@ pub fn chamber_of(rules: Rules, ayes: Int, noes: Int, undecided: [Int]) -> Chamb
 }
 
 pub fn text_of(tab: BrowserTab, selector: Str) -> Text { tab.texts(css(selector)).join(" | ") }
+
+// Picks an item from a bloc's menu.
+pub fn choose(tab: BrowserTab, bloc: Str, item: Str) {
+  tab.click("Options for {bloc}")
+  tab.click(item)
+}

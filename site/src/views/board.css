@@ -1,3 +1,7 @@
+.tools { display: flex; align-items: center; justify-content: space-between; gap: 1rem; margin-block: -0.25rem -0.5rem }
+.tools p { margin: 0 }
+.tools button { flex: none }
+
 /* Five columns run from for to against. Those who sit the vote out share a sixth. */
 .board {
   display: grid;

@@ -1,13 +1,24 @@
 // The columns that blocs are dragged among.
+import icons { Icon }
 import extra/sortable
 import ../rules/chamber { Bloc, Stance }
 import ../session
 import ../spotlight
+import ./bloc_menu { BlocMenu }
+import ../forms
 
 pub view Board() {
   live lists = Stance.all.map(stance => session.current.blocs_that_are(stance))
   live board = sortable.board(@lists, bloc => bloc.id, bloc => bloc.name, on.move: drop(value))
 
+  <div class="tools">
+    <p class="muted">
+      "Drag a bloc to where it stands. Leaning and undecided blocs count as uncommitted."
+    </p>
+    <button class="small" on.click={forms.open(:add_bloc)}>
+      <Icon name={icons.plus}/>"Add a bloc"
+    </button>
+  </div>
   <section class="board" aria-label="Where the blocs stand">
     for at, stance in Stance.all key stance {
       <div class="column" id="column-{stance.name}" data-stance={stance.name}>
@@ -36,5 +47,6 @@ view Card(bloc: Bloc) {
   >
     <span class="name">{bloc.name}</span>
     <span class="seats">{bloc.seats.with_commas()}</span>
+    <BlocMenu bloc={bloc}/>
   </div>
 }

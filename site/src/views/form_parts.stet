@@ -1,0 +1,37 @@
+// The frame and the fields that the forms share.
+import widgets/dialog
+import ../forms
+import ../rules/chamber { Refusal, Stance }
+import ../rules/voting { max_seats }
+
+pub view FormDialog(title: Str, accept: Str, problem: Text?, on.accept, children: view()) {
+  <dialog.Dialog aria-label={title} on.close={forms.close()}>
+    <form on.submit={on.accept()}>
+      <h2>{title}</h2>
+      children()
+      if problem is some(message) { <p class="alert danger" role="alert">{message}</p> }
+      <footer>
+        <button type="button" on.click={forms.close()}>"Cancel"</button>
+        <button class="primary">{accept}</button>
+      </footer>
+    </form>
+  </dialog.Dialog>
+}
+
+pub view StanceField(edit stance: Stance) {
+  <label>
+    "Stance"
+    <select value={edit @stance}>
+      for option in Stance.all { <option value={option.name}>{option.label}</option> }
+    </select>
+  </label>
+}
+
+pub fn explain(refusal: Refusal) -> Text {
+  match refusal {
+    :no_such_bloc => "That bloc is no longer on the board."
+    :too_many_seats => "A chamber can have at most {max_seats.with_commas()} seats."
+    :nobody_left => "At least one member has to stay in the bloc."
+    :same_bloc => "A bloc can't join itself."
+  }
+}
