@@ -7,6 +7,8 @@ import ./views/bloc_form { BlocForm }
 import ./views/board { Board }
 import ./views/hemicycle { Hemicycle }
 import ./views/prospects { Prospects }
+import ./views/join_form { JoinForm }
+import ./views/split_form { SplitForm }
 import ./wording
 
 view Page() {
@@ -62,6 +64,8 @@ view OpenForm() {
   match form {
     :add_bloc => <BlocForm key="new" existing={none}/>
     :edit_bloc(bloc) => <BlocForm key={bloc.id} existing={bloc}/>
+    :split(bloc, breakaway) => <SplitForm key={bloc.id} bloc={bloc} breakaway={breakaway}/>
+    :join(bloc) => <JoinForm key={bloc.id} bloc={bloc}/>
   }
 }
 

@@ -2,7 +2,8 @@
 import ./rules/chamber { Bloc }
 import ./session
 
-pub type Form = add_bloc | edit_bloc(Bloc)
+pub type Breakaway = rebels | abstainers
+pub type Form = add_bloc | edit_bloc(Bloc) | split(Bloc, Breakaway) | join(Bloc)
 
 pub var shown: Form? = none
 

@@ -16,3 +16,15 @@ pub fn problem(chamber: Chamber, name: Str, owner: Int? = none) -> Text? {
   )
   "There's already a bloc called {rival.name}."
 }
+
+// The name itself if no bloc has it, and otherwise with the first number after it that's free.
+pub fn unused(chamber: Chamber, name: Str) -> Text {
+  taken = Set.of(chamber.blocs.map(bloc => unicode.name_key(bloc.name)))
+  var candidate: Text = name, number = 1
+  while taken.has(unicode.name_key(candidate)) {
+    number += 1
+    candidate = "{name} ({number})"
+  }
+
+  candidate
+}

@@ -2,7 +2,7 @@
 import icons { Icon }
 import widgets/menus
 import widgets/toasts
-import ../forms
+import ../forms { Breakaway }
 import ../rules/chamber { Bloc, Stance }
 import ../session
 
@@ -17,6 +17,21 @@ pub view BlocMenu(bloc: Bloc) {
         </menus.RadioItem>
       }
     </menus.Submenu>
+    <hr/>
+    for breakaway in Breakaway.all {
+      <menus.MenuItem disabled={bloc.seats == 1} on.click={forms.open(:split(bloc, breakaway))}>
+        <Icon name={icons.split}/>"Split off {breakaway.name}…"
+      </menus.MenuItem>
+    }
+    if bloc.split_from is some(id) and session.current.bloc(id) is some(parent) {
+      <menus.MenuItem on.click={rejoin(bloc, parent)}>
+        <Icon name={icons.merge}/>"Rejoin {parent.name}"
+      </menus.MenuItem>
+    }
+    <menus.MenuItem disabled={session.current.blocs.size == 1} on.click={forms.open(:join(bloc))}>
+      <Icon name={icons.merge}/>"Join another bloc…"
+    </menus.MenuItem>
+    <hr/>
     <menus.MenuItem on.click={forms.open(:edit_bloc(bloc))}>
       <Icon name={icons.pencil}/>"Edit…"
     </menus.MenuItem>
@@ -30,6 +45,11 @@ fn move(bloc: Bloc, stance: Stance) {
 
   // The card is drawn afresh in its new column, so the focus has to follow it there.
   Window.focus("menu-{bloc.id}")
+}
+
+fn rejoin(bloc: Bloc, parent: Bloc) {
+  session.change(it => it.join(bloc.id, parent.id))
+  Window.focus("menu-{parent.id}")
 }
 
 fn remove(bloc: Bloc) {

@@ -1,0 +1,59 @@
+import test_tabs { open_tab }
+import ../rules/voting { Rules }
+import ../steps { cards, chamber_of, choose, open_with, text_of, totals }
+
+with test_tabs
+
+test "rebels split off to the other side, and rejoin, in a chamber of the same size" {
+  tab = open_tab("/")
+  choose(tab, "Labour Union", "Split off rebels…")
+  tab.type("Members", "8")
+  expect text_of(tab, "#split-preview") == "Labour Union keeps 42 of its 50 seats."
+  tab.click("Split")
+  expect cards(tab, :firmly_for) == ["Labour Union 42", "Greens 11"]
+  expect cards(tab, :firmly_against)
+    == ["National Party 45", "Heritage 12", "Labour Union rebels 8"]
+  expect text_of(tab, "#chamber") == "Assembly of Valmere, 160 seats"
+
+  choose(tab, "Labour Union rebels", "Rejoin Labour Union")
+  expect cards(tab, :firmly_for) == ["Labour Union 50", "Greens 11"]
+  expect totals(tab) == "61 9 21 7 57 2 3"
+}
+
+test "a second group of abstainers gets a name of its own" {
+  tab = open_tab("/")
+  for members in ["2", "3"] {
+    choose(tab, "Heritage", "Split off abstainers…")
+    tab.type("Members, by slider", members)
+    tab.click("Split")
+  }
+
+  expect cards(tab, :abstaining)
+    == ["Speaker's panel 2", "Heritage abstainers 2", "Heritage abstainers (2) 3"]
+  expect totals(tab) == "61 9 21 7 52 7 3"
+}
+
+test "a whole bloc can't split off from itself" {
+  tab = open_tab("/")
+  choose(tab, "Islanders", "Split off rebels…")
+  tab.type("Members", each("3", "4"))
+  expect text_of(tab, "#split-preview") == "Up to 2 can split off."
+  tab.click("Split")
+  expect text_of(tab, "dialog [role=alert]") == "At least one member has to stay in the bloc."
+  expect totals(tab) == "61 9 21 7 57 2 3"
+}
+
+test "a single member can't be split" {
+  tab = open_with(chamber_of(Rules {}, 1, 2, []))
+  tab.click("Options for Ayes")
+  expect tab.is_disabled("Split off rebels…") and tab.is_disabled("Split off abstainers…")
+}
+
+test "rebels can't rejoin a bloc that has gone" {
+  tab = open_tab("/")
+  choose(tab, "Greens", "Split off rebels…")
+  tab.click("Split")
+  choose(tab, "Greens", "Remove")
+  tab.click("Options for Greens rebels")
+  expect tab.is_visible("Edit…") and not tab.is_visible("Rejoin Greens")
+}
