@@ -57,6 +57,8 @@ main {
 .heading { display: flex; flex-wrap: wrap; align-items: end; justify-content: space-between; gap: 0.5rem 2rem }
 .heading hgroup { min-width: 0; overflow-wrap: anywhere }
 .heading h1 { margin: 0; font-size: 1.75rem; line-height: 1.15 }
+.heading .rules { display: flex; align-items: center; gap: 0.75rem }
+.heading .rules button { flex: none }
 .heading p { margin: 0; color: var(--muted-foreground) }
 
 .panel {
@@ -73,6 +75,7 @@ main {
 }
 
 h2 { font-family: var(--font-heading) }
+dialog { width: 33rem }
 dialog h2 { margin: 0; font-size: 1.35rem; overflow-wrap: anywhere }
 dialog p { margin: 0 }
 .pair { display: grid; grid-template-columns: repeat(2, minmax(0, 1fr)); align-items: start; gap: 0.75rem }

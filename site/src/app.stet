@@ -9,6 +9,7 @@ import ./views/hemicycle { Hemicycle }
 import ./views/prospects { Prospects }
 import ./views/join_form { JoinForm }
 import ./views/split_form { SplitForm }
+import ./views/rules_form { RulesForm }
 import ./wording
 
 view Page() {
@@ -66,6 +67,7 @@ view OpenForm() {
     :edit_bloc(bloc) => <BlocForm key={bloc.id} existing={bloc}/>
     :split(bloc, breakaway) => <SplitForm key={bloc.id} bloc={bloc} breakaway={breakaway}/>
     :join(bloc) => <JoinForm key={bloc.id} bloc={bloc}/>
+    :rules => <RulesForm/>
   }
 }
 
@@ -74,11 +76,14 @@ view Heading() {
 
   <header class="heading">
     <hgroup>
-      <h1>
-        {if chamber.motion.is_blank() { "Untitled motion" } else { chamber.motion }}
-      </h1>
-      <p id="chamber">"{chamber.name}, {Int(chamber.seats()).with_noun("seat", "seats")}"</p>
+      <h1>{wording.motion(chamber)}</h1>
+      <p id="chamber">{wording.venue(chamber)}</p>
     </hgroup>
-    <p id="rules">{wording.rules_summary(chamber.rules)}</p>
+    <div class="rules">
+      <p id="rules">{wording.rules_summary(chamber.rules)}</p>
+      <button class="small" aria-label="Edit the motion and rules" on.click={forms.open(:rules)}>
+        <Icon name={icons.scale}/>"Rules"
+      </button>
+    </div>
   </header>
 }

@@ -3,7 +3,7 @@ import ./rules/chamber { Bloc }
 import ./session
 
 pub type Breakaway = rebels | abstainers
-pub type Form = add_bloc | edit_bloc(Bloc) | split(Bloc, Breakaway) | join(Bloc)
+pub type Form = add_bloc | edit_bloc(Bloc) | split(Bloc, Breakaway) | join(Bloc) | rules
 
 pub var shown: Form? = none
 

@@ -1,4 +1,5 @@
 // The sentences in which the page gives a chamber's rules and its prospects.
+import ./rules/chamber { Chamber }
 import ./rules/outlook { Count, Verdict, best_case, members_needed, quorum, verdict, worst_case }
 import ./rules/voting { Base, Outcome, Rules, Share, TieRule, outcome_of_tie }
 
@@ -32,8 +33,19 @@ pub table tie_label(tie: TieRule) -> Str {
   :chair_undeclared => "the chair decides, and hasn't said how"
 }
 
-pub fn members(count: Int) -> Text {
-  "{count.with_commas()} {if count == 1 { "member" } else { "members" }}"
+pub fn members(count: Int) -> Text { count.with_noun("member", "members") }
+pub fn seats(count: Int) -> Text { count.with_noun("seat", "seats") }
+
+pub fn motion(chamber: Chamber) -> Text {
+  if chamber.motion.is_blank() { "Untitled motion" } else { chamber.motion }
+}
+
+pub fn venue(chamber: Chamber) -> Text {
+  if chamber.name.is_blank() {
+    seats(chamber.seats())
+  } else {
+    "{chamber.name}, {seats(chamber.seats())}"
+  }
 }
 
 fn share_label(share: Share) -> Text {
@@ -114,4 +126,18 @@ pub fn attendance(rules: Rules, count: Count) -> Text {
       "Only {least.with_commas()} of the {required} required can be relied on. {members(most - rules.quorum + 1)} could break it by {way}."
     }
   }
+}
+
+// What the rules come to if every member votes, so that a mistake in them is easy to see.
+pub fn full_house(rules: Rules, size: Size) -> Text {
+  if rules.quorum > size {
+    return "No vote can count, since the quorum is more than the {members(size)}."
+  }
+
+  needed = rules.ayes_to_pass(size)
+  if needed > size {
+    return "Not even a unanimous vote passes outright. To ask for one, let a tie pass."
+  }
+
+  "If all {size.with_commas()} vote, it takes {needed.with_commas()} to pass."
 }

@@ -5,6 +5,7 @@ import widgets/toasts
 import ../forms { Breakaway }
 import ../rules/chamber { Bloc, Stance }
 import ../session
+import ../wording
 
 pub view BlocMenu(bloc: Bloc) {
   <menus.Menu id="menu-{bloc.id}" class="ghost icon small" aria-label="Options for {bloc.name}">
@@ -54,5 +55,5 @@ fn rejoin(bloc: Bloc, parent: Bloc) {
 
 fn remove(bloc: Bloc) {
   session.change(it => it.remove(bloc.id))
-  toasts.show("Removed {bloc.name} and its {Int(bloc.seats).with_noun("seat", "seats")}.")
+  toasts.show("Removed {bloc.name} and its {wording.seats(bloc.seats)}.")
 }

@@ -1,0 +1,127 @@
+// The form for the chamber's name, the motion and the voting rules.
+import unicode
+import ../forms
+import ../rules/voting { Base, Members, Rules, Share, Term, TieRule }
+import ../session
+import ../wording
+import ./form_parts { FormDialog }
+
+table Preset   | label: Str          | numerator: Term | denominator: Term | base: Base  | tie: TieRule {
+  simple       | "Simple majority"   | 1               | 2                 | :votes_cast | :falls
+  absolute     | "Absolute majority" | 1               | 2                 | :all_seats  | :falls
+  three_fifths | "Three fifths"      | 3               | 5                 | :all_seats  | :carries
+  two_thirds   | "Two thirds"        | 2               | 3                 | :votes_cast | :carries
+}
+
+pub view RulesForm() {
+  var name = copy session.current.name
+  var motion = copy session.current.motion
+  var numerator: Term? = session.current.rules.share.numerator
+  var denominator: Term? = session.current.rules.share.denominator
+  var base = session.current.rules.base
+  var tie = session.current.rules.tie
+  var quorum: Members? = session.current.rules.quorum
+  var abstainers_make_quorum = session.current.rules.abstainers_make_quorum
+  var was_sent = false
+
+  live entered = share_of(@numerator, @denominator).map(share => Rules {
+    share,
+    base: @base,
+    tie: @tie,
+    quorum: @quorum else 0,
+    abstainers_make_quorum: @abstainers_make_quorum,
+  })
+
+  fn use_preset(preset: Preset) {
+    (@numerator, @denominator) = (preset.numerator, preset.denominator)
+    (@base, @tie) = (preset.base, preset.tie)
+  }
+
+  fn is_preset(preset: Preset) -> Bool {
+    @numerator == preset.numerator
+      and @denominator == preset.denominator
+      and @base == preset.base
+      and @tie == preset.tie
+  }
+
+  fn save() {
+    @was_sent = true
+    rules = @entered else return
+    session.change(
+      it => (it.name, it.motion, it.rules) = (unicode.trim(@name), unicode.trim(@motion), rules)
+    )
+    forms.close()
+  }
+
+  <FormDialog
+    title="Motion and rules"
+    accept="Save"
+    problem={
+      if @was_sent and @entered is none {
+        "The share has to be a fraction of at most 1, such as 2/3."
+      } else {
+        none
+      }
+    }
+    on.accept={save()}
+  >
+    <div class="pair">
+      <label>"Motion" <input value={edit @motion} maxlength="120" autocomplete="off"/></label>
+      <label>"Chamber" <input value={edit @name} maxlength="80" autocomplete="off"/></label>
+    </div>
+    <div class="presets" role="group" aria-label="Common rules">
+      for preset in Preset.all {
+        <button
+          type="button"
+          class="small"
+          aria-pressed={is_preset(preset)}
+          on.click={use_preset(preset)}
+        >
+          {preset.label}
+        </button>
+      }
+    </div>
+    <div class="pair">
+      <div class="share" role="group" aria-label="Share needed">
+        <span>"Share needed"</span>
+        <input aria-label="Numerator" inputmode="numeric" value={edit @numerator}/>
+        <b>"/"</b>
+        <input aria-label="Denominator" inputmode="numeric" value={edit @denominator}/>
+      </div>
+      <label>
+        "Out of"
+        <select value={edit @base}>
+          for base in Base.all {
+            <option value={base.name}>{wording.base_label(base)}</option>
+          }
+        </select>
+      </label>
+    </div>
+    <label>
+      "On a tie, with exactly that share for"
+      <select value={edit @tie}>
+        for tie in TieRule.all {
+          <option value={tie.name}>{wording.tie_label(tie)}</option>
+        }
+      </select>
+    </label>
+    <div class="pair quorum">
+      <label>
+        "Quorum, in members" <input inputmode="numeric" placeholder="None" value={edit @quorum}/>
+      </label>
+      <label>
+        <input type="checkbox" checked={edit @abstainers_make_quorum}/>
+        "Abstainers count toward it"
+      </label>
+    </div>
+    if @entered is some(rules) and session.current.seats() > 0 {
+      <p class="preview" id="rules-preview">{wording.full_house(rules, session.current.seats())}</p>
+    }
+  </FormDialog>
+}
+
+fn share_of(numerator: Term?, denominator: Term?) -> Share? {
+  (top, bottom) = (try numerator, try denominator)
+  if top > bottom { return none }
+  Share { numerator: top, denominator: bottom }
+}

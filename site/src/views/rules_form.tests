@@ -1,0 +1,89 @@
+import test_tabs { BrowserTab, open_tab, role }
+import ../rules/voting { Rules }
+import ../steps { chamber_of, open_with, text_of }
+
+with test_tabs
+
+const tie_field = "On a tie, with exactly that share for"
+
+fn preview(tab: BrowserTab) -> Text { text_of(tab, "#rules-preview") }
+
+test "each common rule says what it takes in a house of 160" {
+  (preset, needed, summary) = each(
+    ("Simple majority", 81, "Needs more than half of the votes cast."),
+    ("Absolute majority", 81, "Needs more than half of all seats."),
+    ("Three fifths", 96, "Needs at least three fifths of all seats."),
+    ("Two thirds", 107, "Needs at least two thirds of the votes cast."),
+  )
+  tab = open_tab("/")
+  tab.click("Edit the motion and rules")
+  tab.click(preset)
+  expect preview(tab) == "If all 160 vote, it takes {needed} to pass."
+  tab.click("Save")
+  expect text_of(tab, "#rules") == "{summary} The quorum is 81 present."
+}
+
+// The best case has 98 of 157 present, and 5/8 of 157 is 98.125.
+test "rules that are entered by hand are kept and applied" {
+  tab = open_tab("/")
+  tab.click("Edit the motion and rules")
+  tab.type("Motion", "Budget")
+  tab.type("Chamber", "Diet")
+  tab.type("Numerator", "5")
+  tab.type("Denominator", "8")
+  tab.type("Out of", "the members present")
+  tab.type(tie_field, "the chair casts a vote for")
+  tab.type("Quorum, in members", "100")
+  tab.click("Abstainers count toward it")
+  tab.click("Save")
+  tab.reload()
+  expect text_of(tab, "hgroup") == "Budget Diet, 160 seats"
+  expect text_of(tab, "#rules")
+    == "Needs more than 5/8 of the members present. On a tie, the chair casts a vote for. The quorum is 100 voting."
+  expect text_of(tab, ".verdict h2") == "Certain to be defeated"
+}
+
+test "a level vote follows the rule for ties" {
+  (rule, expected) = each(
+    ("the motion falls", "Certain to be defeated"),
+    ("the motion passes", "Certain to pass"),
+    ("the chair casts a vote for", "Certain to pass"),
+    ("the chair casts a vote against", "Certain to be defeated"),
+    ("the chair decides, and hasn't said how", "Up to the chair"),
+  )
+  tab = open_with(chamber_of(Rules {}, 7, 7, []))
+  tab.click("Edit the motion and rules")
+  tab.type(tie_field, rule)
+  tab.click("Save")
+  expect text_of(tab, ".verdict h2") == expected
+}
+
+test "a share that's missing or over 1 is refused, and Cancel keeps the old rules" {
+  tab = open_tab("/")
+  tab.click("Edit the motion and rules")
+  tab.type("Numerator", each("3", ""))
+  tab.click("Save")
+  expect tab.texts(role(:alert)) == ["The share has to be a fraction of at most 1, such as 2/3."]
+  tab.click("Cancel")
+  expect tab.is_disabled("Undo")
+  tab.click("Edit the motion and rules")
+  expect tab.value("Numerator") == "1"
+}
+
+test "rules that nothing could meet are pointed out" {
+  tab = open_tab("/")
+  tab.click("Edit the motion and rules")
+  tab.type("Numerator", "2")
+  expect preview(tab)
+    == "Not even a unanimous vote passes outright. To ask for one, let a tie pass."
+  tab.type("Quorum, in members", "161")
+  expect preview(tab) == "No vote can count, since the quorum is more than the 160 members."
+}
+
+test "a blank quorum is none" {
+  tab = open_tab("/")
+  tab.click("Edit the motion and rules")
+  tab.type("Quorum, in members", "")
+  tab.click("Save")
+  expect text_of(tab, "#rules") == "Needs more than half of the votes cast. No quorum is required."
+}
