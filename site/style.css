@@ -79,3 +79,8 @@ dialog { width: 33rem }
 dialog h2 { margin: 0; font-size: 1.35rem; overflow-wrap: anywhere }
 dialog p { margin: 0 }
 .pair { display: grid; grid-template-columns: repeat(2, minmax(0, 1fr)); align-items: start; gap: 0.75rem }
+
+.findings { display: grid; grid-template-columns: repeat(auto-fit, minmax(min(32rem, 100%), 1fr)); align-items: start; gap: 1rem }
+.findings .panel { display: grid; grid-template-columns: minmax(0, 1fr); gap: 0.6rem }
+.findings h2 { margin: 0; font-size: 1.35rem }
+.findings p { margin: 0 }

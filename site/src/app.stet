@@ -10,6 +10,7 @@ import ./views/prospects { Prospects }
 import ./views/join_form { JoinForm }
 import ./views/split_form { SplitForm }
 import ./views/rules_form { RulesForm }
+import ./views/power_table { PowerTable }
 import ./wording
 
 view Page() {
@@ -37,6 +38,9 @@ view Page() {
       <Heading/>
       <Overview/>
       <Board/>
+      if not session.current.blocs.is_empty() {
+        <div class="findings"><PowerTable/></div>
+      }
     </main>
     <OpenForm/>
     <toasts.ToastList/>

@@ -1,6 +1,7 @@
 // The sentences in which the page gives a chamber's rules and its prospects.
 import ./rules/chamber { Chamber }
 import ./rules/outlook { Count, Verdict, best_case, members_needed, quorum, verdict, worst_case }
+import ./rules/power { Power }
 import ./rules/voting { Base, Outcome, Rules, Share, TieRule, outcome_of_tie }
 
 pub table outcome_label(outcome: Outcome) -> Str {
@@ -140,4 +141,13 @@ pub fn full_house(rules: Rules, size: Size) -> Text {
   }
 
   "If all {size.with_commas()} vote, it takes {needed.with_commas()} to pass."
+}
+
+pub fn times(power: Power) -> Text {
+  "{power.decisive.with_commas()} of {power.line_ups.with_commas()}"
+}
+
+pub fn too_many_blocs(chamber: Chamber, limit: Int) -> Text {
+  blocs = chamber.uncommitted_blocs().size.with_commas()
+  "{blocs} blocs are uncommitted, and this is worked out for up to {limit}. Place or join some of them."
 }

@@ -35,8 +35,8 @@ pub fn powers(chamber: Chamber, options: Options) -> Map<Int, Power>? {
 // Tries every line-up of the `others`. Whoever is still uncommitted after them is the bloc in
 // question.
 fn times_decisive(rules: Rules, count: Count, others: [Members], choices: [Choice]) -> Int {
-  // No bloc is said to matter to a result that's certain.
-  claim if verdict(rules, count) is :certain(_) { result == 0 }
+  // No bloc is said to matter to a vote that's already won or lost.
+  claim if verdict(rules, count) != :open { result == 0 }
 
   next = others.first() else return if is_decisive(rules, count, choices) { 1 } else { 0 }
   var total = 0
@@ -47,7 +47,8 @@ fn times_decisive(rules: Rules, count: Count, others: [Members], choices: [Choic
   total
 }
 
+// Turning a defeat into a missed quorum doesn't count, since the motion is lost either way.
 fn is_decisive(rules: Rules, count: Count, choices: [Choice]) -> Bool {
-  if_for = rules.decide(count.if_all(:aye))
-  choices.any(choice => rules.decide(count.if_all(choice)) != if_for)
+  if_for = rules.decide(count.if_all(:aye)).rank
+  choices.any(choice => rules.decide(count.if_all(choice)).rank != if_for)
 }

@@ -73,7 +73,7 @@ test "the counts agree with a table of every line-up" (
     for line_up in 0..ways.pow(3) {
       step = ways.pow(at)
       if line_up / step % ways != 0 { continue }
-      outcomes = List.filled_by(ways, own => outcome_of(chamber, ways, line_up + own * step))
+      outcomes = List.filled_by(ways, own => outcome_of(chamber, ways, line_up + own * step).rank)
       if Set.of(outcomes).size > 1 { decisive += 1 }
     }
 

@@ -51,7 +51,8 @@ h3 { margin: 0; font: 600 0.875rem var(--font-sans) }
 .blocs > :global(li:has(.lit)) { border-color: var(--tone); box-shadow: 0 0 0 1px var(--tone) }
 
 .bloc { display: flex; flex: 1; align-items: center; gap: 0.3rem; min-width: 0 }
-.name { flex: 1; min-width: 0; font-size: 0.875rem; line-height: 1.2; overflow-wrap: anywhere }
+.label { display: grid; flex: 1; min-width: 0; line-height: 1.2; overflow-wrap: anywhere }
+.sway { color: var(--muted-foreground); font-size: 0.75rem }
 .seats { font-weight: 650; font-variant-numeric: tabular-nums }
 
 @media (max-width: 68rem) {

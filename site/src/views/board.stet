@@ -5,7 +5,9 @@ import ../rules/chamber { Bloc, Stance }
 import ../session
 import ../spotlight
 import ./bloc_menu { BlocMenu }
+import ../analysis
 import ../forms
+import ../wording
 
 pub view Board() {
   live lists = Stance.all.map(stance => session.current.blocs_that_are(stance))
@@ -45,7 +47,12 @@ view Card(bloc: Bloc) {
     on.pointerenter={spotlight.shine([bloc.id])}
     on.pointerleave={spotlight.clear()}
   >
-    <span class="name">{bloc.name}</span>
+    <span class="label">
+      <span class="name">{bloc.name}</span>
+      if analysis.voting_power?.get(bloc.id) is some(power) {
+        <small class="sway">"Decisive {wording.times(power)}"</small>
+      }
+    </span>
     <span class="seats">{bloc.seats.with_commas()}</span>
     <BlocMenu bloc={bloc}/>
   </div>

@@ -1,0 +1,90 @@
+// How often each uncommitted bloc is decisive.
+import fields
+import extra/data_table
+import ../analysis
+import ../rules/chamber { Stance }
+import ../rules/power { Options, Power }
+import ../session
+import ../spotlight
+import ../wording
+
+data Row { id: Int, name: Text, stance: Stance, seats: Int, voting: Power?, any_choice: Power? }
+Row is fields.Fields
+
+pub view PowerTable() {
+  <section class="panel" id="power">
+    <h2>"Who is decisive?"</h2>
+    if not analysis.is_open {
+      <p class="muted">"Nobody. No uncommitted bloc can change whether the motion passes."</p>
+    } else if analysis.voting_power is none {
+      <p class="muted">
+        {wording.too_many_blocs(session.current, Options.for_or_against.max_blocs)}
+      </p>
+    } else {
+      <p class="muted">
+        "Every line-up of the other uncommitted blocs is tried. A bloc is decisive in one if the result then hangs on its own choice."
+      </p>
+      <Counts/>
+      <p class="muted footnote">
+        "Here each bloc acts as one. These are counts and not odds, and a bloc with none may still matter if another splits."
+        if analysis.any_choice_power is none {
+          " With {Options.any_choice.max_blocs} uncommitted blocs or fewer, abstaining and staying away are counted too."
+        }
+      </p>
+    }
+  </section>
+}
+
+view Counts() {
+  live rows = session.current.uncommitted_blocs().map(bloc => Row {
+    id: bloc.id,
+    name: bloc.name,
+    stance: bloc.stance,
+    seats: bloc.seats,
+    voting: analysis.voting_power?.get(bloc.id),
+    any_choice: analysis.any_choice_power?.get(bloc.id),
+  })
+
+  live columns = [
+    data_table.column("name", "Bloc"),
+    data_table.column("seats", "Seats", numeric: true),
+    data_table.column("voting.decisive", "For or against"),
+    data_table.column(
+      "any_choice.decisive",
+      "Or abstain, or away",
+      hidden: analysis.any_choice_power is none,
+    ),
+  ]
+  live table = data_table.table(@rows, row => "{row.id}", @columns, default_sort: "-seats")
+
+  <data_table.Table table={@table} label="How often each bloc is decisive" class="counts">
+    view cell(row, field) {
+      match field {
+        "name" => {
+          <span
+            class="who"
+            data-stance={row.stance.name}
+            on.pointerenter={spotlight.shine([row.id])}
+            on.pointerleave={spotlight.clear()}
+          >
+            {row.name}
+          </span>
+        }
+        "seats" => "{row.seats.with_commas()}"
+        "voting.decisive" => <Meter power={row.voting}/>
+        else => <Meter power={row.any_choice}/>
+      }
+    }
+  </data_table.Table>
+}
+
+view Meter(power: Power?) {
+  counted = power else return
+
+  <span class="meter">
+    <span class="well" aria-hidden="true">
+      <span style.width="{F64(counted.decisive) * 100.0 / F64(counted.line_ups)}%"></span>
+    </span>
+    {wording.times(counted)}
+  </span>
+}
