@@ -11,6 +11,7 @@ import ./views/join_form { JoinForm }
 import ./views/split_form { SplitForm }
 import ./views/rules_form { RulesForm }
 import ./views/power_table { PowerTable }
+import ./views/coalitions { Coalitions }
 import ./wording
 
 view Page() {
@@ -39,7 +40,7 @@ view Page() {
       <Overview/>
       <Board/>
       if not session.current.blocs.is_empty() {
-        <div class="findings"><PowerTable/></div>
+        <div class="findings"><PowerTable/><Coalitions/></div>
       }
     </main>
     <OpenForm/>

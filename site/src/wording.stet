@@ -1,6 +1,9 @@
 // The sentences in which the page gives a chamber's rules and its prospects.
 import ./rules/chamber { Chamber }
-import ./rules/outlook { Count, Verdict, best_case, members_needed, quorum, verdict, worst_case }
+import ./rules/combinations { Combination }
+import ./rules/outlook {
+  Count, Goal, Verdict, best_case, members_needed, quorum, verdict, worst_case,
+}
 import ./rules/power { Power }
 import ./rules/voting { Base, Outcome, Rules, Share, TieRule, outcome_of_tie }
 
@@ -150,4 +153,22 @@ pub fn times(power: Power) -> Text {
 pub fn too_many_blocs(chamber: Chamber, limit: Int) -> Text {
   blocs = chamber.uncommitted_blocs().size.with_commas()
   "{blocs} blocs are uncommitted, and this is worked out for up to {limit}. Place or join some of them."
+}
+
+// What a combination of blocs has to bring, given the members that the goal still needs.
+pub fn requirement(goal: Goal, needed: Int?) -> Text {
+  match (goal, needed) {
+    (:pass, none) => "No combination can pass the motion outright."
+    (:block, none) => "No combination can be sure of stopping the motion by voting against."
+    (:pass, some(0)) => "The motion already has all the votes it needs."
+    (:block, some(0)) => "The motion is already stopped."
+    (:pass, some(count)) => "With {more_votes(count)} in favour it passes, whatever the rest do."
+    (:block, some(count)) => "With {more_votes(count)} against it is stopped, whatever the rest do."
+  }
+}
+
+fn more_votes(count: Int) -> Text { count.with_noun("more vote", "more votes") }
+
+pub fn partners(combination: Combination) -> Text {
+  combination.blocs.map(bloc => bloc.name).join(" + ")
 }

@@ -32,7 +32,13 @@ pub fn smallest(chamber: Chamber, goal: Goal) -> List<Combination>? {
   needed = members_needed(chamber.rules, chamber.count(), goal) else return []
   every_combination(blocs)
     .filter(combination => is_just_enough(combination, needed))
-    .sorted_by(combination => (combination.blocs.size, combination.seats()))
+    .sorted_by(listing_order)
+}
+
+// Of two combinations that are the same size, the one that's led by the larger bloc comes first.
+fn listing_order(combination: Combination) -> (Int, Int, Int) {
+  leader: Int = combination.blocs.first()?.seats else 0
+  (combination.blocs.size, combination.seats(), -leader)
 }
 
 fn is_just_enough(combination: Combination, needed: Int) -> Bool {

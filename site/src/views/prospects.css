@@ -4,6 +4,8 @@
 [data-tone="lost"] { --ink: var(--against) }
 [data-tone="open"] { --ink: var(--open) }
 
+/* Trying a combination brings the focus here, and the seats should come into view with it. */
+.verdict { outline: none; scroll-margin-top: 20rem }
 .verdict h2 { margin: 0; color: var(--ink); font: 700 2.1rem/1.15 var(--font-heading) }
 .verdict p { margin: 0.15rem 0 0 }
 

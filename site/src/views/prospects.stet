@@ -18,7 +18,7 @@ pub view Prospects() {
   live found = verdict(@rules, @count)
 
   <section class="prospects" aria-label="Prospects">
-    <div class="verdict" role="status" data-tone={tone_of(@found)}>
+    <div id="verdict" tabindex="-1" class="verdict" role="status" data-tone={tone_of(@found)}>
       <h2>{wording.headline(@found)}</h2>
       <p>{wording.explanation(@rules, @count)}</p>
     </div>
