@@ -1,0 +1,74 @@
+// Reads a list of blocs that was typed, or pasted from a spreadsheet or a CSV file. Each line has a
+// name, then the seats and the stance. A name alone is one undecided member.
+import csv
+import unicode
+import ./names
+import ./rules/chamber { Chamber, Seats, Stance }
+import ./rules/voting { max_seats }
+
+// Every bloc is drawn as a card, and the board is slow with many more than this.
+pub const max_blocs = 1000
+
+pub data Mistake { line: Int, message: Text }
+
+table stance_called(word: Str) -> Stance? {
+  "for" or "yes" or "aye"   => :firmly_for
+  "leaning for"             => :leaning_for
+  "undecided" or ""         => :undecided
+  "leaning against"         => :leaning_against
+  "against" or "no"         => :firmly_against
+  "abstaining" or "abstain" => :abstaining
+  "absent"                  => :absent
+  _                         => none
+}
+
+// Adds the listed blocs to the chamber.
+pub fn read_into(edit chamber: Chamber, text: Str) fails Mistake {
+  separator: csv.Separator = if text.has('\t') { '\t' } else { csv.guess_separator(text) }
+  var rows = csv.reader(csv.repair(text, separator), separator)
+  while rows.next() catch problem {
+    fail Mistake { line: problem.line, message: "A quotation mark is out of place." }
+  } {
+    cells = rows.row.map(cell => Text(unicode.trim(cell)))
+    if cells.all(cell => cell.is_empty()) or (chamber.blocs.is_empty() and is_heading(cells)) {
+      continue
+    }
+
+    add_row(edit chamber, cells, rows.line)
+  }
+}
+
+fn is_heading(cells: [Text]) -> Bool {
+  unicode.lower(cells.get(1) else "") is "seats" | "members" | "votes"
+}
+
+fn add_row(edit chamber: Chamber, cells: [Text], line: Int) fails Mistake {
+  (name, size, standing) = (cells[0], cells.get(1) else "", cells.get(2) else "")
+  if names.problem(chamber, name) is some(message) { fail Mistake { line, message } }
+  if cells.size > 3 and cells[3..].any(cell => not cell.is_empty()) {
+    fail Mistake { line, message: "Give only a name, the seats and a stance." }
+  }
+
+  seats = parse_seats(size) else fail Mistake {
+    line,
+    message: "“{size}” isn't a number of seats from 1 to {max_seats.with_commas()}.",
+  }
+
+  stance = stance_called(unicode.lower(standing)) else fail Mistake {
+    line,
+    message: "“{standing}” isn't a stance. Use a column's name, such as For or Leaning against.",
+  }
+
+  if chamber.blocs.size >= max_blocs {
+    fail Mistake { line, message: "A list can have at most {max_blocs.with_commas()} blocs." }
+  }
+
+  chamber.add(name, seats, stance) catch _ {
+    fail Mistake { line, message: "That makes more than {max_seats.with_commas()} seats." }
+  }
+}
+
+fn parse_seats(cell: Str) -> Seats? {
+  if cell.is_empty() { return 1 }
+  Seats.of(try cell.to_int())
+}

@@ -1,0 +1,50 @@
+fn listing(text: Str) -> List<Text> {
+  var chamber = Chamber("Senate")
+  read_into(edit chamber, text)
+  chamber.blocs.map(bloc => "{bloc.name}|{bloc.seats}|{bloc.stance.label}")
+}
+
+test "commas, semicolons and tabs all separate the cells" {
+  text = "Party, Seats, Stance\r\nRed, 40, for\r\n\r\n Blue ,35,Leaning Against\r\nGreen,25\r\n"
+  expect listing(text.replace(",", each(",", ";", "\t")))
+    == ["Red|40|For", "Blue|35|Leaning against", "Green|25|Undecided"]
+}
+
+test "every column's name is read as its stance" {
+  stance = each(Stance.all)
+  expect listing("Red,1,{stance.label}") == ["Red|1|{stance.label}"]
+}
+
+test "a name alone is one undecided member" {
+  expect listing("Ann\nBob,,no") == ["Ann|1|Undecided", "Bob|1|Against"]
+  expect listing("").is_empty()
+}
+
+test "a name may have a comma if it's quoted or comes from a spreadsheet" {
+  expect listing(`"Smith, Ann",2`) == ["Smith, Ann|2|Undecided"]
+  expect listing("Smith, Ann\t2") == ["Smith, Ann|2|Undecided"]
+}
+
+test "a mistake is reported with its line" {
+  bad = each(
+    "Blue,many",
+    "Blue,0",
+    "Blue,2.5",
+    "Blue,3,maybe",
+    "red,3",
+    ",3",
+    "Blue,1,200",
+    "Blue,3,for,4",
+    "Blue,9961",
+  )
+  expect listing("Red,40\n\n{bad}\nGreen,1") fails Mistake { line: 3, .. }
+}
+
+test "a list may have a thousand blocs, and no more" {
+  lines = List.filled_by(1001, at => "Member {at}")
+  expect listing(lines.join("\n")) fails Mistake { line: 1001, .. }
+}
+
+test "any text is either read or refused" (text: Text) {
+  _ = listing(text) catch Mistake(mistake) { expect mistake.line >= 1 }
+}
