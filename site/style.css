@@ -35,25 +35,6 @@ main {
   padding: 1rem clamp(0.75rem, 2vw, 1.5rem) 3rem;
 }
 
-.bar {
-  display: flex;
-  align-items: center;
-  gap: 0.25rem;
-  padding: 0.4rem clamp(0.75rem, 2vw, 1.5rem);
-  border-bottom: 1px solid var(--line);
-  background: var(--panel);
-}
-
-.bar .brand {
-  display: flex;
-  align-items: center;
-  gap: 0.5rem;
-  margin-inline-end: auto;
-  color: var(--for);
-  font: 600 1.05rem var(--font-heading);
-  white-space: nowrap;
-}
-
 .heading { display: flex; flex-wrap: wrap; align-items: end; justify-content: space-between; gap: 0.5rem 2rem }
 .heading hgroup { min-width: 0; overflow-wrap: anywhere }
 .heading h1 { margin: 0; font-size: 1.75rem; line-height: 1.15 }
@@ -77,6 +58,7 @@ main {
 h2 { font-family: var(--font-heading) }
 dialog { width: 33rem }
 dialog h2 { margin: 0; font-size: 1.35rem; overflow-wrap: anywhere }
+dialog textarea { min-height: 9rem; max-height: 16rem }
 dialog p { margin: 0 }
 .pair { display: grid; grid-template-columns: repeat(2, minmax(0, 1fr)); align-items: start; gap: 0.75rem }
 

@@ -12,29 +12,13 @@ import ./views/split_form { SplitForm }
 import ./views/rules_form { RulesForm }
 import ./views/power_table { PowerTable }
 import ./views/coalitions { Coalitions }
+import ./views/new_form { NewForm }
+import ./views/top_bar { TopBar }
 import ./wording
 
 view Page() {
   <div class="page">
-    <header class="bar">
-      <span class="brand"><Icon name={icons.landmark}/>"Vote Count Board"</span>
-      <button
-        class="ghost icon"
-        aria-label="Undo"
-        disabled={not session.can_undo}
-        on.click={session.step_back()}
-      >
-        <Icon name={icons.undo_2}/>
-      </button>
-      <button
-        class="ghost icon"
-        aria-label="Redo"
-        disabled={not session.can_redo}
-        on.click={session.step_forward()}
-      >
-        <Icon name={icons.redo_2}/>
-      </button>
-    </header>
+    <TopBar/>
     <main>
       <Heading/>
       <Overview/>
@@ -73,6 +57,7 @@ view OpenForm() {
     :split(bloc, breakaway) => <SplitForm key={bloc.id} bloc={bloc} breakaway={breakaway}/>
     :join(bloc) => <JoinForm key={bloc.id} bloc={bloc}/>
     :rules => <RulesForm/>
+    :new_chamber(list) => <NewForm key={list} first_list={list}/>
   }
 }
 

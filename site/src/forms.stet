@@ -3,7 +3,14 @@ import ./rules/chamber { Bloc }
 import ./session
 
 pub type Breakaway = rebels | abstainers
-pub type Form = add_bloc | edit_bloc(Bloc) | split(Bloc, Breakaway) | join(Bloc) | rules
+
+pub type Form =
+  | add_bloc
+  | edit_bloc(Bloc)
+  | split(Bloc, Breakaway)
+  | join(Bloc)
+  | rules
+  | new_chamber(list: Text)
 
 pub var shown: Form? = none
 

@@ -1,6 +1,7 @@
 // The chamber that's on the board. It's saved in the browser, and each change can be undone.
 import storage
 import extra/undo
+import widgets/toasts
 import ./rules/chamber { Chamber }
 import ./samples { Sample }
 
@@ -17,6 +18,12 @@ pub fn change<E>(make_change: fn(edit Chamber) fails E) fails E {
   var next = copy @current
   @history.change(edit next, make_change)
   @saved.set(next)
+}
+
+pub fn replace_with(chamber: Chamber) {
+  if chamber == @current { return }
+  change(it => it = chamber)
+  toasts.show("Undo brings back the last chamber.")
 }
 
 pub fn step_back() {

@@ -18,6 +18,13 @@ pub view FormDialog(title: Str, accept: Str, problem: Text?, on.accept, children
   </dialog.Dialog>
 }
 
+pub view TitleFields(edit motion: Text, edit name: Text) {
+  <div class="pair">
+    <label>"Motion" <input value={edit @motion} maxlength="120" autocomplete="off"/></label>
+    <label>"Chamber" <input value={edit @name} maxlength="80" autocomplete="off"/></label>
+  </div>
+}
+
 pub view StanceField(edit stance: Stance) {
   <label>
     "Stance"

@@ -4,7 +4,7 @@ import ../forms
 import ../rules/voting { Base, Members, Rules, Share, Term, TieRule }
 import ../session
 import ../wording
-import ./form_parts { FormDialog }
+import ./form_parts { FormDialog, TitleFields }
 
 table Preset   | label: Str          | numerator: Term | denominator: Term | base: Base  | tie: TieRule {
   simple       | "Simple majority"   | 1               | 2                 | :votes_cast | :falls
@@ -65,10 +65,7 @@ pub view RulesForm() {
     }
     on.accept={save()}
   >
-    <div class="pair">
-      <label>"Motion" <input value={edit @motion} maxlength="120" autocomplete="off"/></label>
-      <label>"Chamber" <input value={edit @name} maxlength="80" autocomplete="off"/></label>
-    </div>
+    <TitleFields motion={edit @motion} name={edit @name}/>
     <div class="presets" role="group" aria-label="Common rules">
       for preset in Preset.all {
         <button

@@ -1,0 +1,66 @@
+import json
+import test_tabs { BrowserTab, css, open_tab, role }
+import ../samples { Sample }
+import ../steps { cards, text_of, totals }
+
+with test_tabs
+
+fn open_file(tab: BrowserTab, name: Str, bytes: [u8]) {
+  tab.add_file(name, "text/plain", bytes)
+  tab.type(css("input[type=file]"), name)
+}
+
+test "an example takes the board's place, and Undo brings the last chamber back" {
+  tab = open_tab("/")
+  tab.click("Examples")
+  tab.click("A tie and the casting vote")
+  expect text_of(tab, "#chamber") == "Eastwick Town Council, 14 seats"
+  expect text_of(tab, ".result") == "9–5 Passes | 6–6 Chair decides | 5–9 Defeated"
+  tab.click("Undo")
+  expect text_of(tab, "#chamber") == "Assembly of Valmere, 160 seats"
+}
+
+test "a chamber starts from a list, once its mistake is mended" {
+  tab = open_tab("/")
+  tab.click("New chamber")
+  tab.type("Chamber", "Diet")
+  tab.type(css("#list"), "Hats, 30, for\nCaps, lots")
+  tab.click("Start")
+  expect tab.texts(role(:alert)) == ["Line 2: “lots” isn't a number of seats from 1 to 10,000."]
+
+  tab.type(css("#list"), "Hats, 30, for\nCaps, 31")
+  expect tab.has_text(css("#list-preview"), "61 seats in 2 blocs.")
+  tab.click("Start")
+  expect text_of(tab, "hgroup") == "Untitled motion Diet, 61 seats"
+  expect totals(tab) == "30 0 31 0 0 0 0"
+}
+
+test "a saved file opens in another browser, with its rules" {
+  tab = open_tab("/")
+  tab.click("Save to a file")
+  [saved] = tab.downloads() else panic("one file is saved")
+  expect saved.name == "Harbour Bridge Bill.json"
+
+  other = open_tab("/", browser: "office")
+  open_file(other, "senate.json", json.encode(Sample.senate.chamber()))
+  expect text_of(other, "#rules")
+    == "Needs at least two thirds of all seats. The quorum is 46 present."
+  open_file(other, "bridge.json", saved.body)
+  expect text_of(other, "main") == text_of(tab, "main")
+}
+
+test "a CSV file is shown in the form before it's used" {
+  tab = open_tab("/")
+  open_file(tab, "diet.csv", "Party,Seats\nHats,30\nCaps,31\n")
+  tab.click("Start")
+  expect cards(tab, :undecided) == ["Hats 30", "Caps 31"]
+}
+
+test "a file that isn't a chamber leaves the board alone" {
+  tab = open_tab("/")
+  open_file(tab, "notes.json", `{"name": "Diet"}`)
+  expect tab.is_visible("notes.json isn't a chamber that this page saved.")
+  open_file(tab, "photo.txt", [0xff, 0xd8])
+  expect tab.is_visible("photo.txt isn't UTF-8 text.")
+  expect totals(tab) == "61 9 21 7 57 2 3" and tab.is_disabled("Undo")
+}
