@@ -14,6 +14,7 @@ import ./views/power_table { PowerTable }
 import ./views/coalitions { Coalitions }
 import ./views/new_form { NewForm }
 import ./views/top_bar { TopBar }
+import ./views/briefing_dialog { BriefingDialog }
 import ./wording
 
 view Page() {
@@ -57,6 +58,7 @@ view OpenForm() {
     :split(bloc, breakaway) => <SplitForm key={bloc.id} bloc={bloc} breakaway={breakaway}/>
     :join(bloc) => <JoinForm key={bloc.id} bloc={bloc}/>
     :rules => <RulesForm/>
+    :briefing => <BriefingDialog/>
     :new_chamber(list) => <NewForm key={list} first_list={list}/>
   }
 }

@@ -10,6 +10,7 @@ pub type Form =
   | split(Bloc, Breakaway)
   | join(Bloc)
   | rules
+  | briefing
   | new_chamber(list: Text)
 
 pub var shown: Form? = none

@@ -78,7 +78,8 @@ pub fn attending(rules: Rules) -> Str {
 pub fn explanation(rules: Rules, count: Count) -> Text {
   found = verdict(rules, count)
   if found == :open {
-    return "{members(count.uncommitted)} uncommitted. {to_pass(rules, count)} {to_block(rules, count)}"
+    who = count.uncommitted.with_noun("member is", "members are")
+    return "{who} uncommitted. {to_pass(rules, count)} {to_block(rules, count)}"
   }
 
   if found == :cannot_pass {
@@ -96,7 +97,7 @@ pub fn explanation(rules: Rules, count: Count) -> Text {
 
 fn to_pass(rules: Rules, count: Count) -> Text {
   needed = members_needed(rules, count, :pass) else return "At best it ties, and the chair decides."
-  "{needed.with_commas()} more for would make sure of it."
+  "{needed.with_commas()} more in favour would make it certain to pass."
 }
 
 fn to_block(rules: Rules, count: Count) -> Text {

@@ -1,3 +1,4 @@
+.counts { --background: var(--panel) }
 .who { font-weight: 550; white-space: normal; overflow-wrap: anywhere }
 
 .who::before {
@@ -10,7 +11,7 @@
   background: var(--tone);
 }
 
-.meter { display: flex; align-items: center; gap: 0.5rem; white-space: nowrap; font-variant-numeric: tabular-nums }
+.meter { display: flex; justify-content: end; align-items: center; gap: 0.5rem; white-space: nowrap; font-variant-numeric: tabular-nums }
 .well { flex: none; width: 4rem; height: 0.5rem; overflow: hidden; border-radius: 1rem; background: var(--line) }
 .well span { display: block; height: 100%; background: var(--open); print-color-adjust: exact }
 .footnote { font-size: 0.8125rem }

@@ -26,9 +26,11 @@ pub view PowerTable() {
       </p>
       <Counts/>
       <p class="muted footnote">
-        "Here each bloc acts as one. These are counts and not odds, and a bloc with none may still matter if another splits."
+        "These are counts and not odds. Each bloc acts as one, so a bloc with none may still matter if another splits. "
         if analysis.any_choice_power is none {
-          " With {Options.any_choice.max_blocs} uncommitted blocs or fewer, abstaining and staying away are counted too."
+          "With {Options.any_choice.max_blocs} uncommitted blocs or fewer, abstaining and staying away are counted too."
+        } else {
+          "The last column also lets blocs abstain or stay away."
         }
       </p>
     }
@@ -48,10 +50,10 @@ view Counts() {
   live columns = [
     data_table.column("name", "Bloc"),
     data_table.column("seats", "Seats", numeric: true),
-    data_table.column("voting.decisive", "For or against"),
+    data_table.column("voting.decisive", "Voting either way"),
     data_table.column(
       "any_choice.decisive",
-      "Or abstain, or away",
+      "Or sitting it out",
       hidden: analysis.any_choice_power is none,
     ),
   ]
@@ -82,9 +84,9 @@ view Meter(power: Power?) {
   counted = power else return
 
   <span class="meter">
+    {wording.times(counted)}
     <span class="well" aria-hidden="true">
       <span style.width="{F64(counted.decisive) * 100.0 / F64(counted.line_ups)}%"></span>
     </span>
-    {wording.times(counted)}
   </span>
 }

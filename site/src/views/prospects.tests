@@ -12,7 +12,7 @@ test "the first chamber's vote is open" {
   expect text_of(tab, "#rules")
     == "Needs more than half of the votes cast. The quorum is 81 present."
   expect text_of(tab, ".verdict")
-    == "Still open 37 members uncommitted. 17 more for would make sure of it. 21 more against would stop it."
+    == "Still open 37 members are uncommitted. 17 more in favour would make it certain to pass. 21 more against would stop it."
   expect tab.texts(css(".scenarios li")) == [
     "Best case The uncommitted all vote for 78 to pass, 157 present 98–57 Passes",
     "If leanings hold The undecided abstain 68 to pass, 157 present 70–64 Passes",
@@ -44,7 +44,7 @@ test "a lean makes nothing certain, but a commitment does" {
 test "the worst case is a walkout when that's what would stop the motion" {
   tab = open_with(Sample.walkout.chamber())
   expect text_of(tab, ".verdict p")
-    == "59 members uncommitted. 12 more for would make sure of it. Too few are left to vote it down, but a walkout could stop it."
+    == "59 members are uncommitted. 12 more in favour would make it certain to pass. Too few are left to vote it down, but a walkout could stop it."
   expect text_of(tab, ".scenarios li:last-child")
     == "Worst case The uncommitted all stay away 45 to pass, 88 present 82–6 No quorum"
   expect text_of(tab, ".quorum")
@@ -74,11 +74,11 @@ test "each kind of verdict is explained" {
     ),
     (
       chamber_of(chair, 4, 5, [1]),
-      "Still open 1 member uncommitted. At best it ties, and the chair decides. 1 more against would stop it.",
+      "Still open 1 member is uncommitted. At best it ties, and the chair decides. 1 more against would stop it.",
     ),
     (
       chamber_of(chair, 5, 4, [1]),
-      "Still open 1 member uncommitted. 1 more for would make sure of it. At worst it ties, and the chair decides.",
+      "Still open 1 member is uncommitted. 1 more in favour would make it certain to pass. At worst it ties, and the chair decides.",
     ),
   )
   expect text_of(open_with(chamber), ".verdict") == expected

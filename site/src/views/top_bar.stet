@@ -35,6 +35,14 @@ pub view TopBar() {
     <button class="ghost" aria-label="Save to a file" on.click={files.save()}>
       <Icon name={icons.download}/><Caption text="Save"/>
     </button>
+    <button
+      class="ghost"
+      aria-label="Briefing"
+      disabled={session.current.blocs.is_empty()}
+      on.click={forms.open(:briefing)}
+    >
+      <Icon name={icons.scroll_text}/><Caption text="Briefing"/>
+    </button>
     <span class="divider"></span>
     <button
       class="ghost icon"

@@ -1,0 +1,85 @@
+// The count as plain text, to paste into the reply to whoever asked.
+import ./rules/chamber { Chamber, Stance }
+import ./rules/combinations { smallest }
+import ./rules/outlook { quorum, verdict }
+import ./rules/power { powers }
+import ./scenarios { scenarios }
+import ./wording
+
+const combinations_listed = 8
+
+pub fn write(chamber: Chamber) -> Text {
+  var sections: List<List<Text>> = [heading(chamber), prospects(chamber), stances(chamber)]
+  if verdict(chamber.rules, chamber.count()) == :open {
+    sections += [decisive_blocs(chamber), winning_combinations(chamber)]
+  }
+
+  sections.filter(lines => not lines.is_empty()).map(lines => lines.join("\n")).join("\n\n")
+}
+
+fn heading(chamber: Chamber) -> List<Text> {
+  [wording.motion(chamber), wording.venue(chamber), wording.rules_summary(chamber.rules)]
+}
+
+fn prospects(chamber: Chamber) -> List<Text> {
+  (rules, count) = (chamber.rules, chamber.count())
+  var lines: List<Text> = [
+    "{wording.headline(verdict(rules, count))}. {wording.explanation(rules, count)}",
+  ]
+  for case in scenarios(chamber) {
+    outcome = wording.outcome_label(case.outcome)
+    lines.push("- {case.title}: {outcome}, {case.score()} ({case.figures(rules)}). {case.premise}.")
+  }
+
+  if rules.quorum > 0 {
+    lines.push("{wording.quorum_label(quorum(rules, count))}. {wording.attendance(rules, count)}")
+  }
+
+  lines
+}
+
+fn stances(chamber: Chamber) -> List<Text> {
+  var lines: List<Text> = ["Where the blocs stand:"]
+  for stance in Stance.all {
+    blocs = chamber.blocs_that_are(stance).map(bloc => "{bloc.name} {bloc.seats.with_commas()}")
+    if blocs.is_empty() { continue }
+    lines.push(
+      "- {stance.label}, {chamber.seats_that_are(stance).with_commas()}: {blocs.join("; ")}"
+    )
+  }
+
+  lines
+}
+
+fn decisive_blocs(chamber: Chamber) -> List<Text> {
+  voting = powers(chamber, :for_or_against) else return []
+  any_choice = powers(chamber, :any_choice)
+  var lines: List<Text> = [
+    "Line-ups in which each bloc is decisive, if each votes as one, for or against:",
+  ]
+  for bloc in chamber.uncommitted_blocs().sorted_by(bloc => -bloc.seats) {
+    var line = "- {bloc.name}: {wording.times(voting.get(bloc.id) else panic("each is counted"))}"
+    if any_choice?.get(bloc.id) is some(wider) {
+      line += " ({wording.times(wider)} if blocs may sit it out)"
+    }
+
+    lines.push(line)
+  }
+
+  lines
+}
+
+fn winning_combinations(chamber: Chamber) -> List<Text> {
+  found = smallest(chamber, :pass) else return []
+  if found.is_empty() { return [] }
+  var lines: List<Text> = ["Smallest combinations that would make it certain to pass:"]
+  for combination in found[..min(found.size, combinations_listed)] {
+    lines.push("- {wording.partners(combination)} ({wording.seats(combination.seats())})")
+  }
+
+  if found.size > combinations_listed {
+    lines.push("- and {found.size - combinations_listed} more")
+  }
+
+  lines
+}

@@ -1,0 +1,53 @@
+import test_tabs { BrowserTab }
+import ../rules/voting { Rules }
+import ../samples { Sample }
+import ../steps { chamber_of, open_with }
+
+with test_tabs
+
+fn copied_briefing(tab: BrowserTab) -> Text {
+  tab.click("Briefing")
+  tab.click("Copy")
+  tab.copied() else panic("nothing was copied")
+}
+
+// Either side needs 8 of the 14. The decisive counts were worked out by a separate script.
+test "the briefing gives the whole count" {
+  expect copied_briefing(open_with(Sample.council.chamber())) == """
+    Sunday opening for the library
+    Eastwick Town Council, 14 seats
+    Needs more than half of the votes cast. On a tie, the chair decides, and hasn't said how. The quorum is 7 present.
+
+    Still open. 4 members are uncommitted. 3 more in favour would make it certain to pass. 3 more against would stop it.
+    - Best case: Passes, 9–5 (8 to pass, 14 present). The uncommitted all vote for.
+    - If leanings hold: Chair decides, 6–6 (7 to pass, 14 present). The undecided abstain.
+    - Worst case: Defeated, 5–9 (8 to pass, 14 present). The uncommitted all vote against.
+    Quorum assured. At least 10 will be present, of 7 required.
+
+    Where the blocs stand:
+    - For, 5: Residents First 5
+    - Leaning for, 1: Cllr Okafor 1
+    - Undecided, 2: Old Town ward 2
+    - Leaning against, 1: Cllr Brandt 1
+    - Against, 5: Ratepayers 5
+
+    Line-ups in which each bloc is decisive, if each votes as one, for or against:
+    - Old Town ward: 4 of 4 (16 of 16 if blocs may sit it out)
+    - Cllr Okafor: 2 of 4 (10 of 16 if blocs may sit it out)
+    - Cllr Brandt: 2 of 4 (10 of 16 if blocs may sit it out)
+
+    Smallest combinations that would make it certain to pass:
+    - Old Town ward + Cllr Okafor (3 seats)
+    - Old Town ward + Cllr Brandt (3 seats)
+    """
+}
+
+test "a settled vote's briefing ends with the blocs" {
+  text = copied_briefing(open_with(chamber_of(Rules {}, 9, 2, [3])))
+  expect text.contains("\nCertain to pass. ") and text.ends_with("- Against, 2: Noes 2")
+}
+
+test "a briefing says how many combinations it leaves out" {
+  text = copied_briefing(open_with(chamber_of(Rules {}, 5, 5, List.filled(5, 1))))
+  expect text.ends_with("(3 seats)\n- and 2 more")
+}
