@@ -1,6 +1,8 @@
 // A board for counting a chamber's votes before they're cast.
 import icons { Icon }
+import widgets/shortcuts
 import widgets/toasts
+import widgets/tooltips
 import ./forms
 import ./session
 import ./views/bloc_form { BlocForm }
@@ -17,10 +19,25 @@ import ./views/top_bar { TopBar }
 import ./views/briefing_dialog { BriefingDialog }
 import ./wording
 
+type Shortcut = step_back | step_forward
+
+const commands: List<shortcuts.Command<Shortcut>> = [
+  shortcuts.Command { id: Shortcut.step_back, label: "Undo", keys: "mod+z" },
+  shortcuts.Command { id: Shortcut.step_forward, label: "Redo", keys: "mod+shift+z" },
+  shortcuts.Command { id: Shortcut.step_forward, label: "Redo", keys: "mod+y" },
+]
+
 view Page() {
-  <div class="page">
+  var listener = shortcuts.Listener()
+
+  <div on.keydown={if @listener.press(event, commands) is some(shortcut) { run(shortcut) }}>
     <TopBar/>
     <main>
+      if session.is_unreadable {
+        <p class="alert warning" role="alert">
+          "The saved chamber couldn't be read, so this is an example."
+        </p>
+      }
       <Heading/>
       <Overview/>
       <Board/>
@@ -30,7 +47,15 @@ view Page() {
     </main>
     <OpenForm/>
     <toasts.ToastList/>
+    <tooltips.Tooltips/>
   </div>
+}
+
+fn run(shortcut: Shortcut) {
+  match shortcut {
+    :step_back => session.step_back()
+    :step_forward => session.step_forward()
+  }
 }
 
 view Overview() {

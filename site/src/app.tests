@@ -1,5 +1,5 @@
-import test_tabs { css, open_tab }
-import ./steps { cards, drag, totals }
+import test_tabs { css, open_blank_tab, open_tab, role }
+import ./steps { cards, choose, drag, totals }
 
 with test_tabs
 
@@ -46,4 +46,52 @@ test "two tabs share a chamber, and Undo in one can't erase the other's work" {
   drag(first, "Islanders", :firmly_for)
   drag(second, "Heritage", :absent)
   expect totals(first) == "64 9 18 7 45 2 15" and first.is_disabled("Undo")
+}
+
+test "the keys undo and redo, but not behind a form" {
+  tab = open_tab("/")
+  choose(tab, "Greens", "Remove")
+  tab.press("ctrl+z")
+  expect totals(tab) == "61 9 21 7 57 2 3"
+  tab.press("ctrl+shift+z")
+  tab.click("Add a bloc")
+  tab.press_in("Cancel", "ctrl+z")
+  expect totals(tab) == "50 9 21 7 57 2 3"
+}
+
+test "a bloc that's removed while it's held can't be dropped" {
+  (first, second) = (open_tab("/"), open_tab("/"))
+  first.press_in("Move Coastal League", "space")
+  first.press("left")
+  choose(second, "Coastal League", "Remove")
+  first.press("space")
+  expect totals(first) == "61 0 21 7 57 2 3"
+}
+
+test "a saved chamber that can't be read is replaced by an example, with a warning" {
+  tab = open_blank_tab()
+  tab.store(:local, "chamber", "\{ damaged")
+  tab.visit("/")
+  expect tab.texts(role(:alert)) == ["The saved chamber couldn't be read, so this is an example."]
+  expect totals(tab) == "61 9 21 7 57 2 3"
+}
+
+test "the board goes on working when the browser can't save it" {
+  tab = open_tab("/")
+  tab.set_storage_full(true)
+  choose(tab, "Greens", "Remove")
+  expect totals(tab) == "50 9 21 7 57 2 3"
+}
+
+test "the page fits a phone and a tablet" {
+  tab = open_tab("/")
+  tab.resize(each(340, 390, 700, 1024), 800)
+  expect not tab.overflows_horizontally(css("html"))
+  tab.click("Edit the motion and rules")
+  expect not tab.overflows_horizontally(css("dialog"))
+}
+
+test "random use never breaks the page" {
+  set_time_limit(2m)
+  open_tab("/").run_random_steps(80)
 }

@@ -10,6 +10,7 @@ live saved = storage.slot("chamber", Sample.assembly.chamber(), on.outside_chang
 var history = undo.History<Chamber>.new(max_steps: 200)
 
 pub live current = @saved.value
+pub live is_unreadable = @saved.is_unreadable
 pub live can_undo = @history.can_undo()
 pub live can_redo = @history.can_redo()
 
