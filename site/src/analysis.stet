@@ -3,7 +3,8 @@ import ./rules/outlook { verdict }
 import ./rules/power { powers }
 import ./session
 
-pub live is_open = verdict(session.current.rules, session.current.count()) == :open
+pub live found = verdict(session.current.rules, session.current.count())
+pub live is_open = @found == :open
 
 // These are none if there's nothing left to decide, or if there are too many blocs to count.
 pub live voting_power = if @is_open { powers(session.current, :for_or_against) } else { none }

@@ -91,6 +91,14 @@ test "the page fits a phone and a tablet" {
   expect not tab.overflows_horizontally(css("dialog"))
 }
 
+test "a phone repeats the verdict over the board" {
+  tab = open_tab("/")
+  expect tab.texts(css(".ticker")).is_empty()
+  tab.resize(390, 800)
+  choose(tab, "Labour Union", "Remove")
+  expect tab.texts(css(".ticker")) == ["Cannot pass"]
+}
+
 test "random use never breaks the page" {
   set_time_limit(2m)
   open_tab("/").run_random_steps(80)

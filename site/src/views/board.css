@@ -51,9 +51,25 @@ h3 { margin: 0; font: 600 0.875rem var(--font-sans) }
 .blocs > :global(li:has(.lit)) { border-color: var(--tone); box-shadow: 0 0 0 1px var(--tone) }
 
 .bloc { display: flex; flex: 1; align-items: center; gap: 0.3rem; min-width: 0 }
-.label { display: grid; flex: 1; min-width: 0; line-height: 1.2; overflow-wrap: anywhere }
+.label { display: grid; flex: 1; min-width: 0; padding-block: 0.1rem; line-height: 1.2; overflow-wrap: anywhere }
 .sway { color: var(--muted-foreground); font-size: 0.75rem }
 .seats { font-weight: 650; font-variant-numeric: tabular-nums }
+
+/* On a phone the verdict is a long way up the page, so it's repeated over the board. */
+.ticker {
+  position: sticky;
+  bottom: 0.75rem;
+  display: none;
+  grid-column: 1 / -1;
+  justify-self: center;
+  margin: 0;
+  padding: 0.35rem 1rem;
+  border-radius: 2rem;
+  background: var(--foreground);
+  color: var(--background);
+  font: 600 1rem var(--font-heading);
+  pointer-events: none;
+}
 
 @media (max-width: 68rem) {
   .board { grid-template: none / repeat(6, minmax(0, 1fr)) }
@@ -64,4 +80,5 @@ h3 { margin: 0; font: 600 0.875rem var(--font-sans) }
 @media (max-width: 42rem) {
   .column, .column:nth-child(n + 4) { grid-column: 1 / -1 }
   .blocs { min-height: 2.75rem }
+  .ticker { display: block }
 }

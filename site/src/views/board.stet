@@ -33,11 +33,22 @@ pub view Board() {
         </sortable.Column>
       </div>
     }
+    if not session.current.blocs.is_empty() {
+      <p class="ticker" aria-hidden="true">{wording.headline(analysis.found)}</p>
+    }
   </section>
 }
 
 fn drop(move: sortable.Move<Int>) {
   session.change(it => it.move(move.id, Stance.all[move.to.list], before: move.before))
+}
+
+// A count of zero is left off the card, since it would read as if the bloc couldn't matter at all.
+fn sway(id: Int) -> Text? {
+  voting = try analysis.voting_power?.get(id)
+  if voting.decisive > 0 { return "Decisive {wording.times(voting)}" }
+  any_choice = try analysis.any_choice_power?.get(id)
+  if any_choice.decisive > 0 { "Can still matter" } else { none }
 }
 
 view Card(bloc: Bloc) {
@@ -49,9 +60,7 @@ view Card(bloc: Bloc) {
   >
     <span class="label">
       <span class="name">{bloc.name}</span>
-      if analysis.voting_power?.get(bloc.id) is some(power) {
-        <small class="sway">"Decisive {wording.times(power)}"</small>
-      }
+      if sway(bloc.id) is some(note) { <small class="sway">{note}</small> }
     </span>
     <span class="seats">{bloc.seats.with_commas()}</span>
     <BlocMenu bloc={bloc}/>

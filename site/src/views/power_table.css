@@ -1,4 +1,6 @@
-.counts { --background: var(--panel) }
+.counts :global(tr) { --row-background: var(--panel) }
+.counts :global(th) { background: var(--panel) }
+
 .who { font-weight: 550; white-space: normal; overflow-wrap: anywhere }
 
 .who::before {

@@ -29,6 +29,7 @@ test "a bar is as long as its share of the line-ups" {
 test "a bloc that can only break the quorum shows in the last column" {
   tab = open_with(chamber_of(Rules { quorum: 75 }, 60, 10, [30]))
   expect text_of(tab, "#power tbody tr") == "Bloc 1 30 0 of 1 1 of 1"
+  expect text_of(tab, ".sway") == "Can still matter"
 }
 
 test "nobody is decisive once the vote is settled" {

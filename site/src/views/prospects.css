@@ -1,4 +1,5 @@
-.prospects { display: grid; align-content: center; gap: 0.7rem }
+/* There's room for the longest wording, so that the board doesn't jump as the verdict changes. */
+.prospects { display: grid; align-content: center; gap: 0.7rem; min-height: 19.5rem }
 
 [data-tone="won"] { --ink: var(--for) }
 [data-tone="lost"] { --ink: var(--against) }

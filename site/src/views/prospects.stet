@@ -1,7 +1,8 @@
 // The verdict, the best and worst cases, and whether enough members will attend.
 import icons { Icon }
+import ../analysis
 import ../rules/chamber { Stance }
-import ../rules/outlook { Verdict, quorum, verdict }
+import ../rules/outlook { Verdict, quorum }
 import ../scenarios { Scenario, scenarios }
 import ../session
 import ../wording
@@ -15,11 +16,16 @@ table tone_of(found: Verdict) -> Literal {
 pub view Prospects() {
   live rules = session.current.rules
   live count = session.current.count()
-  live found = verdict(@rules, @count)
 
   <section class="prospects" aria-label="Prospects">
-    <div id="verdict" tabindex="-1" class="verdict" role="status" data-tone={tone_of(@found)}>
-      <h2>{wording.headline(@found)}</h2>
+    <div
+      id="verdict"
+      tabindex="-1"
+      class="verdict"
+      role="status"
+      data-tone={tone_of(analysis.found)}
+    >
+      <h2>{wording.headline(analysis.found)}</h2>
       <p>{wording.explanation(@rules, @count)}</p>
     </div>
     <ul class="scenarios">

@@ -25,14 +25,20 @@ pub view TopBar() {
     </button>
     <uploads.FileButton
       class="ghost"
-      aria-label="Open a file" data-tip="Open a saved chamber, or a CSV list of blocs"
+      aria-label="Open a file"
+      data-tip="Open a saved chamber, or a CSV list of blocs"
       accept=".json,.csv,.tsv,.txt"
       multiple={false}
       on.files={for file in value { files.open(file) }}
     >
       <Icon name={icons.folder_open}/><Caption text="Open"/>
     </uploads.FileButton>
-    <button class="ghost" aria-label="Save to a file" data-tip="Save this chamber to a file" on.click={files.save()}>
+    <button
+      class="ghost"
+      aria-label="Save to a file"
+      data-tip="Save this chamber to a file"
+      on.click={files.save()}
+    >
       <Icon name={icons.download}/><Caption text="Save"/>
     </button>
     <button
@@ -46,7 +52,9 @@ pub view TopBar() {
     <span class="divider"></span>
     <button
       class="ghost icon"
-      aria-label="Undo" data-tip="Undo" data-tip-keys="Ctrl+Z"
+      aria-label="Undo"
+      data-tip="Undo"
+      data-tip-keys="Ctrl+Z"
       disabled={not session.can_undo}
       on.click={session.step_back()}
     >
@@ -54,7 +62,9 @@ pub view TopBar() {
     </button>
     <button
       class="ghost icon"
-      aria-label="Redo" data-tip="Redo" data-tip-keys="Ctrl+Shift+Z"
+      aria-label="Redo"
+      data-tip="Redo"
+      data-tip-keys="Ctrl+Shift+Z"
       disabled={not session.can_redo}
       on.click={session.step_forward()}
     >
