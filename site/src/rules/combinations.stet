@@ -27,6 +27,13 @@ pub fn smallest(chamber: Chamber, goal: Goal) -> List<Combination>? {
     }
   }
 
+  // No combination relies on a bloc that has already made up its mind.
+  claim if result is some(found) {
+    every combination in found {
+      every bloc in combination.blocs { bloc.stance.is_uncommitted and chamber.blocs.has(bloc) }
+    }
+  }
+
   blocs = chamber.uncommitted_blocs().sorted_by(bloc => -bloc.seats)
   if blocs.size > max_blocs { return none }
   needed = members_needed(chamber.rules, chamber.count(), goal) else return []
@@ -48,6 +55,9 @@ fn is_just_enough(combination: Combination, needed: Int) -> Bool {
 
 fn every_combination(blocs: [Bloc]) -> List<Combination> {
   claim every combination in result { combination.seats() <= blocs.sum(bloc => bloc.seats) }
+  claim every combination in result {
+    every bloc in combination.blocs { blocs.has(bloc) }
+  }
 
   last = blocs.last() else return [Combination { blocs: [] }]
   without = every_combination(blocs[..blocs.size - 1])

@@ -23,6 +23,11 @@ pub spec fn can_end_as(count: Count, division: Division) -> Bool {
 // The count once this many of the uncommitted have made the same choice.
 pub fn Count.after(self, members: Members, choice: Choice) -> Count {
   require members <= @uncommitted
+  claim result.uncommitted == @uncommitted - members
+  claim result.firm.ayes == @firm.ayes + if choice == :aye { members } else { 0 }
+  claim result.firm.noes == @firm.noes + if choice == :no { members } else { 0 }
+  claim result.firm.abstaining == @firm.abstaining + if choice == :abstain { members } else { 0 }
+  claim result.firm.seats() == @firm.seats() + members
 
   firm = match choice {
     :aye => Division { ..@firm, ayes: @firm.ayes + members }
