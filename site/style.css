@@ -49,10 +49,12 @@ main {
   background: var(--panel);
 }
 
+.panel.empty { padding-block: 3rem }
 .overview { display: grid; grid-template-columns: minmax(0, 5fr) minmax(0, 6fr); align-items: center; gap: 1rem 2.5rem }
 
 @media (max-width: 60rem) {
-  .overview { grid-template-columns: minmax(0, 1fr) }
+  .panel.empty { padding-block: 3rem }
+.overview { grid-template-columns: minmax(0, 1fr) }
 }
 
 h2 { font-family: var(--font-heading) }
@@ -64,5 +66,5 @@ dialog p { margin: 0 }
 
 .findings { display: grid; grid-template-columns: repeat(auto-fit, minmax(min(32rem, 100%), 1fr)); align-items: start; gap: 1rem }
 .findings .panel { display: grid; grid-template-columns: minmax(0, 1fr); gap: 0.6rem }
-.findings h2 { margin: 0; font-size: 1.35rem }
+.findings h2 { margin: 0; font-size: 1.35rem; line-height: 2.5rem }
 .findings p { margin: 0 }

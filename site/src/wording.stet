@@ -58,6 +58,8 @@ fn share_label(share: Share) -> Text {
     (2, 3) => "two thirds"
     (3, 4) => "three quarters"
     (3, 5) => "three fifths"
+    (percent, 100) => "{percent}%"
+    (top, bottom) if top == bottom => "100%"
     else => "{share.numerator}/{share.denominator}"
   }
 }

@@ -50,9 +50,12 @@ h3 { margin: 0; font: 600 0.875rem var(--font-sans) }
 
 .blocs > :global(li:has(.lit)) { border-color: var(--tone); box-shadow: 0 0 0 1px var(--tone) }
 
-.bloc { display: flex; flex: 1; align-items: center; gap: 0.3rem; min-width: 0 }
-.label { display: grid; flex: 1; min-width: 0; padding-block: 0.1rem; line-height: 1.2; overflow-wrap: anywhere }
-.sway { color: var(--muted-foreground); font-size: 0.75rem }
+.bloc { display: flex; flex: 1; align-items: center; gap: 0.1rem; min-width: 0 }
+.label { display: flex; flex: 1; flex-wrap: wrap; gap: 0 0.35rem; min-width: 0; padding-block: 0.1rem; line-height: 1.2 }
+
+/* The seats drop below a long name before any word of it is broken. */
+.name { flex: 1 1 min-content; min-width: 0; overflow-wrap: break-word }
+.sway { flex-basis: 100%; color: var(--muted-foreground); font-size: 0.75rem }
 .seats { font-weight: 650; font-variant-numeric: tabular-nums }
 
 /* On a phone the verdict is a long way up the page, so it's repeated over the board. */

@@ -15,7 +15,7 @@ pub view Board() {
 
   <div class="tools">
     <p class="muted">
-      "Drag a bloc to where it stands. Leaning and undecided blocs count as uncommitted."
+      "Drag a bloc to where it stands, or use its menu to split off rebels. Leaning and undecided blocs are uncommitted."
     </p>
     <button class="small" on.click={forms.open(:add_bloc)}>
       <Icon name={icons.plus}/>"Add a bloc"
@@ -60,9 +60,9 @@ view Card(bloc: Bloc) {
   >
     <span class="label">
       <span class="name">{bloc.name}</span>
+      <span class="seats">{bloc.seats.with_commas()}</span>
       if sway(bloc.id) is some(note) { <small class="sway">{note}</small> }
     </span>
-    <span class="seats">{bloc.seats.with_commas()}</span>
     <BlocMenu bloc={bloc}/>
   </div>
 }

@@ -4,8 +4,9 @@ import ../forms
 import ../rules/chamber { Refusal, Stance }
 import ../rules/voting { max_seats }
 
+// A stray click outside doesn't close a form, since that would throw away what was typed.
 pub view FormDialog(title: Str, accept: Str, problem: Text?, on.accept, children: view()) {
-  <dialog.Dialog aria-label={title} on.close={forms.close()}>
+  <dialog.AlertDialog aria-label={title} on.close={forms.close()}>
     <form on.submit={on.accept()}>
       <h2>{title}</h2>
       children()
@@ -15,7 +16,7 @@ pub view FormDialog(title: Str, accept: Str, problem: Text?, on.accept, children
         <button class="primary">{accept}</button>
       </footer>
     </form>
-  </dialog.Dialog>
+  </dialog.AlertDialog>
 }
 
 pub view TitleFields(edit motion: Text, edit name: Text) {

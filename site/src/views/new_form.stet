@@ -50,7 +50,7 @@ pub view NewForm(first_list: Str) {
         value={edit @list}
       ></textarea>
       <small>
-        "One on each line, with its name, seats and stance. You can paste from a spreadsheet, or leave this blank and add them later."
+        "One on each line, with commas between its name, seats and stance. You can paste from a spreadsheet, or leave this blank and add them later."
       </small>
     </label>
     if @reading is :read(chamber) and not chamber.blocs.is_empty() {

@@ -1,5 +1,5 @@
 import test_tabs { BrowserTab, open_tab, role }
-import ../rules/voting { Rules }
+import ../rules/voting { Rules, Share }
 import ../steps { chamber_of, open_with, text_of }
 
 with test_tabs
@@ -78,6 +78,16 @@ test "rules that nothing could meet are pointed out" {
     == "Not even a unanimous vote passes outright. To ask for one, let a tie pass."
   tab.type("Quorum, in members", "161")
   expect preview(tab) == "No vote can count, since the quorum is more than the 160 members."
+}
+
+test "a share of a hundred, or of everything, is given as a percentage" {
+  (share, expected) = each(
+    (Share { numerator: 55, denominator: 100 }, "55%"),
+    (Share { numerator: 1, denominator: 1 }, "100%"),
+  )
+  tab = open_with(chamber_of(Rules { share, tie: :carries }, 7, 7, []))
+  expect text_of(tab, "#rules")
+    == "Needs at least {expected} of the votes cast. No quorum is required."
 }
 
 test "a blank quorum is none" {

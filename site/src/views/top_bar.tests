@@ -35,6 +35,21 @@ test "a chamber starts from a list, once its mistake is mended" {
   expect totals(tab) == "30 0 31 0 0 0 0"
 }
 
+test "a click outside the form doesn't lose what was typed" {
+  tab = open_tab("/")
+  tab.click("New chamber")
+  tab.type(css("#list"), "Hats, 30")
+  tab.hover(css("dialog h2"))
+  tab.pointer_down()
+  tab.point_at(css("dialog"), -100.0, 50.0)
+  tab.pointer_up()
+  tab.pointer_down()
+  tab.pointer_up()
+  expect tab.value(css("#list")) == "Hats, 30"
+  tab.press("escape")
+  expect tab.count(css("dialog")) == 0 and tab.is_disabled("Undo")
+}
+
 test "a saved file opens in another browser, with its rules" {
   tab = open_tab("/")
   tab.click("Save to a file")
