@@ -39,6 +39,7 @@ test "a bloc can be moved by the keys" {
   tab.press("left")
   tab.press("space")
   expect totals(tab) == "70 0 21 7 57 2 3"
+  expect cards(tab, :firmly_for) == ["Coastal League 9", "Labour Union 50", "Greens 11"]
 }
 
 test "two tabs share a chamber, and Undo in one can't erase the other's work" {

@@ -55,3 +55,10 @@ test "with too many blocs to list, the votes needed are still given" {
     "13 blocs are uncommitted, and this is worked out for up to 12. Place or join some of them.",
   ]
 }
+
+test "pointing at a combination picks out its blocs" {
+  tab = open_tab("/")
+  tab.hover(css("#coalitions li:first-child"))
+  expect text_of(tab, ".bloc.lit .name") == "Centre Party | Farmers' List"
+  expect text_of(tab, "figcaption") == "18 in 2 blocs"
+}

@@ -48,3 +48,20 @@ test "thirteen blocs are too many, until one is placed" {
   expect tab.count(css("#power tbody tr")) == 12
   expect tab.texts(css("#power .meter")) == List.filled(12, Text("462 of 2,048"))
 }
+
+test "sitting out is counted once only eight blocs are uncommitted" {
+  tab = open_with(chamber_of(Rules {}, 5, 5, List.filled(9, 1)))
+  expect text_of(tab, "#power tbody tr:first-child") == "Bloc 1 1 70 of 256"
+  expect tab.count(css("#power th")) == 3
+  choose(tab, "Bloc 9", "Remove")
+
+  // One vote matters when the other seven are level or one ahead: 3,432 ways and 3,003.
+  expect text_of(tab, "#power tbody tr:first-child") == "Bloc 1 1 35 of 128 6,435 of 16,384"
+}
+
+test "the table can be sorted by how often a bloc is decisive" {
+  tab = open_tab("/")
+  tab.click("Or sitting it out")
+  expect text_of(tab, "#power .who")
+    == "Islanders | Farmers' List | Liberal Reform | Coastal League | Centre Party"
+}

@@ -97,3 +97,19 @@ test "a blank quorum is none" {
   tab.click("Save")
   expect text_of(tab, "#rules") == "Needs more than half of the votes cast. No quorum is required."
 }
+
+test "saving the form untouched changes no rule" {
+  share = Share { numerator: 3, denominator: 4 }
+  rules = Rules {
+    share,
+    base: :all_seats,
+    tie: :chair_for,
+    quorum: 9,
+    abstainers_make_quorum: false,
+  }
+
+  tab = open_with(chamber_of(rules, 7, 7, []))
+  tab.click("Edit the motion and rules")
+  tab.click("Save")
+  expect tab.count(role(:dialog)) == 0 and tab.is_disabled("Undo")
+}

@@ -57,3 +57,10 @@ test "rebels can't rejoin a bloc that has gone" {
   tab.click("Options for Greens rebels")
   expect tab.is_visible("Edit…") and not tab.is_visible("Rejoin Greens")
 }
+
+test "rebels from a bloc that's against start out for" {
+  tab = open_tab("/")
+  choose(tab, "Heritage", "Split off rebels…")
+  tab.click("Split")
+  expect totals(tab) == "62 9 21 7 56 2 3"
+}
