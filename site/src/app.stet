@@ -7,16 +7,16 @@ import ./forms
 import ./session
 import ./views/bloc_form { BlocForm }
 import ./views/board { Board }
-import ./views/hemicycle { Hemicycle }
-import ./views/prospects { Prospects }
-import ./views/join_form { JoinForm }
-import ./views/split_form { SplitForm }
-import ./views/rules_form { RulesForm }
-import ./views/power_table { PowerTable }
-import ./views/coalitions { Coalitions }
-import ./views/new_form { NewForm }
-import ./views/top_bar { TopBar }
 import ./views/briefing_dialog { BriefingDialog }
+import ./views/coalitions { Coalitions }
+import ./views/hemicycle { Hemicycle }
+import ./views/join_form { JoinForm }
+import ./views/new_form { NewForm }
+import ./views/power_table { PowerTable }
+import ./views/prospects { Prospects }
+import ./views/rules_form { RulesForm }
+import ./views/split_form { SplitForm }
+import ./views/top_bar { TopBar }
 import ./wording
 
 type Shortcut = step_back | step_forward

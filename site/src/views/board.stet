@@ -1,13 +1,13 @@
 // The columns that blocs are dragged among.
 import icons { Icon }
 import extra/sortable
+import ../analysis
+import ../forms
 import ../rules/chamber { Bloc, Stance }
 import ../session
 import ../spotlight
-import ./bloc_menu { BlocMenu }
-import ../analysis
-import ../forms
 import ../wording
+import ./bloc_menu { BlocMenu }
 
 pub view Board() {
   live lists = Stance.all.map(stance => session.current.blocs_that_are(stance))
