@@ -2,26 +2,35 @@
 import unicode
 import ./rules/chamber { Chamber }
 
-pub const max_length = 60
+const max_length = 60
 
-// Says what's wrong with this name for a new bloc, or for the one with the id `owner`.
-pub fn problem(chamber: Chamber, name: Str, owner: Int? = none) -> Text? {
+// The names that are in use, by a key that ignores how they're capitalised.
+pub type Taken { by_key: Map<Text, Text> }
+
+// `except` is the id of a bloc that's being renamed, and so may keep its own name.
+pub fn taken(chamber: Chamber, except: Int? = none) -> Taken {
+  var names = Taken { by_key: Map() }
+  for bloc in chamber.blocs {
+    if bloc.id != except { names.add(bloc.name) }
+  }
+
+  names
+}
+
+pub fn Taken.add(edit self, name: Str) { @by_key[unicode.name_key(name)] = name }
+
+// Says what's wrong with this name for another bloc.
+pub fn Taken.problem(self, name: Str) -> Text? {
   trimmed = unicode.trim(name)
   if trimmed.is_empty() { return "Give the bloc a name." }
   if trimmed.char_count() > max_length { return "Keep the name to {max_length} characters." }
-
-  wanted = unicode.name_key(trimmed)
-  rival = try chamber.blocs.first_where(
-    bloc => bloc.id != owner and unicode.name_key(bloc.name) == wanted
-  )
-  "There's already a bloc called {rival.name}."
+  "There's already a bloc called {try @by_key.get(unicode.name_key(trimmed))}."
 }
 
 // The name itself if no bloc has it, and otherwise with the first number after it that's free.
-pub fn unused(chamber: Chamber, name: Str) -> Text {
-  taken = Set.of(chamber.blocs.map(bloc => unicode.name_key(bloc.name)))
+pub fn Taken.unused(self, name: Str) -> Text {
   var candidate: Text = name, number = 1
-  while taken.has(unicode.name_key(candidate)) {
+  while @by_key.has(unicode.name_key(candidate)) {
     number += 1
     candidate = "{name} ({number})"
   }

@@ -26,15 +26,22 @@ table stance_called(word: Str) -> Stance? {
 pub fn read_into(edit chamber: Chamber, text: Str) fails Mistake {
   separator: csv.Separator = if text.has('\t') { '\t' } else { csv.guess_separator(text) }
   var rows = csv.reader(csv.repair(text, separator), separator)
-  while rows.next() catch problem {
-    fail Mistake { line: problem.line, message: "A quotation mark is out of place." }
-  } {
+  var taken = names.taken(chamber)
+  while advance(edit rows) {
     cells = rows.row.map(cell => Text(unicode.trim(cell)))
     if cells.all(cell => cell.is_empty()) or (chamber.blocs.is_empty() and is_heading(cells)) {
       continue
     }
 
+    if taken.problem(cells[0]) is some(message) { fail Mistake { line: rows.line, message } }
+    taken.add(cells[0])
     add_row(edit chamber, cells, rows.line)
+  }
+}
+
+fn advance(edit rows: csv.Reader) -> Bool fails Mistake {
+  rows.next() catch problem {
+    fail Mistake { line: problem.line, message: "A quotation mark is out of place." }
   }
 }
 
@@ -44,7 +51,6 @@ fn is_heading(cells: [Text]) -> Bool {
 
 fn add_row(edit chamber: Chamber, cells: [Text], line: Int) fails Mistake {
   (name, size, standing) = (cells[0], cells.get(1) else "", cells.get(2) else "")
-  if names.problem(chamber, name) is some(message) { fail Mistake { line, message } }
   if cells.size > 3 and cells[3..].any(cell => not cell.is_empty()) {
     fail Mistake { line, message: "Give only a name, the seats and a stance." }
   }

@@ -29,6 +29,8 @@ test "a mistake is reported with its line" {
   bad = each(
     "Blue,many",
     "Blue,0",
+    `Bl"ue,3`,
+    "{"x".repeat(61)},3",
     "Blue,2.5",
     "Blue,3,maybe",
     "red,3",

@@ -1,7 +1,7 @@
 // The form that adds a bloc, or corrects one.
 import unicode
-import ../names
 import ../forms
+import ../names
 import ../rules/chamber { Bloc, Seats, Stance }
 import ../session
 import ./form_parts { FormDialog, StanceField, explain }
@@ -13,7 +13,7 @@ pub view BlocForm(existing: Bloc?) {
   var problem: Text? = none
 
   fn save() {
-    @problem = names.problem(session.current, @name, owner: existing?.id)
+    @problem = names.taken(session.current, except: existing?.id).problem(@name)
     if @problem is not none { return }
     size = @seats else {
       @problem = "Say how many seats the bloc has."

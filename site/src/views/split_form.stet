@@ -13,13 +13,13 @@ table likely_stance(breakaway: Breakaway, from: Stance) -> Stance {
 }
 
 pub view SplitForm(bloc: Bloc, breakaway: Breakaway) {
-  var name = names.unused(session.current, "{bloc.name} {breakaway.name}")
+  var name = names.taken(session.current).unused("{bloc.name} {breakaway.name}")
   var seats: Seats? = 1
   var stance = likely_stance(breakaway, bloc.stance)
   var problem: Text? = none
 
   fn split() {
-    @problem = names.problem(session.current, @name)
+    @problem = names.taken(session.current).problem(@name)
     if @problem is not none { return }
     size = @seats else {
       @problem = "Say how many members split off."
