@@ -93,9 +93,20 @@ fn Chamber.position(self, id: Int) -> Size {
   @blocs.find_where(bloc => bloc.id == id) else fail Refusal.no_such_bloc
 }
 
+spec fn Chamber.has(self, id: Int) -> Bool { @blocs.any(bloc => bloc.id == id) }
+
+// Whether nothing but the blocs can differ, and no id that was used can be given out again.
+spec fn Chamber.follows(self, was: Chamber) -> Bool {
+  @name == was.name and @motion == was.motion and @rules == was.rules and @next_id >= was.next_id
+}
+
 pub fn Chamber.add(edit self, name: Str, seats: Seats, stance: Stance) {
   claim succeeds == (old @seats() + seats <= max_seats)
   claim if fails { identical(self, old self) } else { @seats() == old @seats() + seats }
+  claim @follows(old self)
+  claim if succeeds {
+    @blocs == old @blocs + [Bloc { id: old @next_id, name, seats, stance }]
+  }
 
   if @seats() + seats > max_seats { fail Refusal.too_many_seats }
   @blocs.push(Bloc { id: @next_id, name, seats, stance })
@@ -103,18 +114,59 @@ pub fn Chamber.add(edit self, name: Str, seats: Seats, stance: Stance) {
 }
 
 pub fn Chamber.revise(edit self, id: Int, name: Str, seats: Seats, stance: Stance) {
+  claim succeeds == any was in old @blocs {
+    was.id == id and old @seats() - was.seats + seats <= max_seats
+  }
+
   claim if fails { identical(self, old self) }
+  claim @follows(old self) and @blocs.size == old @blocs.size
+  claim if succeeds {
+    every at, was in old @blocs {
+      @blocs[at] == if was.id == id { Bloc { ..was, name, seats, stance } } else { was }
+    }
+  }
 
   at = @position(id)
   if @seats() - @blocs[at].seats + seats > max_seats { fail Refusal.too_many_seats }
   @blocs[at] = Bloc { ..@blocs[at], name, seats, stance }
 }
 
-pub fn Chamber.remove(edit self, id: Int) { _ = @blocs.remove(@position(id)) }
+pub fn Chamber.remove(edit self, id: Int) {
+  claim succeeds == old @has(id)
+  claim if fails { identical(self, old self) }
+  claim @follows(old self)
+  claim every at, was in old @blocs {
+    if was.id == id { @blocs == (old @blocs).without(at) }
+  }
+
+  _ = @blocs.remove(@position(id))
+}
 
 // Gives a bloc a stance, and puts it ahead of the bloc `before`, or else last.
 pub fn Chamber.move(edit self, id: Int, stance: Stance, before: Int? = none) {
   claim @seats() == old @seats()
+  claim succeeds == old @has(id)
+  claim if fails { identical(self, old self) }
+  claim @follows(old self)
+
+  // The bloc changes only in its stance, and the others stay as they were, in their order.
+  claim every from, was in old @blocs {
+    if was.id == id {
+      any to, now in @blocs {
+        now == Bloc { ..was, stance } and @blocs.without(to) == (old @blocs).without(from)
+      }
+    }
+  }
+
+  claim every to, now in @blocs {
+    if now.id == id {
+      if before is some(next) and next != id and old @has(next) {
+        to + 1 < @blocs.size and @blocs[to + 1].id == next
+      } else {
+        to + 1 == @blocs.size
+      }
+    }
+  }
 
   moved = @blocs.remove(@position(id))
   at = @blocs.find_where(bloc => bloc.id == before) else @blocs.size
@@ -127,12 +179,14 @@ pub fn Chamber.split(edit self, id: Int, name: Str, seats: Seats, stance: Stance
   claim @seats() == old @seats()
   claim succeeds == any bloc in old @blocs { bloc.id == id and seats < bloc.seats }
   claim if fails { identical(self, old self) }
+  claim @follows(old self)
+
+  // The new bloc knows where it came from. The old one loses those seats, and nothing else changes.
   claim if succeeds {
-    @blocs.last() is some(new)
-      and new.seats == seats
-      and new.stance == stance
+    @blocs.size == old @blocs.size + 1
+      and @blocs.last() == Bloc { id: old @next_id, name, seats, stance, split_from: id }
       and every at, was in old @blocs {
-        if was.id == id { @blocs[at].seats == was.seats - seats } else { @blocs[at] == was }
+        @blocs[at] == if was.id == id { Bloc { ..was, seats: was.seats - seats } } else { was }
       }
   }
 
@@ -147,20 +201,42 @@ pub fn Chamber.split(edit self, id: Int, name: Str, seats: Seats, stance: Stance
 pub fn Chamber.join(edit self, id: Int, into: Int) {
   // Joining never changes the number of seats.
   claim @seats() == old @seats()
-  claim succeeds
-    == (id != into
-      and old @blocs.any(bloc => bloc.id == id)
-      and old @blocs.any(bloc => bloc.id == into))
-  claim if fails {
-    identical(self, old self)
-  } else {
-    every bloc in @blocs { bloc.id != id }
-  }
-
+  claim succeeds == (id != into and old @has(id) and old @has(into))
+  claim if fails { identical(self, old self) } else { not @has(id) }
+  claim @follows(old self)
   claim every was in old @blocs { was.id == id or was.id == into or @blocs.has(was) }
+
+  // The bloc that's joined gains the seats, and keeps its name, stance, parent and place.
+  claim if succeeds {
+    every from, leaving in old @blocs {
+      if leaving.id == id {
+        @blocs.size == old @blocs.size - 1 and every at, was in (old @blocs).without(from) {
+          @blocs[at]
+            == if was.id == into { Bloc { ..was, seats: was.seats + leaving.seats } } else { was }
+        }
+      }
+    }
+  }
 
   if id == into { fail Refusal.same_bloc }
   (from, to) = (@position(id), @position(into))
   leaving = @blocs.remove(from)
   @blocs[if to > from { to - 1 } else { to }].seats += leaving.seats
+}
+
+// Splitting members off and letting them rejoin gives back the blocs that there were.
+pub fn rejoining_undoes_a_split(
+  chamber: Chamber,
+  id: Int,
+  name: Str,
+  seats: Seats,
+  stance: Stance,
+) -> Bool {
+  claim succeeds and result
+
+  var after = copy chamber
+  after.split(id, name, seats, stance) catch _ { return true }
+  rebels = after.blocs.last() else return false
+  after.join(rebels.id, rebels.split_from else return false)
+  after.blocs == chamber.blocs
 }

@@ -1,4 +1,4 @@
-import test_tabs { open_tab }
+import test_tabs { open_tab, role }
 import ../rules/voting { Rules }
 import ../steps { cards, chamber_of, choose, open_with, text_of, totals }
 
@@ -63,4 +63,22 @@ test "rebels from a bloc that's against start out for" {
   choose(tab, "Heritage", "Split off rebels…")
   tab.click("Split")
   expect totals(tab) == "62 9 21 7 56 2 3"
+}
+
+test "rebels who have split again, moved and been joined can still rejoin" {
+  tab = open_tab("/")
+  choose(tab, "Greens", "Split off rebels…")
+  tab.type("Members", "5")
+  tab.type("Name", "Deep Greens")
+  tab.click("Split")
+  choose(tab, "Deep Greens", "Split off abstainers…")
+  tab.click("Split")
+  choose(tab, "Deep Greens", "Move to")
+  tab.click(role(:menuitemradio, "Absent"))
+  choose(tab, "Deep Greens abstainers", "Rejoin Deep Greens")
+  expect cards(tab, :absent) == ["On leave 3", "Deep Greens 5"]
+
+  choose(tab, "Deep Greens", "Rejoin Greens")
+  expect cards(tab, :firmly_for) == ["Labour Union 50", "Greens 11"]
+  expect totals(tab) == "61 9 21 7 57 2 3"
 }
