@@ -28,14 +28,96 @@ pub type Chamber {
   pub readonly blocs: List<Bloc> = [],
   next_id: Int = 0,
 }
-  claim @blocs.sum(bloc => bloc.seats) <= max_seats, "has more than 10,000 seats"
-  claim every bloc in @blocs { bloc.id < @next_id }
-  // allow(slow-guard): every bloc has a seat, so the first claim keeps the list short.
-  claim every later in 0..@blocs.size {
-    every earlier in 0..later { @blocs[earlier].id != @blocs[later].id }
-  }
+  claim @blocs.sum(bloc => bloc.seats) <= max_seats
+  claim @blocs.all_distinct(bloc => bloc.id)
+  claim every bloc in @blocs { bloc.has_ids_below(@next_id) }
+
+// No bloc is offered a way to rejoin itself, or a stranger that's given its parent's id later.
+fn Bloc.has_ids_below(self, next_id: Int) -> Bool {
+  claim result
+    == (@id < next_id and if @split_from is some(parent) { parent != @id and parent < next_id })
+
+  parent = @split_from else return @id < next_id
+  @id < next_id and parent < next_id and parent != @id
+}
+
+// A chamber as it's kept in a file or in the browser, where anyone may have edited it.
+pub data Written {
+  name: Text,
+  motion: Text,
+  rules: Rules,
+  blocs: List<Bloc> = [],
+  next_id: Int = 0,
+}
+
+// Nobody makes this many blocs by hand, and it leaves room for billions more.
+const max_read_id = 1_000_000_000
 
 pub Chamber is Json
+
+pub Chamber is StandIn {
+  fn stand_in(self) -> Written {
+    Written { name: @name, motion: @motion, rules: @rules, blocs: @blocs, next_id: @next_id }
+  }
+
+  fn from_stand_in(take written: Written) -> Chamber? { read(written) }
+}
+
+// Ids that make no sense, or are running out, are given out afresh. To refuse them would lose a
+// chamber that an earlier version of the page opened and kept.
+fn read(written: Written) -> Chamber? {
+  claim (result is not none)
+    == (written.blocs.sum(bloc => bloc.seats) <= max_seats
+      and written.blocs.all_distinct(bloc => bloc.id))
+  claim if result is some(chamber) {
+    chamber.next_id <= max_read_id
+      and (chamber.name, chamber.motion, chamber.rules)
+        == (written.name, written.motion, written.rules)
+      and have_same_votes(chamber.blocs, written.blocs)
+  }
+
+  // A chamber that the page made is read just as it was written.
+  claim every chamber: Chamber {
+    if chamber.next_id <= max_read_id and chamber.stand_in() == written { result == chamber }
+  }
+
+  Written { name, motion, rules, blocs, next_id } = written
+  if blocs.sum(bloc => bloc.seats) > max_seats { return none }
+  if Map.of(blocs, bloc => (bloc.id, true)).size < blocs.size { return none }
+  if next_id <= max_read_id and blocs.all(bloc => bloc.has_ids_below(next_id)) {
+    return Chamber { name, motion, rules, blocs, next_id }
+  }
+
+  Chamber { name, motion, rules, blocs: renumbered(blocs), next_id: blocs.size }
+}
+
+spec fn have_same_votes(a: [Bloc], b: [Bloc]) -> Bool {
+  a.size == b.size
+    and every at, bloc in a { bloc.seats == b[at].seats and bloc.stance == b[at].stance }
+}
+
+// The same blocs, each with its position for its id.
+fn renumbered(blocs: [Bloc]) -> List<Bloc> {
+  proved require blocs.all_distinct(bloc => bloc.id)
+  claim result.size == blocs.size
+  claim every at, now in result {
+    now == Bloc { ..blocs[at], id: at, split_from: now.split_from }
+      and now.has_ids_below(blocs.size)
+  }
+
+  // Each can still rejoin the bloc that it split from, and no other.
+  claim every at, now in result {
+    every parent_at, parent in blocs {
+      (now.split_from == parent_at) == (blocs[at].split_from == parent.id and parent_at != at)
+    }
+  }
+
+  List.filled_by(blocs.size, at => {
+    bloc = blocs[at]
+    split_from = blocs.find_where(other => other.id == bloc.split_from and other.id != bloc.id)
+    Bloc { ..bloc, id: at, split_from }
+  })
+}
 
 pub fn Chamber.new(name: Str, motion: Str = "", rules: Rules = Rules {}) -> Chamber {
   Chamber { name, motion, rules }

@@ -1,7 +1,7 @@
 import json
 import test_tabs { BrowserTab, css, open_tab, role }
 import ../samples { Sample }
-import ../steps { cards, text_of, totals }
+import ../steps { cards, choose, text_of, totals }
 
 with test_tabs
 
@@ -78,4 +78,20 @@ test "a file that isn't a chamber leaves the board alone" {
   open_file(tab, "photo.txt", [0xff, 0xd8])
   expect tab.is_visible("photo.txt isn't UTF-8 text.")
   expect totals(tab) == "61 9 21 7 57 2 3" and tab.is_disabled("Undo")
+}
+
+test "a file whose bloc is split from itself, and whose ids have run out, can still be worked on" {
+  tab = open_tab("/")
+  open_file(tab, "edited.json", concat([
+    `{"name":"Diet","motion":"","rules":{},"next_id":9223372036854775807,"blocs":[`,
+    `{"id":7,"name":"Hats","seats":30,"stance":"firmly_for","split_from":7}]}`,
+  ]))
+  tab.click("Options for Hats")
+  expect not tab.is_visible("Rejoin Hats")
+  tab.click("Split off rebels…")
+  tab.click("Split")
+  tab.reload()
+  expect totals(tab) == "29 0 0 0 1 0 0"
+  choose(tab, "Hats rebels", "Rejoin Hats")
+  expect cards(tab, :firmly_for) == ["Hats 30"]
 }
