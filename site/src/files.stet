@@ -3,7 +3,7 @@ import browser
 import json
 import widgets/toasts
 import ./forms
-import ./rules/chamber { Chamber }
+import ./rules/chamber { Written, read }
 import ./session
 
 // The largest chamber that can be saved is smaller than this.
@@ -22,9 +22,16 @@ pub action open(file: File) {
   if Files.size(file) > max_bytes { return refuse(file, "is too large to be a chamber") }
   text = await Files.read_text(file) else return refuse(file, "isn't UTF-8 text")
   if not text.trim().starts_with("\{") { return forms.open(:new_chamber(text)) }
-  chamber =
-    json.try_decode<Chamber>(text) else return refuse(file, "isn't a chamber that this page saved")
-  session.replace_with(chamber)
+  unknown = "isn't a chamber that this page saved"
+  written = json.try_decode<Written>(text) else return refuse(file, unknown)
+  opened = read(written) else return refuse(file, unknown)
+  session.replace_with(opened)
+  if opened.blocs.map(bloc => bloc.name) != written.blocs.map(bloc => bloc.name) {
+    toasts.show(
+      "Blocs whose names were blank, too long or repeated have been renamed.",
+      kind: :warning,
+    )
+  }
 }
 
 fn refuse(file: File, reason: Str) { toasts.show("{Files.name(file)} {reason}.", kind: :error) }

@@ -2,8 +2,8 @@
 // name, then the seats and the stance. A name alone is one undecided member.
 import csv
 import unicode
-import ./names
 import ./rules/chamber { Chamber, Seats, Stance }
+import ./rules/names
 import ./rules/voting { max_seats }
 
 // Every bloc is drawn as a card, and the board is slow with many more than this.
@@ -26,8 +26,10 @@ table stance_called(word: Str) -> Stance? {
 pub fn read_into(edit chamber: Chamber, text: Str) fails Mistake {
   separator: csv.Separator = if text.has('\t') { '\t' } else { csv.guess_separator(text) }
   var rows = csv.reader(csv.repair(text, separator), separator)
-  var taken = names.taken(chamber)
+  var taken = chamber.taken_names()
   while advance(edit rows) {
+    invariant every bloc in chamber.blocs { taken.has_key(names.key_of(bloc.name)) }
+
     cells = rows.row.map(cell => Text(unicode.trim(cell)))
     if cells.all(cell => cell.is_empty()) or (chamber.blocs.is_empty() and is_heading(cells)) {
       continue
@@ -50,6 +52,8 @@ fn is_heading(cells: [Text]) -> Bool {
 }
 
 fn add_row(edit chamber: Chamber, cells: [Text], line: Int) fails Mistake {
+  proved require cells.size > 0 and chamber.allows_name(cells[0], except: none)
+
   (name, size, standing) = (cells[0], cells.get(1) else "", cells.get(2) else "")
   if cells.size > 3 and cells[3..].any(cell => not cell.is_empty()) {
     fail Mistake { line, message: "Give only a name, the seats and a stance." }
@@ -69,7 +73,7 @@ fn add_row(edit chamber: Chamber, cells: [Text], line: Int) fails Mistake {
     fail Mistake { line, message: "A list can have at most {max_blocs.with_commas()} blocs." }
   }
 
-  chamber.add(name, seats, stance) catch _ {
+  chamber.add_with_checked_name(name, seats, stance) catch _ {
     fail Mistake { line, message: "That makes more than {max_seats.with_commas()} seats." }
   }
 }

@@ -77,7 +77,7 @@ fn council() -> Chamber {
 
 fn filled(take chamber: Chamber, blocs: [(Str, Seats, Stance)]) -> Chamber {
   for (name, seats, stance) in blocs {
-    chamber.add(name, seats, stance) catch _ { panic("a sample has too many seats") }
+    chamber.add(name, seats, stance) catch _ { panic("a sample has too many seats, or a bad name") }
   }
 
   chamber

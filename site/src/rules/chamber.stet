@@ -1,5 +1,6 @@
 // A chamber's blocs, where each of them stands, and the ways in which they can change.
 import json { Json }
+import ./names { Taken }
 import ./outlook { Count }
 import ./voting { Division, Members, Rules, max_seats }
 
@@ -19,7 +20,7 @@ pub type Seats = Int where 1 <= it <= max_seats, "Enter a whole number from 1 to
 
 pub data Bloc { key id: Int, name: Text, seats: Seats, stance: Stance, split_from: Int? = none }
 
-pub type Refusal = no_such_bloc | too_many_seats | nobody_left | same_bloc
+pub type Refusal = no_such_bloc | too_many_seats | nobody_left | same_bloc | bad_name(problem: Text)
 
 pub type Chamber {
   pub name: Text,
@@ -31,6 +32,12 @@ pub type Chamber {
   claim @blocs.sum(bloc => bloc.seats) <= max_seats
   claim @blocs.all_distinct(bloc => bloc.id)
   claim every bloc in @blocs { bloc.has_ids_below(@next_id) }
+  claim have_good_names(@blocs)
+
+// Blocs have different names, of up to 60 characters, that aren't blank.
+spec fn have_good_names(blocs: [Bloc]) -> Bool {
+  blocs.all(bloc => names.is_fit(bloc.name)) and blocs.all_distinct(bloc => names.key_of(bloc.name))
+}
 
 // No bloc is offered a way to rejoin itself, or a stranger that's given its parent's id later.
 fn Bloc.has_ids_below(self, next_id: Int) -> Bool {
@@ -53,6 +60,7 @@ pub data Written {
 // Nobody makes this many blocs by hand, and it leaves room for billions more.
 const max_read_id = 1_000_000_000
 
+pub Written is Json
 pub Chamber is Json
 
 pub Chamber is StandIn {
@@ -63,9 +71,9 @@ pub Chamber is StandIn {
   fn from_stand_in(take written: Written) -> Chamber? { read(written) }
 }
 
-// Ids that make no sense, or are running out, are given out afresh. To refuse them would lose a
-// chamber that an earlier version of the page opened and kept.
-fn read(written: Written) -> Chamber? {
+// Names that break the rule are mended, and ids that make no sense or are running out are given out
+// afresh. To refuse them would lose a chamber that an earlier version of the page opened and kept.
+pub fn read(written: Written) -> Chamber? {
   claim (result is not none)
     == (written.blocs.sum(bloc => bloc.seats) <= max_seats
       and written.blocs.all_distinct(bloc => bloc.id))
@@ -81,9 +89,10 @@ fn read(written: Written) -> Chamber? {
     if chamber.next_id <= max_read_id and chamber.stand_in() == written { result == chamber }
   }
 
-  Written { name, motion, rules, blocs, next_id } = written
-  if blocs.sum(bloc => bloc.seats) > max_seats { return none }
-  if Map.of(blocs, bloc => (bloc.id, true)).size < blocs.size { return none }
+  if written.blocs.sum(bloc => bloc.seats) > max_seats { return none }
+  if Map.of(written.blocs, bloc => (bloc.id, true)).size < written.blocs.size { return none }
+  Written { name, motion, rules, next_id, .. } = written
+  blocs = with_names_mended(written.blocs)
   if next_id <= max_read_id and blocs.all(bloc => bloc.has_ids_below(next_id)) {
     return Chamber { name, motion, rules, blocs, next_id }
   }
@@ -94,6 +103,31 @@ fn read(written: Written) -> Chamber? {
 spec fn have_same_votes(a: [Bloc], b: [Bloc]) -> Bool {
   a.size == b.size
     and every at, bloc in a { bloc.seats == b[at].seats and bloc.stance == b[at].stance }
+}
+
+fn with_names_mended(blocs: [Bloc]) -> List<Bloc> {
+  claim result.size == blocs.size
+  claim every at, now in result { now == Bloc { ..blocs[at], name: now.name } }
+  claim have_good_names(result)
+  claim if have_good_names(blocs) { result == blocs }
+
+  var mended = List<Bloc>(), taken = Taken()
+  for at, bloc in blocs {
+    invariant mended.size == at and have_good_names(mended)
+    invariant every done, now in mended { now == Bloc { ..blocs[done], name: now.name } }
+    invariant every key: Text {
+      taken.has_key(key) == mended.any(now => names.key_of(now.name) == key)
+    }
+
+    invariant if have_good_names(blocs) { mended == blocs[..at] }
+
+    // To count from 2 each time would take minutes if thousands had the same name.
+    name = taken.unused(bloc.name, first_number: at + 1)
+    taken.add(name)
+    mended.push(Bloc { ..bloc, name })
+  }
+
+  mended
 }
 
 // The same blocs, each with its position for its id.
@@ -175,6 +209,33 @@ fn Chamber.position(self, id: Int) -> Size {
   @blocs.find_where(bloc => bloc.id == id) else fail Refusal.no_such_bloc
 }
 
+// `except` is the id of a bloc that's being renamed, and so may keep its own name.
+pub fn Chamber.taken_names(self, except: Int? = none) -> Taken {
+  claim every key: Text {
+    result.has_key(key)
+      == any bloc in @blocs { bloc.id != except and names.key_of(bloc.name) == key }
+  }
+
+  var taken = Taken()
+  for bloc in @blocs {
+    if bloc.id != except { taken.add(bloc.name) }
+  }
+
+  taken
+}
+
+pub spec fn Chamber.allows_name(self, name: Str, except: Int?) -> Bool {
+  names.is_fit(name) and every bloc in @blocs {
+    bloc.id == except or names.key_of(bloc.name) != names.key_of(name)
+  }
+}
+
+fn Chamber.check_name(self, name: Str, except: Int? = none) {
+  claim succeeds == @allows_name(name, except: except)
+
+  if @taken_names(except: except).problem(name) is some(problem) { fail Refusal.bad_name(problem) }
+}
+
 spec fn Chamber.has(self, id: Int) -> Bool { @blocs.any(bloc => bloc.id == id) }
 
 // Whether nothing but the blocs can differ, and no id that was used can be given out again.
@@ -183,8 +244,22 @@ spec fn Chamber.follows(self, was: Chamber) -> Bool {
 }
 
 pub fn Chamber.add(edit self, name: Str, seats: Seats, stance: Stance) {
-  claim succeeds == (old @seats() + seats <= max_seats)
+  claim succeeds == (old @allows_name(name, except: none) and old @seats() + seats <= max_seats)
   claim if fails { identical(self, old self) } else { @seats() == old @seats() + seats }
+  claim @follows(old self)
+  claim if succeeds {
+    @blocs == old @blocs + [Bloc { id: old @next_id, name, seats, stance }]
+  }
+
+  @check_name(name)
+  @add_with_checked_name(name, seats, stance)
+}
+
+// This is for a long list, where going through the names afresh for each bloc would be slow.
+pub fn Chamber.add_with_checked_name(edit self, name: Str, seats: Seats, stance: Stance) {
+  proved require @allows_name(name, except: none)
+  claim succeeds == (old @seats() + seats <= max_seats)
+  claim if fails { identical(self, old self) }
   claim @follows(old self)
   claim if succeeds {
     @blocs == old @blocs + [Bloc { id: old @next_id, name, seats, stance }]
@@ -196,9 +271,10 @@ pub fn Chamber.add(edit self, name: Str, seats: Seats, stance: Stance) {
 }
 
 pub fn Chamber.revise(edit self, id: Int, name: Str, seats: Seats, stance: Stance) {
-  claim succeeds == any was in old @blocs {
-    was.id == id and old @seats() - was.seats + seats <= max_seats
-  }
+  claim succeeds
+    == (old @allows_name(name, except: id) and any was in old @blocs {
+      was.id == id and old @seats() - was.seats + seats <= max_seats
+    })
 
   claim if fails { identical(self, old self) }
   claim @follows(old self) and @blocs.size == old @blocs.size
@@ -209,6 +285,7 @@ pub fn Chamber.revise(edit self, id: Int, name: Str, seats: Seats, stance: Stanc
   }
 
   at = @position(id)
+  @check_name(name, except: id)
   if @seats() - @blocs[at].seats + seats > max_seats { fail Refusal.too_many_seats }
   @blocs[at] = Bloc { ..@blocs[at], name, seats, stance }
 }
@@ -259,7 +336,9 @@ pub fn Chamber.move(edit self, id: Int, stance: Stance, before: Int? = none) {
 pub fn Chamber.split(edit self, id: Int, name: Str, seats: Seats, stance: Stance) {
   // Splitting never changes the number of seats.
   claim @seats() == old @seats()
-  claim succeeds == any bloc in old @blocs { bloc.id == id and seats < bloc.seats }
+  claim succeeds
+    == (old @allows_name(name, except: none)
+      and any bloc in old @blocs { bloc.id == id and seats < bloc.seats })
   claim if fails { identical(self, old self) }
   claim @follows(old self)
 
@@ -273,6 +352,7 @@ pub fn Chamber.split(edit self, id: Int, name: Str, seats: Seats, stance: Stance
   }
 
   at = @position(id)
+  @check_name(name)
   if seats >= @blocs[at].seats { fail Refusal.nobody_left }
   @blocs[at].seats -= seats
   @blocs.push(Bloc { id: @next_id, name, seats, stance, split_from: id })

@@ -100,3 +100,20 @@ test "a saved chamber whose ids have run out can be split, and saved again" {
   expect listing(again) == listing(chamber) and again.seats() == 41
   expect parents(again) == ["", "", "Red", "Red", "Red"]
 }
+
+test "no change can give a bloc a blank, long or repeated name" {
+  var chamber = three_parties()
+  name = each(" ", "x".repeat(61), "BLUE")
+  expect chamber.add(name, 1, :absent) fails Refusal.bad_name(_)
+  expect chamber.split(0, name, 1, :absent) fails Refusal.bad_name(_)
+  expect chamber.revise(0, name, 1, :absent) fails Refusal.bad_name(_)
+  expect chamber == three_parties()
+  chamber.revise(1, "BLUE", 35, :absent)
+  expect chamber.blocs[1].name == "BLUE"
+}
+
+test "the largest chamber can be read when all of its blocs have one name" {
+  blocs = List.filled_by(10_000, id => Bloc { id, name: "A", seats: 1, stance: :undecided })
+  written = Written { name: "", motion: "", rules: Rules {}, blocs, next_id: 10_000 }
+  expect read(written)?.blocs.last()?.name == "A (10000)"
+}

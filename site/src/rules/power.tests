@@ -5,7 +5,7 @@ fn chamber_of(rules: Rules, ayes: Seats, noes: Seats, undecided: [Int]) -> Chamb
   var chamber = Chamber("Senate", rules: rules)
   chamber.add("Ayes", ayes, :firmly_for)
   chamber.add("Noes", noes, :firmly_against)
-  for seats in undecided { chamber.add("Bloc of {seats}", seats, :undecided) }
+  for at, seats in undecided { chamber.add("Bloc {at}", seats, :undecided) }
   chamber
 }
 
@@ -21,7 +21,7 @@ test "the counts are Banzhaf's for the first Council of the EEC" {
     tie: :carries,
   })
 
-  for votes in [4, 4, 4, 2, 2, 1] { council.add("State", votes, :undecided) }
+  for at, votes in [4, 4, 4, 2, 2, 1] { council.add("State {at}", votes, :undecided) }
   expect counts(council, :for_or_against) == ["10/32", "10/32", "10/32", "6/32", "6/32", "0/32"]
 }
 

@@ -1,7 +1,6 @@
 // The form that adds a bloc, or corrects one.
 import unicode
 import ../forms
-import ../names
 import ../rules/chamber { Bloc, Seats, Stance }
 import ../session
 import ./form_parts { FormDialog, StanceField, explain }
@@ -13,7 +12,7 @@ pub view BlocForm(existing: Bloc?) {
   var problem: Text? = none
 
   fn save() {
-    @problem = names.taken(session.current, except: existing?.id).problem(@name)
+    @problem = session.current.taken_names(except: existing?.id).problem(unicode.trim(@name))
     if @problem is not none { return }
     size = @seats else {
       @problem = "Say how many seats the bloc has."

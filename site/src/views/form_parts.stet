@@ -41,5 +41,6 @@ pub fn explain(refusal: Refusal) -> Text {
     :too_many_seats => "A chamber can have at most {max_seats.with_commas()} seats."
     :nobody_left => "At least one member has to stay in the bloc."
     :same_bloc => "A bloc can't join itself."
+    :bad_name(problem) => problem
   }
 }

@@ -1,7 +1,6 @@
 // The form that splits some members off from their bloc.
 import unicode
 import ../forms { Breakaway }
-import ../names
 import ../rules/chamber { Bloc, Seats, Stance }
 import ../session
 import ./form_parts { FormDialog, StanceField, explain }
@@ -13,14 +12,12 @@ table likely_stance(breakaway: Breakaway, from: Stance) -> Stance {
 }
 
 pub view SplitForm(bloc: Bloc, breakaway: Breakaway) {
-  var name = names.taken(session.current).unused("{bloc.name} {breakaway.name}")
+  var name = session.current.taken_names().unused("{bloc.name} {breakaway.name}")
   var seats: Seats? = 1
   var stance = likely_stance(breakaway, bloc.stance)
   var problem: Text? = none
 
   fn split() {
-    @problem = names.taken(session.current).problem(@name)
-    if @problem is not none { return }
     size = @seats else {
       @problem = "Say how many members split off."
       return

@@ -82,3 +82,21 @@ test "rebels who have split again, moved and been joined can still rejoin" {
   expect cards(tab, :firmly_for) == ["Labour Union 50", "Greens 11"]
   expect totals(tab) == "61 9 21 7 57 2 3"
 }
+
+test "rebels need a name of their own" {
+  tab = open_tab("/")
+  choose(tab, "Greens", "Split off rebels…")
+  tab.type("Name", " greens ")
+  tab.click("Split")
+  expect text_of(tab, "dialog [role=alert]") == "There's already a bloc called Greens."
+  expect totals(tab) == "61 9 21 7 57 2 3"
+}
+
+test "the name that's offered for rebels is never too long to use" {
+  var chamber = chamber_of(Rules {}, 1, 2, [])
+  chamber.add("x".repeat(58), 5, :absent)
+  tab = open_with(chamber)
+  choose(tab, "x".repeat(58), "Split off rebels…")
+  tab.click("Split")
+  expect totals(tab) == "2 0 0 0 2 0 4"
+}

@@ -95,3 +95,30 @@ test "a file whose bloc is split from itself, and whose ids have run out, can st
   choose(tab, "Hats rebels", "Rejoin Hats")
   expect cards(tab, :firmly_for) == ["Hats 30"]
 }
+
+fn with_bad_names() -> Text {
+  var blocs = List<Text>()
+  for id, name in ["A", "a", "", "x".repeat(80)] {
+    blocs.push(json.fill(`{"id":?,"name":?,"seats":?,"stance":"absent"}`, id, name, id + 1))
+  }
+
+  `{"name":"Diet","motion":"","rules":{},"next_id":4,"blocs":[` + blocs.join(",") + "]}"
+}
+
+const renamed = "Blocs whose names were blank, too long or repeated have been renamed."
+
+test "a file's repeated, blank and long names are mended, and the page says so" {
+  tab = open_tab("/")
+  open_file(tab, "senate.json", json.encode(Sample.senate.chamber()))
+  expect not tab.is_visible(renamed)
+  open_file(tab, "edited.json", with_bad_names())
+  expect cards(tab, :absent) == ["A 1", "a (2) 2", "Unnamed 3", "{"x".repeat(59)}… 4"]
+  expect tab.is_visible(renamed)
+}
+
+test "a chamber that was kept in the browser with such names isn't lost" {
+  tab = open_tab("/")
+  tab.store(:local, "chamber", with_bad_names())
+  tab.reload()
+  expect cards(tab, :absent) == ["A 1", "a (2) 2", "Unnamed 3", "{"x".repeat(59)}… 4"]
+}
