@@ -166,10 +166,16 @@ pub fn Chamber.blocs_that_are(self, stance: Stance) -> List<Bloc> {
 }
 
 pub fn Chamber.uncommitted_blocs(self) -> List<Bloc> {
+  claim result == @blocs.filter(bloc => bloc.stance is :leaning_for | :undecided | :leaning_against)
+
   @blocs.filter(bloc => bloc.stance.is_uncommitted)
 }
 
 pub fn Chamber.seats_that_are(self, stance: Stance) -> Members {
+  // A column's total is that of the cards in it.
+  claim result == @blocs.filter(bloc => bloc.stance == stance).sum(bloc => bloc.seats)
+  claim result == @blocs_that_are(stance).sum(bloc => bloc.seats)
+
   @blocs.sum(bloc => if bloc.stance == stance { bloc.seats } else { 0 })
 }
 
@@ -182,6 +188,9 @@ pub fn Chamber.count(self) -> Count {
 
   // Everyone else is uncommitted, so every seat is counted once.
   claim result.firm.seats() + result.uncommitted == @seats()
+
+  // The members that the verdict allows for are the very blocs that the tables work from.
+  claim result.uncommitted == @uncommitted_blocs().sum(bloc => bloc.seats)
 
   var firm = Division {}, uncommitted: Members = 0
   for bloc in @blocs {
@@ -199,6 +208,11 @@ pub fn Chamber.count(self) -> Count {
 
 // The vote if those who lean go that way, and the undecided abstain.
 pub fn Chamber.if_leanings_hold(self) -> Division {
+  claim result.ayes == @seats_that_are(:firmly_for) + @seats_that_are(:leaning_for)
+  claim result.noes == @seats_that_are(:firmly_against) + @seats_that_are(:leaning_against)
+  claim result.abstaining == @seats_that_are(:abstaining) + @seats_that_are(:undecided)
+  claim result.absent == @seats_that_are(:absent)
+
   @count()
     .after(@seats_that_are(:leaning_for), :aye)
     .after(@seats_that_are(:leaning_against), :no)

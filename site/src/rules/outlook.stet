@@ -41,6 +41,9 @@ pub fn Count.after(self, members: Members, choice: Choice) -> Count {
 
 pub fn Count.if_all(self, choice: Choice) -> Division {
   claim can_end_as(self, result)
+  claim result.ayes == @firm.ayes + if choice == :aye { @uncommitted } else { 0 }
+  claim result.noes == @firm.noes + if choice == :no { @uncommitted } else { 0 }
+  claim result.absent == @firm.absent + if choice == :stay_away { @uncommitted } else { 0 }
 
   @after(@uncommitted, choice).firm
 }
@@ -117,6 +120,8 @@ pub table Goal | choice: Choice {
   pass         | :aye
   block        | :no
 }
+
+claim Goal.pass.choice == :aye and Goal.block.choice == :no
 
 // Whether the goal is reached, whatever the members who are still uncommitted do.
 pub fn is_secured(rules: Rules, count: Count, goal: Goal) -> Bool {

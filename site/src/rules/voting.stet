@@ -44,6 +44,10 @@ pub table Outcome | rank: Int {
   no_quorum       | 0
 }
 
+// The claims on best and worst cases go by rank, so it has to put the outcomes in this order.
+claim Outcome.passes.rank > Outcome.tied.rank > 0
+claim Outcome.defeated.rank == 0 and Outcome.no_quorum.rank == 0
+
 pub fn Division.seats(self) -> Int { @ayes + @noes + @abstaining + @absent }
 
 // The members who count toward the quorum.
@@ -71,7 +75,31 @@ pub fn Rules.margin(self, division: Division) -> Int {
   division.ayes * @share.denominator - @base_of(division) * @share.numerator
 }
 
+// The rules as README.md gives them. This calls none of the code above, so that a slip there can't
+// change both sides of a claim, and its numbers have no limit.
+pub spec fn Rules.ruling(self, ayes: Int, noes: Int, abstaining: Int, absent: Int) -> Outcome {
+  opaque
+
+  (voting, present) = (ayes + noes, ayes + noes + abstaining)
+  if present < @quorum or (voting < @quorum and not @abstainers_make_quorum) { return :no_quorum }
+  base = match @base {
+    :votes_cast => voting
+    :members_present => present
+    :all_seats => present + absent
+  }
+
+  if ayes == 0 or ayes * @share.denominator < base * @share.numerator { return :defeated }
+  if ayes * @share.denominator > base * @share.numerator { return :passes }
+  match @tie {
+    :carries | :chair_for => :passes
+    :falls | :chair_against => :defeated
+    :chair_undeclared => :tied
+  }
+}
+
 pub fn Rules.decide(self, division: Division) -> Outcome {
+  claim result == @ruling(division.ayes, division.noes, division.abstaining, division.absent)
+
   spec reached = division.ayes * @share.denominator
   spec required = @base_of(division) * @share.numerator
   claim (result == :no_quorum) == (@attendance(division) < @quorum)

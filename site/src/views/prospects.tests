@@ -90,3 +90,14 @@ test "abstainers are left out of a quorum of those voting" {
   expect text_of(open_with(chamber), ".quorum")
     == "Quorum out of reach. At most 12 can be voting, of 13 required."
 }
+
+// Ten are sure to vote and 14 can, so it takes three who don't to leave 11.
+test "a quorum of those voting is at risk from abstainers too" {
+  var chamber = chamber_of(Rules { quorum: 12, abstainers_make_quorum: false }, 8, 2, [4])
+  chamber.add("Neutrals", 5, :abstaining)
+  tab = open_with(chamber)
+  expect text_of(tab, ".quorum")
+    == "Quorum at risk. Only 10 of the 12 required can be relied on. 3 members could break it by not voting."
+  expect text_of(tab, ".figures")
+    == "8 to pass, 14 voting | 6 to pass, 10 voting | 6 to pass, 10 voting"
+}
