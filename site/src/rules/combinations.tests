@@ -1,5 +1,5 @@
 import ./chamber { Seats }
-import ./voting { Base, TieRule }
+import ./drawn { Drawn }
 
 // The undecided blocs are called A, B, C and so on.
 fn chamber_of(rules: Rules, ayes: Seats, noes: Seats, undecided: [Int]) -> Chamber {
@@ -36,8 +36,6 @@ test "twelve blocs are tried, and no more" {
   expect smallest(chamber_of(Rules {}, 5, 5, List.filled(13, 1)), :pass) is none
 }
 
-type Few = Int where 1 <= it <= 9
-
 // Whether the goal is secured once the blocs whose bits are set have been moved on the board.
 fn secures(chamber: Chamber, goal: Goal, bits: Int) -> Bool {
   var moved = copy chamber
@@ -50,25 +48,34 @@ fn secures(chamber: Chamber, goal: Goal, bits: Int) -> Bool {
   is_secured(moved.rules, moved.count(), goal)
 }
 
-test "every smallest combination is listed, and only once" (
-  ayes: Few,
-  noes: Few,
-  sizes: [Few; 4],
-  least: Few,
-  base: Base,
-  tie: TieRule,
-  goal: Goal,
-) {
-  rules = Rules { base, tie, quorum: least * 3 }
-  chamber = chamber_of(rules, ayes, noes, sizes.map(size => Int(size)))
-  var expected = List<Text>()
-  for bits in 0..16 {
-    members = [0, 1, 2, 3].filter(at => ((bits >> at) & 1) == 1)
-    has_spare = members.any(at => secures(chamber, goal, bits - (1 << at)))
-    if secures(chamber, goal, bits) and not has_spare {
-      expected.push(members.map(at => Text("ABCD"[at..at + 1])).join(""))
-    }
+// The smallest combinations, found by moving every set of uncommitted blocs on the board.
+fn names_by_trying(chamber: Chamber, goal: Goal) -> List<Text> {
+  blocs = chamber.uncommitted_blocs()
+  secured = List.filled_by(1 << blocs.size, bits => secures(chamber, goal, bits))
+  var found = List<Text>()
+  for bits in 0..secured.size {
+    members = List.filled_by(blocs.size, at => at).filter(at => ((bits >> at) & 1) == 1)
+    has_spare = members.any(at => secured[bits - (1 << at)])
+    if secured[bits] and not has_spare { found.push(members.map(at => blocs[at].name).join("")) }
   }
 
-  expect names(chamber, goal).sorted() == expected.sorted()
+  found.sorted()
+}
+
+test "every smallest combination is listed, and only once" (drawn: Drawn, goal: Goal) {
+  expect names(drawn.chamber(), goal).sorted() == names_by_trying(drawn.chamber(), goal)
+}
+
+// With 72 firm votes against, it takes all twelve to pass the motion.
+test "so is every one among twelve blocs, however many of them it takes" {
+  chamber = chamber_of(Rules {}, 1, each(1, 40, 60, 72), [1, 2, 3, 4, 5, 6, 7, 8, 9, 9, 9, 9])
+  goal = each(Goal.all)
+  expect names(chamber, goal).sorted() == names_by_trying(chamber, goal)
+  if chamber.count().firm.noes == 72 { expect names(chamber, :pass) == ["ABCDEFGHIJKL"] }
+}
+
+// The motion needs 8 of the 16, which 6 and 2 make as well as 5 and 3 do.
+test "of two combinations of one size, the one with the larger leader comes first" {
+  chamber = chamber_of(Rules { tie: :carries }, 1, 1, [3, 5, 2, 6])
+  expect names(chamber, :pass) == ["CD", "AB", "AD", "BD"]
 }

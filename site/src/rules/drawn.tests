@@ -1,0 +1,41 @@
+// Small chambers for generated tests, under every kind of rule.
+import ./chamber { Chamber, Stance }
+import ./voting { Base, Rules, Share, TieRule }
+
+pub type Few = Int where 0 <= it <= 9
+pub type Lean = Int where 0 <= it <= 2
+pub type Uncommitted = List<(Few, Lean)> where it.size <= 5
+
+pub data Drawn {
+  // The members who are for, against, abstaining and absent.
+  firm: [Few; 4],
+  uncommitted: Uncommitted,
+  share: (Few, Few),
+  base: Base,
+  tie: TieRule,
+  quorum_in_ninths: Few,
+  abstainers_make_quorum: Bool,
+}
+
+// The uncommitted blocs are called A, B, C and so on.
+pub fn Drawn.chamber(self) -> Chamber {
+  var chamber = Chamber("Senate")
+  for at, (extra, lean) in @uncommitted {
+    stances = [Stance.undecided, :leaning_for, :leaning_against]
+    chamber.add("ABCDE"[at..at + 1], extra + 1, stances[lean])
+  }
+
+  for at, stance in [Stance.firmly_for, :firmly_against, :abstaining, :absent] {
+    if @firm[at] > 0 { chamber.add(stance.label, @firm[at], stance) }
+  }
+
+  chamber.rules = Rules {
+    share: Share { numerator: @share.0 + 1, denominator: @share.0 + @share.1 + 1 },
+    base: @base,
+    tie: @tie,
+    quorum: Int(chamber.seats()) * @quorum_in_ninths / 9,
+    abstainers_make_quorum: @abstainers_make_quorum,
+  }
+
+  chamber
+}
