@@ -1,5 +1,6 @@
 import ./chamber { Seats }
-import ./voting { Base, Division, Outcome, TieRule }
+import ./drawn { Drawn }
+import ./voting { Outcome }
 
 fn chamber_of(rules: Rules, ayes: Seats, noes: Seats, undecided: [Int]) -> Chamber {
   var chamber = Chamber("Senate", rules: rules)
@@ -42,12 +43,31 @@ test "blocs are counted up to the limit, and no further" {
   expect powers(chamber_of(Rules {}, 1, 1, List.filled(options.max_blocs, 1)), options) is not none
 }
 
-type Few = Int where 1 <= it <= 9
+// Twelve are sure to vote, and it takes 15 to make the quorum.
+test "abstainers don't make up a quorum of those voting" {
+  var chamber = chamber_of(Rules { quorum: 15 }, 10, 2, [3, 3])
+  chamber.add("Neutrals", 5, :abstaining)
+  expect counts(chamber, :any_choice) == ["0/4", "0/4"]
+  chamber.rules.abstainers_make_quorum = false
+  expect counts(chamber, :any_choice) == ["2/4", "2/4"]
+}
 
-// Each digit of `line_up`, in base `ways`, is one bloc's choice.
+// Each digit of `line_up`, in base `ways`, is one uncommitted bloc's choice.
 fn outcome_of(chamber: Chamber, ways: Int, line_up: Int) -> Outcome {
-  var totals: List<Int> = [chamber.blocs[0].seats, chamber.blocs[1].seats, 0, 0]
-  for at, bloc in chamber.blocs[2..] { totals[line_up / ways.pow(at) % ways] += bloc.seats }
+  var totals: List<Int> = [0, 0, 0, 0], digits = line_up
+  for bloc in chamber.blocs {
+    match bloc.stance {
+      :firmly_for => totals[0] += bloc.seats
+      :firmly_against => totals[1] += bloc.seats
+      :abstaining => totals[2] += bloc.seats
+      :absent => totals[3] += bloc.seats
+      else => {
+        totals[digits % ways] += bloc.seats
+        digits /= ways
+      }
+    }
+  }
+
   chamber.rules.decide(Division {
     ayes: totals[0],
     noes: totals[1],
@@ -56,29 +76,38 @@ fn outcome_of(chamber: Chamber, ways: Int, line_up: Int) -> Outcome {
   })
 }
 
-test "the counts agree with a table of every line-up" (
-  ayes: Few,
-  noes: Few,
-  sizes: [Few; 3],
-  least: Few,
-  base: Base,
-  tie: TieRule,
-) {
-  (options, ways) = each((Options.for_or_against, 2), (Options.any_choice, 4))
-  rules = Rules { base, tie, quorum: least * 3 }
-  chamber = chamber_of(rules, ayes, noes, sizes.map(size => Int(size)))
-  var expected = List<Text>()
-  for at in 0..3 {
-    var decisive = 0
-    for line_up in 0..ways.pow(3) {
-      step = ways.pow(at)
+fn counts_by_table(chamber: Chamber, blocs: Int, ways: Int) -> List<Text> {
+  ranks = List.filled_by(ways.pow(blocs), line_up => outcome_of(chamber, ways, line_up).rank)
+  List.filled_by(blocs, at => {
+    var decisive = 0, step = ways.pow(at)
+    for line_up in 0..ranks.size {
       if line_up / step % ways != 0 { continue }
-      outcomes = List.filled_by(ways, own => outcome_of(chamber, ways, line_up + own * step).rank)
-      if Set.of(outcomes).size > 1 { decisive += 1 }
+      if Set.of(List.filled_by(ways, own => ranks[line_up + own * step])).size > 1 { decisive += 1 }
     }
 
-    expected.push("{decisive}/{ways * ways}")
+    "{decisive}/{ranks.size / ways}"
+  })
+}
+
+test "the counts agree with a table of every line-up" (drawn: Drawn) {
+  (options, ways) = each((Options.for_or_against, 2), (Options.any_choice, 4))
+  chamber = drawn.chamber()
+  expect counts(chamber, options) == counts_by_table(chamber, drawn.uncommitted.size, ways)
+}
+
+test "so do the counts for as many blocs as are allowed" {
+  (options, ways, blocs) = each((Options.for_or_against, 2, 12), (Options.any_choice, 4, 8))
+  rules = Rules {
+    share: voting.Share { numerator: 3, denominator: 5 },
+    base: :members_present,
+    tie: :chair_undeclared,
+    quorum: 50,
+    abstainers_make_quorum: false,
   }
 
-  expect counts(chamber, options) == expected
+  var chamber = chamber_of(rules, 24, 6, List.filled_by(blocs, at => at + 1))
+  chamber.add("Neutrals", 3, :abstaining)
+  chamber.add("Away", 4, :absent)
+  expect counts(chamber, options) == counts_by_table(chamber, blocs, ways)
+  expect not counts(chamber, options).any(count => count.starts_with("0/"))
 }
