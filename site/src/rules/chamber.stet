@@ -4,6 +4,8 @@ import ./names { Taken }
 import ./outlook { Count }
 import ./voting { Division, Members, Rules, max_seats }
 
+must only panic explicitly
+
 // These are in the order of the board, from firmly for to firmly against and then those who sit
 // out.
 pub table Stance  | label: Str        | is_uncommitted: Bool {

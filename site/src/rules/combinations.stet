@@ -1,7 +1,9 @@
 // The smallest sets of uncommitted blocs that can settle a vote by themselves.
 import ./chamber { Bloc, Chamber }
 import ./outlook { Count, Goal, is_secured, members_needed }
-import ./voting { Rules }
+import ./voting { Members, Rules }
+
+must only panic explicitly
 
 // Every set of blocs is tried, and there are 4,096 sets of twelve.
 pub const max_blocs = 12
@@ -114,7 +116,7 @@ spec fn is_among(some_blocs: [Bloc], blocs: [Bloc]) -> Bool {
     and some_blocs.sum(bloc => bloc.seats) <= blocs.sum(bloc => bloc.seats)
 }
 
-fn those_just_enough(blocs: [Bloc], needed: Int) -> List<Combination> {
+fn those_just_enough(blocs: [Bloc], needed: Members) -> List<Combination> {
   proved require blocs.all_distinct(bloc => bloc.id)
   claim every combination in result {
     is_among(combination.blocs, blocs) and just_reach(combination.blocs, needed)
@@ -150,7 +152,7 @@ fn listing_order(combination: Combination) -> (Int, Int, Int) {
   (combination.blocs.size, combination.seats(), -leader)
 }
 
-fn is_just_enough(combination: Combination, needed: Int) -> Bool {
+fn is_just_enough(combination: Combination, needed: Members) -> Bool {
   spare = combination.seats() - needed
   spare >= 0 and combination.blocs.all(bloc => bloc.seats > spare)
 }

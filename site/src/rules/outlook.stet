@@ -1,6 +1,8 @@
 // What can still happen, when some members have made up their minds and others haven't.
 import ./voting { Division, Members, Outcome, Rules, max_seats }
 
+must only panic explicitly
+
 // `firm` has the members who are committed. Each of the others may vote either way, abstain or
 // stay away, whatever the rest of their bloc does.
 pub data Count { firm: Division, uncommitted: Members }

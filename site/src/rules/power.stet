@@ -5,6 +5,8 @@ import ./chamber { Bloc, Chamber }
 import ./outlook { Choice, Count, can_end_as, verdict }
 import ./voting { Division, Rules }
 
+must only panic explicitly
+
 part proofs/power
 
 // What blocs are supposed to choose among. The line-ups multiply with each bloc, so each has a
@@ -94,6 +96,7 @@ pub fn powers(chamber: Chamber, options: Options) -> Map<Int, Power>? {
 }
 
 fn power_of(chamber: Chamber, bloc: Bloc, choices: [Choice]) -> Power {
+  require choices.size <= 4 and chamber.uncommitted_blocs().size <= 12
   proved require chamber.uncommitted_blocs().has(bloc) and choices.has(:aye)
   claim is_power_of(result, chamber, bloc, choices)
   claim if verdict(chamber.rules, chamber.count()) != :open { result.decisive == 0 }
@@ -104,20 +107,25 @@ fn power_of(chamber: Chamber, bloc: Bloc, choices: [Choice]) -> Power {
   prove count.uncommitted - others.sum(other => other.seats) == bloc.seats
   proof line_ups_multiply(tally_of(count.firm), others, choices)
   decisive = times_decisive(chamber.rules, count, others, choices)
-  Power { decisive, line_ups: choices.size.pow(others.size) }
+  proof line_ups_are_few(choices.size, others.size)
+  Power { decisive, line_ups: choices.size.checked_pow(others.size) else never }
 }
 
 // Tries every line-up of the `others`. Whoever is still uncommitted after them is the bloc in
 // question.
 fn times_decisive(rules: Rules, count: Count, others: [Bloc], choices: [Choice]) -> Int {
+  require choices.size <= 4 and others.size <= 12
+  require others.sum(other => other.seats) <= count.uncommitted
   proved require choices.has(:aye)
   spec start = tally_of(count.firm)
   spec seats = count.uncommitted - others.sum(other => other.seats)
   claim result
     == line_ups(start, others, choices).count(tally => hangs_on(rules, tally, seats, choices))
   claim if verdict(rules, count) != :open { result == 0 }
+  claim result <= 4.power(others.size)
 
   next = others.first() else return if is_decisive(rules, count, choices) { 1 } else { 0 }
+  proof line_ups_are_few(4, others.size - 1)
   var total = 0
   for at, choice in choices {
     invariant total
@@ -125,6 +133,7 @@ fn times_decisive(rules: Rules, count: Count, others: [Bloc], choices: [Choice])
         .flat_map(done => line_ups(start.after(next.seats, done), others[1..], choices))
         .count(tally => hangs_on(rules, tally, seats, choices))
     invariant if verdict(rules, count) != :open { total == 0 }
+    invariant total <= at * 4.power(others.size - 1)
 
     total += times_decisive(rules, count.after(next.seats, choice), others[1..], choices)
   }

@@ -1,6 +1,8 @@
 // A chamber's voting rules, and what they make of one finished vote. All of it is in whole numbers.
 import json { Json }
 
+must only panic explicitly
+
 // The largest real chamber has about 3,000 seats, and the page draws every seat.
 pub const max_seats = 10_000
 pub const max_denominator = 1000
@@ -127,6 +129,8 @@ pub fn Rules.decide(self, division: Division) -> Outcome {
 
 // The fewest ayes that pass a motion, when the share is taken of `base` members.
 pub fn Rules.ayes_to_pass(self, base: Size) -> Int {
+  require base <= 4 * max_seats  // That's the most that a Division can hold.
+
   required = base * @share.numerator
   if outcome_of_tie(@tie) == :passes {
     max(required.ceil_div(@share.denominator), 1)

@@ -34,3 +34,11 @@ proof fn others_leave_one_out(blocs: [Bloc], bloc: Bloc) {
     filter_all(rest, other => other.id != bloc.id)
   }
 }
+
+proof fn line_ups_are_few(choices: Int, blocs: Int) {
+  require 0 <= choices <= 4 and 0 <= blocs <= 12
+  claim 0 <= choices.power(blocs) <= 1 << 24
+
+  power_grows_with_base(choices, 4, blocs)
+  power_grows_with_exponent(4, blocs, 12)
+}
