@@ -7,7 +7,7 @@ import ./rules/chamber { Written, read }
 import ./session
 
 // The largest chamber that can be saved is smaller than this.
-const max_bytes = 4_000_000
+const max_bytes = 5_000_000
 
 pub fn save() {
   name = if session.current.motion.is_blank() { "Chamber" } else { session.current.motion }

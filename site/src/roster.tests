@@ -50,3 +50,12 @@ test "a list may have a thousand blocs, and no more" {
 test "any text is either read or refused" (text: Text) {
   _ = listing(text) catch Mistake(mistake) { expect mistake.line >= 1 }
 }
+
+test "a stance may be given as a vote" {
+  expect listing("A,1,yes\nB,1,Aye\nC,1,no\nD,1,abstain")
+    == ["A|1|For", "B|1|For", "C|1|Against", "D|1|Abstaining"]
+}
+
+test "only a line above the blocs is taken for a heading" {
+  expect listing("Red,40\nBlue,seats") fails Mistake { line: 2, .. }
+}

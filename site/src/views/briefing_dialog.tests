@@ -51,3 +51,14 @@ test "a briefing says how many combinations it leaves out" {
   text = copied_briefing(open_with(chamber_of(Rules {}, 5, 5, List.filled(5, 1))))
   expect text.ends_with("(3 seats)\n- and 2 more")
 }
+
+// The six can pass it with any of the seven single votes, and those can with all seven together.
+test "a briefing with eight combinations leaves none out" {
+  text = copied_briefing(open_with(chamber_of(Rules {}, 2, 2, [6, 1, 1, 1, 1, 1, 1, 1])))
+  expect text.ends_with("Bloc 8 (7 seats)")
+}
+
+test "with too many blocs to count, a briefing ends with where they stand" {
+  text = copied_briefing(open_with(chamber_of(Rules {}, 5, 5, List.filled(13, 1))))
+  expect text.contains("\nStill open. ") and text.ends_with("- Against, 5: Noes 5")
+}

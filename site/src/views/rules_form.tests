@@ -113,3 +113,12 @@ test "saving the form untouched changes no rule" {
   tab.click("Save")
   expect tab.count(role(:dialog)) == 0 and tab.is_disabled("Undo")
 }
+
+test "a quorum of everyone, and a share that takes everyone, can be met" {
+  rules = Rules { share: Share { numerator: 3, denominator: 4 }, quorum: 4 }
+  tab = open_with(chamber_of(rules, 2, 2, []))
+  expect text_of(tab, "#rules")
+    == "Needs more than three quarters of the votes cast. The quorum is 4 present."
+  tab.click("Edit the motion and rules")
+  expect preview(tab) == "If all 4 vote, it takes 4 to pass."
+}

@@ -77,6 +77,9 @@ test "a file that isn't a chamber leaves the board alone" {
   expect tab.is_visible("notes.json isn't a chamber that this page saved.")
   open_file(tab, "photo.txt", [0xff, 0xd8])
   expect tab.is_visible("photo.txt isn't UTF-8 text.")
+  crowded = json.encode(Sample.senate.chamber()).replace(`"seats":33`, `"seats":9999`)
+  open_file(tab, "crowd.json", crowded)
+  expect tab.is_visible("crowd.json isn't a chamber that this page saved.")
   expect totals(tab) == "61 9 21 7 57 2 3" and tab.is_disabled("Undo")
 }
 
@@ -121,4 +124,22 @@ test "a chamber that was kept in the browser with such names isn't lost" {
   tab.store(:local, "chamber", with_bad_names())
   tab.reload()
   expect cards(tab, :absent) == ["A 1", "a (2) 2", "Unnamed 3", "{"x".repeat(59)}… 4"]
+}
+
+test "a file with the same blocs still brings its rules, but the same chamber is no change" {
+  tab = open_tab("/")
+  var chamber = Sample.assembly.chamber()
+  open_file(tab, "same.json", json.encode(chamber))
+  expect tab.is_disabled("Undo")
+  chamber.rules.quorum = 159
+  open_file(tab, "stricter.json", json.encode(chamber))
+  expect text_of(tab, ".verdict h2") == "Certain to lack a quorum"
+}
+
+test "a chamber can start with a motion and no blocs" {
+  tab = open_tab("/")
+  tab.click("New chamber")
+  tab.type("Motion", " Budget ")
+  tab.click("Start")
+  expect text_of(tab, "hgroup") == "Budget 0 seats"
 }

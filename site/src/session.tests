@@ -1,0 +1,123 @@
+// Changes that are made through the menus and forms, set beside a plain list of blocs.
+import test_tabs { BrowserTab, role }
+import ./rules/chamber { Stance }
+import ./rules/voting { Rules }
+import ./steps { cards, chamber_of, choose, open_with, text_of }
+
+with test_tabs
+
+// A Pick is a position in the list.
+type Pick = Size
+
+type Step =
+  | add(Int, Stance)
+  | revise(Pick, Int, Stance)
+  | move(Pick, Stance)
+  | split(Pick, Int, Stance)
+  | join(Pick, Pick)
+  | take_back
+
+data Entry { name: Text, seats: Int, stance: Stance }
+
+fn fill_in(tab: BrowserTab, entry: Entry, seats_field: Str, button: Str) {
+  tab.type("Name", entry.name)
+  tab.type(seats_field, "{entry.seats}")
+  tab.type("Stance", entry.stance.label)
+  tab.click(button)
+}
+
+// Takes the step on the page and in the list. A bloc that needs a name gets `name`.
+fn take_step(tab: BrowserTab, edit list: List<Entry>, step: Step, name: Str) {
+  match step {
+    :add(seats, stance) => {
+      entry = Entry { name, seats, stance }
+      tab.click("Add a bloc")
+      fill_in(tab, entry, "Seats", "Add")
+      list.push(entry)
+    }
+    :revise(at, seats, stance) => {
+      entry = Entry { name, seats, stance }
+      choose(tab, list[at].name, "Edit…")
+      fill_in(tab, entry, "Seats", "Save")
+      list[at] = entry
+    }
+    :move(at, stance) => {
+      choose(tab, list[at].name, "Move to")
+      tab.click(role(:menuitemradio, stance.label))
+      if list[at].stance == stance { return }
+      moved = list.remove(at)
+      list.push(Entry { ..moved, stance })
+    }
+    :split(at, seats, stance) => {
+      entry = Entry { name, seats, stance }
+      choose(tab, list[at].name, "Split off rebels…")
+      fill_in(tab, entry, "Members", "Split")
+      list[at].seats -= entry.seats
+      list.push(entry)
+    }
+    :join(from, to) => {
+      choose(tab, list[from].name, "Join another bloc…")
+      tab.type("Bloc to join", list[to].name)
+      tab.click("Join")
+      list[to].seats += list[from].seats
+      _ = list.remove(from)
+    }
+    :take_back => {}
+  }
+}
+
+fn check_steps(taken: [Step]) {
+  tab = open_with(chamber_of(Rules {}, 9, 7, [5]))
+  var earlier = List<List<Entry>>()
+  var list: List<Entry> = [
+    Entry { name: "Ayes", seats: 9, stance: :firmly_for },
+    Entry { name: "Noes", seats: 7, stance: :firmly_against },
+    Entry { name: "Bloc 1", seats: 5, stance: :undecided },
+  ]
+  for at, step in taken {
+    if step == :take_back {
+      list = earlier.pop() else continue
+      tab.click("Undo")
+    } else {
+      was = copy list
+      take_step(tab, edit list, step, "Step {at}")
+      if list != was { earlier.push(was) }
+    }
+
+    expect tab.is_disabled("Undo") == earlier.is_empty()
+    expect text_of(tab, "#chamber").starts_with("Senate, {list.sum(entry => entry.seats)} seat")
+    for stance in Stance.all {
+      standing = list.filter(entry => entry.stance == stance)
+      expect cards(tab, stance) == standing.map(entry => "{entry.name} {entry.seats}")
+    }
+  }
+}
+
+test "the board agrees with a plain list through every kind of step, and back again" {
+  check_steps([
+    :split(0, 2, :leaning_for),
+    :revise(1, 3, :absent),
+    :add(1, :leaning_for),
+    :move(3, :leaning_for),
+    :move(0, :leaning_for),
+    :join(2, 0),
+    :take_back,
+    :take_back,
+    :take_back,
+    :take_back,
+    :take_back,
+  ])
+}
+
+test "the last 200 changes can be undone" {
+  set_time_limit(2m)
+  tab = open_with(chamber_of(Rules {}, 1, 1, []))
+  for at in 0..200 {
+    tab.click("Edit the motion and rules")
+    tab.type("Motion", "Motion {at}")
+    tab.click("Save")
+  }
+
+  for _ in 0..200 { tab.click("Undo") }
+  expect text_of(tab, "h1") == "The motion"
+}
