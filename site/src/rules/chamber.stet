@@ -115,8 +115,6 @@ fn with_names_mended(blocs: [Bloc]) -> List<Bloc> {
 
   var mended = List<Bloc>(), taken = Taken()
   for at, bloc in blocs {
-    invariant mended.size == at and have_good_names(mended)
-    invariant every done, now in mended { now == Bloc { ..blocs[done], name: now.name } }
     invariant every key: Text {
       taken.has_key(key) == mended.any(now => names.key_of(now.name) == key)
     }

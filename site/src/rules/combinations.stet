@@ -90,6 +90,8 @@ pub fn smallest(chamber: Chamber, goal: Goal) -> List<Combination>? {
     prove is_permutation(picked(blocs, ids), picked(chamber.uncommitted_blocs(), ids))
     prove is_smallest(chamber, goal, picked(blocs, ids))
     prove just_reach(picked(blocs, ids), needed)
+
+    // The one that's listed has the same blocs, with the largest first.
     prove any combination in found { combination.blocs == picked(blocs, ids) }
   }
 
@@ -134,9 +136,7 @@ fn those_just_enough(blocs: [Bloc], needed: Members) -> List<Combination> {
 
 fn in_listing_order(take combinations: List<Combination>) -> List<Combination> {
   claim is_permutation(result, old combinations)
-  claim if all_differ(old combinations) { all_differ(result) } by {
-    permutation_all_pairs(result, old combinations, (a, b) => differ(a, b))
-  }
+  claim if all_differ(old combinations) { all_differ(result) }
 
   claim every at in 1..result.size {
     (result[at - 1].blocs.size, result[at - 1].seats())

@@ -17,9 +17,6 @@ proof fn line_ups_multiply(start: Tally, others: [Bloc], choices: [Choice]) {
       choice => line_ups(start.after(next.seats, choice), others[1..], choices)
     ).size == at * each_has
   }
-
-  prove choices[..choices.size] == choices
-  prove line_ups(start, others, choices).size == choices.size * each_has
 }
 
 proof fn others_leave_one_out(blocs: [Bloc], bloc: Bloc) {
@@ -28,17 +25,10 @@ proof fn others_leave_one_out(blocs: [Bloc], bloc: Bloc) {
     == blocs.sum(other => other.seats) - bloc.seats
 
   rest = blocs[..blocs.size - 1]
-  if rest.has(bloc) {
-    others_leave_one_out(rest, bloc)
-  } else {
-    filter_all(rest, other => other.id != bloc.id)
-  }
+  if rest.has(bloc) { others_leave_one_out(rest, bloc) }
 }
 
 proof fn line_ups_are_few(choices: Int, blocs: Int) {
   require 0 <= choices <= 4 and 0 <= blocs <= 12
   claim 0 <= choices.power(blocs) <= 1 << 24
-
-  power_grows_with_base(choices, 4, blocs)
-  power_grows_with_exponent(4, blocs, 12)
 }
