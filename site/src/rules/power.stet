@@ -96,7 +96,7 @@ pub fn powers(chamber: Chamber, options: Options) -> Map<Int, Power>? {
 }
 
 fn power_of(chamber: Chamber, bloc: Bloc, choices: [Choice]) -> Power {
-  require choices.size <= 4 and chamber.uncommitted_blocs().size <= 12
+  proved require choices.size <= 4 and chamber.uncommitted_blocs().size <= 12
   proved require chamber.uncommitted_blocs().has(bloc) and choices.has(:aye)
   claim is_power_of(result, chamber, bloc, choices)
   claim if verdict(chamber.rules, chamber.count()) != :open { result.decisive == 0 }
@@ -114,8 +114,8 @@ fn power_of(chamber: Chamber, bloc: Bloc, choices: [Choice]) -> Power {
 // Tries every line-up of the `others`. Whoever is still uncommitted after them is the bloc in
 // question.
 fn times_decisive(rules: Rules, count: Count, others: [Bloc], choices: [Choice]) -> Int {
-  require choices.size <= 4 and others.size <= 12
-  require others.sum(other => other.seats) <= count.uncommitted
+  proved require choices.size <= 4 and others.size <= 12
+  proved require others.sum(other => other.seats) <= count.uncommitted
   proved require choices.has(:aye)
   spec start = tally_of(count.firm)
   spec seats = count.uncommitted - others.sum(other => other.seats)
