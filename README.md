@@ -14,7 +14,7 @@ A web page for answering "could this motion pass?". Sort a chamber's blocs from 
 - Drag blocs among the columns. From the keyboard, press Space on a card's handle, then the arrows, then Space.
 - A card's menu splits off rebels or abstainers, joins blocs, and moves, edits or removes one.
 - **Try** puts a winning combination on the board, and **Briefing** gives the count as text for a reply.
-- Every change can be undone, until the page is reloaded or another tab changes the chamber.
+- The last 200 changes can be undone, until the page is reloaded or another tab changes the chamber.
 
 ## The rules that it keeps
 
@@ -31,26 +31,48 @@ The brief leaves these open, and the page settles them like this.
 - **"Cannot pass"** is for a motion that may be either defeated or short of a quorum.
 - **A bloc is decisive** in a line-up of the other uncommitted blocs if its own choice then decides between passing, a tie that's left to the chair, and losing. Blocs act as one here. Voting for or against is counted for up to 12 blocs, and abstaining or staying away as well for up to 8.
 - **A winning combination** settles the vote whatever the other members do, quorum included, and has no bloc to spare. They're listed for up to 12 uncommitted blocs.
-- **Limits.** A chamber has up to 10,000 seats, and a share's denominator is up to 1,000. A list has up to 1,000 blocs. Blocs need different names, of up to 60 characters.
+- **Limits.** A chamber has up to 10,000 seats, and a share's denominator is up to 1,000. A list has up to 1,000 blocs. Blocs need different names, of up to 60 characters, that aren't blank. Capitals don't make a name different.
+- **Rejoin** is offered for as long as the bloc that was split from is on the board.
+- **A saved chamber that was edited by hand** is mended as it's read, from a file or from the browser. A blank name becomes "Unnamed", a long one is cut short and a repeated one is numbered, and opening such a file says so. A bloc that's split from itself loses its Rejoin, and ids that have run out are given out afresh. It's refused if it has over 10,000 seats, two blocs with one id or a value out of range, or if the file is over 5 MB.
 
 ## What's proved
 
 These hold for every chamber, in any call that returns. The claims are in site/src/rules.
 
-- A split, a join or a move leaves the number of seats as it was. A split or a join is refused only if it's impossible, and then changes nothing (chamber.stet).
-- The count has every seat once, and the only firm votes are those under For and Against (chamber.stet).
-- A vote that has a quorum and at least one aye passes above the share, is defeated below it, and goes by the rule for ties exactly on it. Nothing passes with too few in the room, or, where half or more is needed, with more against than for. The number "to pass" is exact (voting.stet). Who counts toward the share and the quorum, and what each rule for ties means, are short definitions that these claims share with the code, so those are only tested.
-- A result is called certain if, and only if, every way that the uncommitted could divide gives it. The quorum is called assured or out of reach on the same terms (outlook.stet).
-- The best and worst cases can both happen, and no choice gives a better or a worse outcome (outlook.stet).
-- The number of further votes that makes a motion certain to pass, or stops it, is the least that does (outlook.stet).
-- Each listed combination is made of uncommitted blocs, brings enough seats, and wouldn't without any one of them (combinations.stet).
+**The blocs** (chamber.stet and names.stet)
+
+- Every chamber, however it was made or read, has at most 10,000 seats. Its blocs have different names of up to 60 characters, none is blank, and none is split from itself. What counts as blank, or as the same name, is left to Stet's unicode library and is only tested.
+- A split, a join or a move leaves the number of seats as it was.
+- A split takes just those seats from the bloc, and gives them to a new one that has the name and stance asked for and can rejoin it. Rejoining at once gives back the blocs that there were. A bloc that's joined keeps its name, stance and parent. A move changes only a bloc's stance and place. An edit changes only its name, seats and stance.
+- None of those, nor adding or removing a bloc, changes any other bloc or the rules. Each is refused only if it's impossible or the name isn't allowed, and then changes nothing.
+- Reading a saved chamber keeps its rules and each bloc's seats and stance. One that needs no mending is read exactly as it was saved. This starts once the JSON has been parsed.
+- The count has every seat once, the only firm votes are those under For and Against, and the uncommitted are those who lean or are undecided. Each column's total is that of its blocs, and "If leanings hold" has the right four figures.
+
+**The vote** (voting.stet and outlook.stet)
+
+- A vote's outcome is the one given by a separate statement of the rules: the quorum and who counts toward it, the share and what it's a share of, and each rule for ties. Nothing passes with no ayes, with too few in the room, or, where half or more is needed, with more against than for. The number "to pass" is exact.
+- A result is called certain if, and only if, every way that the uncommitted could divide gives it. The quorum is called assured or out of reach on the same terms.
+- The best and worst cases can both happen, and no choice gives a better or a worse outcome.
+- The number of further votes that makes a motion certain to pass, or stops it, is the least that does.
+
+**Who can change it** (power.stet and combinations.stet)
+
+- Each uncommitted bloc's decisive count is the number of line-ups, in a list of them all, in which its choice changes the result. Nobody is decisive in a vote that's settled. The counts are given for up to 12 blocs, or 8 with abstaining and staying away.
+- For up to 12 uncommitted blocs, a combination is listed if, and only if, it's made of uncommitted blocs, settles the vote and has no bloc to spare. None is listed twice or repeats a bloc, and they come with the fewest blocs first, and then the fewest seats.
+
+Outside names.stet, no sum or index in the rules can go out of range. The exception is the counter for new blocs' ids, which is checked at run time. It's proved to be at most a billion when a chamber is read, so it can't run out in use.
 
 ## What's only tested
 
-- The decisive counts, against a separate table of every line-up and the known figures for the first Council of the EEC.
-- That every smallest combination is listed, once, in order and with no bloc repeated.
-- "If leanings hold", the attendance figures, the seating plan, reading lists and files, and the briefing.
-- Everything on the screen. Page tests read back the figures, lists, bars and seats. They also try mistakes in the forms, an interrupted drag, two tabs, damaged or full storage, a phone's width and random use.
+The proofs stop at the rules' answers. They don't say that a call ends, that the page passes on what you typed, or that it draws what it's told.
+
+- That the screen and the briefing give the rules' verdict, decisive counts and combinations, and that **Try** settles the vote. Tests read those back for generated chambers.
+- That the menus, the forms, dragging and Undo make the change that was asked for.
+- Writing and parsing JSON, including a file from the first version, and the names that mending chooses.
+- Reading lists, the seating plan, the wording, the attendance figures, and the order of two combinations that are the same size.
+- The rest of the screen. Page tests read back the figures, lists, bars and seats. They also try mistakes in the forms, an interrupted drag, two tabs, damaged or full storage, a phone's width and random use.
+
+A number's range is checked at run time, where it's typed or read. Beside their proofs, the verdict, the decisive counts and the combinations are compared with brute-force models, and the counts with the known figures for the first Council of the EEC.
 
 ## The code
 
