@@ -66,6 +66,8 @@ spec fn hangs_on(rules: Rules, tally: Tally, seats: Int, choices: [Choice]) -> B
 }
 
 spec fn is_power_of(power: Power, chamber: Chamber, bloc: Bloc, choices: [Choice]) -> Bool {
+  opaque
+
   others = chamber.uncommitted_blocs().filter(other => other.id != bloc.id)
   tallies = line_ups(tally_of(chamber.count().firm), others, choices)
   power.line_ups == tallies.size
