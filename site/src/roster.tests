@@ -59,3 +59,11 @@ test "a stance may be given as a vote" {
 test "only a line above the blocs is taken for a heading" {
   expect listing("Red,40\nBlue,seats") fails Mistake { line: 2, .. }
 }
+
+test "a stray tab doesn't turn a typed list into single members" {
+  expect listing("Labour, 48, for\t\nTories, 40, against") == ["Labour|48|For", "Tories|40|Against"]
+}
+
+test "a line can be typed under those that were pasted from a spreadsheet" {
+  expect listing("Labour\t48\tfor\nGreens, 5, against") == ["Labour|48|For", "Greens|5|Against"]
+}
