@@ -67,3 +67,40 @@ test "a stray tab doesn't turn a typed list into single members" {
 test "a line can be typed under those that were pasted from a spreadsheet" {
   expect listing("Labour\t48\tfor\nGreens, 5, against") == ["Labour|48|For", "Greens|5|Against"]
 }
+
+// How a line is written, whatever the lines around it look like.
+table Style   | separator: Str | ending: Str {
+  typed       | ", "           | ""
+  stray_tab   | ", "           | "\t"
+  commas      | ","            | ""
+  semicolons  | ";"            | ""
+  bars        | "|"            | ""
+  spreadsheet | "\t"           | ""
+}
+
+type Few = Int where 1 <= it <= 99
+data Line { style: Style, seats: Few?, stance: Stance? }
+type Lines = List<Line> where it.size <= 30
+
+fn Style.write(self, cells: [Text]) -> Text { "{cells.join(@separator)}{@ending}\n" }
+
+test "every line gives the bloc that was written on it" (heading: Style?, lines: Lines) {
+  var text = heading.map(style => style.write(["Party", "Seats", "Stance"])) else ""
+  var expected = List<Text>()
+  for at, line in lines {
+    var cells: List<Text> = ["Bloc {at}", line.seats.map(seats => "{seats}") else ""]
+    cells.push(line.stance?.label else "")
+    while cells.last() == "" { _ = cells.pop() }
+    text += line.style.write(cells)
+    expected.push("Bloc {at}|{line.seats else 1}|{(line.stance else :undecided).label}")
+  }
+
+  expect listing(text) == expected
+}
+
+test "a mistake is reported however its line and the others are written" {
+  (others, style) = (each(Style.all), each(Style.all))
+  (seats, stance) = each(("0", "for"), ("many", "for"), ("5", "maybe"), ("for", ""))
+  text = others.write(["Red", "4"]) + style.write(["Blue", seats, stance])
+  expect listing(text) fails Mistake { line: 2, .. }
+}
