@@ -9,6 +9,8 @@ import ./rules/voting { max_seats }
 // Every bloc is drawn as a card, and the board is slow with many more than this.
 pub const max_blocs = 1000
 
+const other_separators: List<csv.Separator> = [',', ';', '|']
+
 pub data Mistake { line: Int, message: Text }
 
 table stance_called(word: Str) -> Stance? {
@@ -30,7 +32,7 @@ pub fn read_into(edit chamber: Chamber, text: Str) fails Mistake {
   while advance(edit rows) {
     invariant every bloc in chamber.blocs { taken.has_key(names.key_of(bloc.name)) }
 
-    cells = rows.row.map(cell => Text(unicode.trim(cell)))
+    cells = cells_in(rows.row, separator)
     if cells.all(cell => cell.is_empty()) or (chamber.blocs.is_empty() and is_heading(cells)) {
       continue
     }
@@ -45,6 +47,26 @@ fn advance(edit rows: csv.Reader) -> Bool fails Mistake {
   rows.next() catch problem {
     fail Mistake { line: problem.line, message: "A quotation mark is out of place." }
   }
+}
+
+// A line may not have the separator that the rest of the list has, as when it's typed under lines
+// from a spreadsheet. It then looks like a name alone, so it's split again if that finds the seats
+// or a stance.
+fn cells_in(row: [Text], separator: csv.Separator) -> List<Text> {
+  cells = row.map(cell => Text(unicode.trim(cell)))
+  if cells.is_empty() or cells[1..].any(cell => not cell.is_empty()) { return cells }
+  for other in other_separators {
+    if other == separator { continue }  // It was quoted, and so is part of the name.
+    parts = cells[0].split(other).list().map(part => Text(unicode.trim(part)))
+    if is_heading(parts) or parts[1..].any(is_seats_or_stance) { return parts }
+  }
+
+  cells
+}
+
+fn is_seats_or_stance(cell: Text) -> Bool {
+  not cell.is_empty()
+    and (cell.to_int() is not none or stance_called(unicode.lower(cell)) is not none)
 }
 
 fn is_heading(cells: [Text]) -> Bool {

@@ -22,7 +22,9 @@ test "a name alone is one undecided member" {
 
 test "a name may have a comma if it's quoted or comes from a spreadsheet" {
   expect listing(`"Smith, Ann",2`) == ["Smith, Ann|2|Undecided"]
+  expect listing(`"Ward, 3"`) == ["Ward, 3|1|Undecided"]
   expect listing("Smith, Ann\t2") == ["Smith, Ann|2|Undecided"]
+  expect listing("Smith, Ann\t\nWard, 3\t2") == ["Smith, Ann|1|Undecided", "Ward, 3|2|Undecided"]
 }
 
 test "a mistake is reported with its line" {
