@@ -106,3 +106,7 @@ test "a mistake is reported however its line and the others are written" {
   text = others.write(["Red", "4"]) + style.write(["Blue", seats, stance])
   expect listing(text) fails Mistake { line: 2, .. }
 }
+
+test "seats may have a comma for the thousands, as a spreadsheet shows them" {
+  expect listing("Red\t1,200\tfor") == ["Red|1200|For"]
+}
