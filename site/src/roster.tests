@@ -110,3 +110,13 @@ test "a mistake is reported however its line and the others are written" {
 test "seats may have a comma for the thousands, as a spreadsheet shows them" {
   expect listing("Red\t1,200\tfor") == ["Red|1200|For"]
 }
+
+test "any number of seats is read back as the page writes it" {
+  for seats in 1..=max_seats {
+    expect listing("Red\t{seats.with_commas()}") == ["Red|{seats}|Undecided"]
+  }
+}
+
+test "a decimal comma isn't taken for thousands" {
+  expect listing("Red\t" + each("2,5", "12,00", "0,120", ",120", "120,")) fails Mistake { .. }
+}
