@@ -66,7 +66,7 @@ fn cells_in(row: [Text], separator: csv.Separator) -> List<Text> {
 
 fn is_seats_or_stance(cell: Text) -> Bool {
   not cell.is_empty()
-    and (cell.to_int() is not none or stance_called(unicode.lower(cell)) is not none)
+    and (parse_number(cell) is not none or stance_called(unicode.lower(cell)) is not none)
 }
 
 fn is_heading(cells: [Text]) -> Bool {
@@ -102,5 +102,11 @@ fn add_row(edit chamber: Chamber, cells: [Text], line: Int) fails Mistake {
 
 fn parse_seats(cell: Str) -> Seats? {
   if cell.is_empty() { return 1 }
-  Seats.of(try cell.to_int())
+  Seats.of(try parse_number(cell))
+}
+
+// A comma may mark the thousands, and nothing else.
+fn parse_number(cell: Str) -> Int? {
+  number = try cell.replace(",", "").to_int()
+  if cell.has(',') and cell != number.with_commas() { none } else { number }
 }
