@@ -143,3 +143,12 @@ test "a chamber can start with a motion and no blocs" {
   tab.click("Start")
   expect text_of(tab, "hgroup") == "Budget 0 seats"
 }
+
+const not_a_chamber = "edited.json isn't a chamber that this page saved."
+
+test "a file whose quorum is misspelt isn't opened as if it had none" {
+  tab = open_tab("/")
+  edited = json.encode(Sample.walkout.chamber()).replace(`"quorum"`, `"quorom"`)
+  open_file(tab, "edited.json", edited)
+  expect text_of(tab, ".verdict h2") == "Still open" and tab.is_visible(not_a_chamber)
+}
