@@ -23,7 +23,9 @@ pub action open(file: File) {
   text = await Files.read_text(file) else return refuse(file, "isn't UTF-8 text")
   if not text.trim().starts_with("\{") { return forms.open(:new_chamber(text)) }
   unknown = "isn't a chamber that this page saved"
-  written = json.try_decode<Written>(text) else return refuse(file, unknown)
+
+  // A rule whose name is misspelt mustn't be skipped, since it would then take its default.
+  written = json.decode_saved<Written>(text) catch _ { return refuse(file, unknown) }
   opened = read(written) else return refuse(file, unknown)
   session.replace_with(opened)
   if opened.blocs.map(bloc => bloc.name) != written.blocs.map(bloc => bloc.name) {
