@@ -86,6 +86,11 @@ pub fn read(written: Written) -> Chamber? {
       and have_same_votes(chamber.blocs, written.blocs)
   }
 
+  // Mending one bloc costs no other its name, or the bloc that it can rejoin.
+  claim if result is some(chamber) {
+    keeps_good_names(chamber.blocs, written.blocs) and keeps_parents(chamber.blocs, written.blocs)
+  }
+
   // A chamber that the page made is read just as it was written.
   claim every chamber: Chamber {
     if chamber.next_id <= max_read_id and chamber.stand_in() == written { result == chamber }
@@ -107,10 +112,29 @@ spec fn have_same_votes(a: [Bloc], b: [Bloc]) -> Bool {
     and every at, bloc in a { bloc.seats == b[at].seats and bloc.stance == b[at].stance }
 }
 
+// A bloc is renamed only if its name is blank or too long, or an earlier bloc had it.
+spec fn keeps_good_names(now: [Bloc], was: [Bloc]) -> Bool {
+  every at, bloc in now {
+    bloc.name == was[at].name or not names.is_fit(was[at].name) or any earlier in 0..at {
+      names.key_of(was[earlier].name) == names.key_of(was[at].name)
+    }
+  }
+}
+
+spec fn keeps_parents(now: [Bloc], was: [Bloc]) -> Bool {
+  every at, bloc in now {
+    every parent_at, parent in now {
+      (bloc.split_from == parent.id)
+        == (was[at].split_from == was[parent_at].id and parent_at != at)
+    }
+  }
+}
+
 fn with_names_mended(blocs: [Bloc]) -> List<Bloc> {
   claim result.size == blocs.size
   claim every at, now in result { now == Bloc { ..blocs[at], name: now.name } }
   claim have_good_names(result)
+  claim keeps_good_names(result, blocs)
   claim if have_good_names(blocs) { result == blocs }
 
   var mended = List<Bloc>(), taken = Taken()
