@@ -137,8 +137,26 @@ fn with_names_mended(blocs: [Bloc]) -> List<Bloc> {
   claim keeps_good_names(result, blocs)
   claim if have_good_names(blocs) { result == blocs }
 
+  // A new name has to differ from those that later blocs have, as well as the earlier ones.
+  var spoken_for = Taken()
+  for bloc in blocs {
+    if names.is_fit(bloc.name) { spoken_for.add(bloc.name) }
+  }
+
   var mended = List<Bloc>(), taken = Taken()
   for at, bloc in blocs {
+    invariant every was in blocs {
+      if names.is_fit(was.name) { spoken_for.has_key(names.key_of(was.name)) }
+    }
+
+    invariant every now in mended { spoken_for.has_key(names.key_of(now.name)) }
+    invariant every earlier, now in mended {
+      now.name == blocs[earlier].name or every was in blocs {
+        if names.is_fit(was.name) { names.key_of(was.name) != names.key_of(now.name) }
+      }
+    }
+
+    invariant keeps_good_names(mended, blocs)
     invariant every key: Text {
       taken.has_key(key) == mended.any(now => names.key_of(now.name) == key)
     }
@@ -146,8 +164,10 @@ fn with_names_mended(blocs: [Bloc]) -> List<Bloc> {
     invariant if have_good_names(blocs) { mended == blocs[..at] }
 
     // To count from 2 each time would take minutes if thousands had the same name.
-    name = taken.unused(bloc.name, first_number: at + 1)
+    is_good = taken.problem(bloc.name) is none
+    name = if is_good { bloc.name } else { spoken_for.unused(bloc.name, first_number: at + 1) }
     taken.add(name)
+    spoken_for.add(name)
     mended.push(Bloc { ..bloc, name })
   }
 

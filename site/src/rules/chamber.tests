@@ -119,9 +119,9 @@ test "the largest chamber can be read when all of its blocs have one name" {
 }
 
 test "mending one bloc's name doesn't take another's" {
-  given = ["A", "A", "A (2)", "", "Unnamed"]
-  blocs = List.filled_by(5, id => Bloc { id, name: given[id], seats: 1, stance: :undecided })
-  written = Written { name: "", motion: "", rules: Rules {}, blocs, next_id: 5 }
+  given = ["A", "A", "A (2)", "", "Unnamed", "B".pad_end(61)]
+  blocs = List.filled_by(6, id => Bloc { id, name: given[id], seats: 1, stance: :undecided })
+  written = Written { name: "", motion: "", rules: Rules {}, blocs, next_id: 6 }
   expect read(written).map(chamber => chamber.blocs.map(bloc => bloc.name).join(", "))
-    == "A, A (3), A (2), Unnamed (4), Unnamed"
+    == "A, A (3), A (2), Unnamed (4), Unnamed, B"
 }
