@@ -152,3 +152,11 @@ test "a file whose quorum is misspelt isn't opened as if it had none" {
   open_file(tab, "edited.json", edited)
   expect text_of(tab, ".verdict h2") == "Still open" and tab.is_visible(not_a_chamber)
 }
+
+test "a list that's being typed isn't lost when another tab changes the chamber" {
+  (first, second) = (open_tab("/"), open_tab("/"))
+  first.click("New chamber")
+  first.type(css("#list"), "Hats, 30")
+  choose(second, "Greens", "Remove")
+  expect first.count(role(:dialog)) == 1 and first.value(css("#list")) == "Hats, 30"
+}
