@@ -1,7 +1,8 @@
 import json
 import test_tabs { BrowserTab, css, open_tab, role }
 import ../samples { Sample }
-import ../steps { cards, choose, text_of, totals }
+import ../rules/voting { Rules }
+import ../steps { cards, chamber_of, choose, open_with, text_of, totals }
 
 with test_tabs
 
@@ -159,4 +160,13 @@ test "a list that's being typed isn't lost when another tab changes the chamber"
   first.type(css("#list"), "Hats, 30")
   choose(second, "Greens", "Remove")
   expect first.count(role(:dialog)) == 1 and first.value(css("#list")) == "Hats, 30"
+}
+
+test "a look at an example in another tab doesn't lose the chamber" {
+  first = open_with(chamber_of(Rules {}, 9, 7, [5]))
+  second = open_tab("/")
+  second.click("Examples")
+  second.click("A tie and the casting vote")
+  second.close()
+  expect text_of(first, "#chamber") == "Senate, 21 seats"
 }
