@@ -41,3 +41,8 @@ pub fn choose(tab: BrowserTab, bloc: Str, item: Str) {
   tab.click("Options for {bloc}")
   tab.click(item)
 }
+
+pub fn open_file(tab: BrowserTab, name: Str, bytes: [u8]) {
+  tab.add_file(name, "text/plain", bytes)
+  tab.type(css("input[type=file]"), name)
+}
