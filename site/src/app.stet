@@ -1,5 +1,6 @@
 // A board for counting a chamber's votes before they're cast.
 import icons { Icon }
+import widgets/dialog
 import widgets/shortcuts
 import widgets/toasts
 import widgets/tooltips
@@ -46,6 +47,7 @@ view Page() {
       }
     </main>
     <OpenForm/>
+    <dialog.ConfirmDialog/>
     <toasts.ToastList/>
     <tooltips.Tooltips/>
   </div>

@@ -12,6 +12,7 @@ const max_bytes = 5_000_000
 pub fn save() {
   name = if session.current.motion.is_blank() { "Chamber" } else { session.current.motion }
   Files.download(File([json.encode(session.current)], "{name}.json"))
+  session.note_filed()
 }
 
 // A saved chamber opens at once. Any other text is taken for a list of blocs, and goes to the form
@@ -27,7 +28,8 @@ pub action open(file: File) {
   // A rule whose name is misspelt mustn't be skipped, since it would then take its default.
   written = json.decode_saved<Written>(text) catch _ { return refuse(file, unknown) }
   opened = read(written) else return refuse(file, unknown)
-  session.replace_with(opened)
+  if not await session.replace_with(opened) { return }
+  session.note_filed()
   if opened.blocs.map(bloc => bloc.name) != written.blocs.map(bloc => bloc.name) {
     toasts.show(
       "Blocs whose names were blank, too long or repeated have been renamed.",

@@ -23,8 +23,7 @@ pub view NewForm(first_list: Str) {
     :read(listed) = @reading else return
     var chamber = copy listed
     (chamber.name, chamber.motion) = (unicode.trim(@name), unicode.trim(@motion))
-    session.replace_with(chamber)
-    forms.close()
+    if await session.replace_with(chamber) { forms.close() }
   }
 
   <FormDialog
@@ -37,7 +36,7 @@ pub view NewForm(first_list: Str) {
         none
       }
     }
-    on.accept={start()}
+    on.accept={await start()}
   >
     <TitleFields motion={edit @motion} name={edit @name}/>
     <label>

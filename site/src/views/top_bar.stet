@@ -15,9 +15,7 @@ pub view TopBar() {
     <menus.Menu class="ghost" aria-label="Examples">
       view label() { <Icon name={icons.library}/><Caption text="Examples"/> }
       for sample in Sample.all {
-        <menus.MenuItem on.click={session.replace_with(sample.chamber())}>
-          {sample.label}
-        </menus.MenuItem>
+        <menus.MenuItem on.click={open_example(sample)}>{sample.label}</menus.MenuItem>
       }
     </menus.Menu>
     <button class="ghost" aria-label="New chamber" on.click={forms.open(:new_chamber(""))}>
@@ -71,6 +69,12 @@ pub view TopBar() {
       <Icon name={icons.redo_2}/>
     </button>
   </header>
+}
+
+action open_example(sample: Sample) {
+  skip if running
+
+  _ = await session.replace_with(sample.chamber())
 }
 
 view Caption(text: Str) {
