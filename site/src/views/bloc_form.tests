@@ -66,3 +66,11 @@ test "a form closes if another tab changes the chamber under it" {
   choose(second, "Greens", "Remove")
   expect first.count(role(:dialog)) == 0 and totals(first) == "50 9 21 7 57 2 3"
 }
+
+test "the focus follows a bloc that's edited into another column" {
+  tab = open_tab("/")
+  choose(tab, "Greens", "Edit…")
+  tab.type("Stance", "Absent")
+  tab.press_in("Save", "enter")
+  expect tab.is_focused("Options for Greens")
+}
