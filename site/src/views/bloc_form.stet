@@ -28,6 +28,9 @@ pub view BlocForm(existing: Bloc?) {
     }
 
     forms.close()
+
+    // A card with a new stance is drawn afresh, so the dialog can't give the focus back to it.
+    if existing is some(bloc) { Window.focus("menu-{bloc.id}") }
   }
 
   <FormDialog
