@@ -203,7 +203,11 @@ pub fn Chamber.new(name: Str, motion: Str = "", rules: Rules = Rules {}) -> Cham
 
 pub fn Chamber.seats(self) -> Members { @blocs.sum(bloc => bloc.seats) }
 
-pub fn Chamber.bloc(self, id: Int) -> Bloc? { @blocs.first_where(bloc => bloc.id == id) }
+pub fn Chamber.bloc(self, id: Int) -> Bloc? {
+  claim if result is some(found) { found.id == id and @blocs.has(found) } else { not @has(id) }
+
+  @blocs.first_where(bloc => bloc.id == id)
+}
 
 pub fn Chamber.blocs_that_are(self, stance: Stance) -> List<Bloc> {
   @blocs.filter(bloc => bloc.stance == stance)

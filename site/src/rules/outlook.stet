@@ -56,6 +56,12 @@ pub fn best_case(rules: Rules, count: Count) -> Division {
     if can_end_as(count, division) { rules.decide(division).rank <= rules.decide(result).rank }
   }
 
+  // The page says that the uncommitted all vote for, and that no more members could attend.
+  claim result.ayes == count.firm.ayes + count.uncommitted
+  claim every division: Division {
+    if can_end_as(count, division) { rules.attendance(division) <= rules.attendance(result) }
+  }
+
   count.if_all(:aye)
 }
 
@@ -70,6 +76,13 @@ pub fn worst_case(rules: Rules, count: Count) -> Division {
   claim can_end_as(count, result)
   claim every division: Division {
     if can_end_as(count, division) { rules.decide(division).rank >= rules.decide(result).rank }
+  }
+
+  // The page says that the uncommitted all stay away, or else that they all vote against.
+  claim if worst_choice(rules, count) == :stay_away {
+    result.absent == count.firm.absent + count.uncommitted
+  } else {
+    result.noes == count.firm.noes + count.uncommitted
   }
 
   count.if_all(worst_choice(rules, count))
