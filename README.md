@@ -7,14 +7,24 @@ A web page for answering "could this motion pass?". Sort a chamber's blocs from 
     stet prove          # proves the claims
     stet release        # writes the site to site/dist
 
+## Open questions for the owner
+
+- **Is a level vote a tie, when the share is of the members present or of all seats?** A tie is taken to be a vote exactly on the share. So 6–6 with 2 abstaining, where more than half of those present is needed, is defeated even if the chair would vote for. The alternative is a casting vote whenever the ayes equal the noes.
+- **Should the page name the blocs that can still matter when over 8 are uncommitted?** With 9 to 12 it counts only voting for or against, so if the vote hangs on a walkout, every bloc shows 0. The table has a footnote on that, but the briefing has none, and past 12 it leaves out the counts and combinations without saying why.
+- **Should the browser keep more than one chamber?** One that's replaced or changed can be had back only by Undo or from a file. A form's typing goes at Escape or a reload, and a browser that's killed can lose the last minute's changes.
+- **Should a list refuse a line that may not be a member?** `Labour 48 for`, with only spaces, and a heading such as `Name` are each read as one undecided member, and a `Total, 160` row as a bloc. Only the form's count of seats and blocs shows it. Guessing would refuse names such as "Ward 3".
+- **Should names that only look alike count as the same?** Two may differ by a doubled or an invisible space, and one may be nothing but an invisible space. A stricter rule would rename blocs in chambers that are already saved.
+
 ## Using it
 
 - Start from one of the invented **Examples**, or choose **New** and type or paste lines such as `Labour, 48, for`. **Open** takes the same list as a CSV file, or a chamber from **Save**.
+- Each of those asks before it replaces the chamber on the board, unless that's an untouched example, or is as this tab last saved or opened it.
 - Under **Rules**, set the share needed, what it's a share of, the rule for ties and the quorum.
 - Drag blocs among the columns. From the keyboard, press Space on a card's handle, then the arrows, then Space.
 - A card's menu splits off rebels or abstainers, joins blocs, and moves, edits or removes one.
 - **Try** puts a winning combination on the board, and **Briefing** gives the count as text for a reply.
 - The last 200 changes can be undone, until the page is reloaded or another tab changes the chamber.
+- Tabs share one chamber. If another tab changes the bloc or the rules that a form shows, the form closes and says so. Otherwise it keeps what was typed.
 
 ## The rules that it keeps
 
@@ -32,8 +42,9 @@ The brief leaves these open, and the page settles them like this.
 - **A bloc is decisive** in a line-up of the other uncommitted blocs if its own choice then decides between passing, a tie that's left to the chair, and losing. Blocs act as one here. Voting for or against is counted for up to 12 blocs, and abstaining or staying away as well for up to 8.
 - **A winning combination** settles the vote whatever the other members do, quorum included, and has no bloc to spare. They're listed for up to 12 uncommitted blocs.
 - **Limits.** A chamber has up to 10,000 seats, and a share's denominator is up to 1,000. A list has up to 1,000 blocs. Blocs need different names, of up to 60 characters, that aren't blank. Capitals don't make a name different.
+- **A list's lines** may have commas, semicolons, bars or tabs, and needn't all have the same. Seats may be written as 1,200 if commas don't separate the line, or in quotes.
 - **Rejoin** is offered for as long as the bloc that was split from is on the board.
-- **A saved chamber that was edited by hand** is mended as it's read, from a file or from the browser. A blank name becomes "Unnamed", a long one is cut short and a repeated one is numbered, and opening such a file says so. A bloc that's split from itself loses its Rejoin, and ids that have run out are given out afresh. It's refused if it has over 10,000 seats, two blocs with one id or a value out of range, or if the file is over 5 MB.
+- **A saved chamber that was edited by hand** is mended as it's read, from a file or from the browser. A blank name becomes "Unnamed", a long one is cut short and a repeated one is numbered, and opening such a file says so. No bloc is given a name that another has. A bloc that's split from itself loses its Rejoin, and ids that have run out are given out afresh. It's refused if it has over 10,000 seats, two blocs with one id or a value out of range, or if the file is over 5 MB. A file is also refused if it has a field that the page doesn't write, such as a misspelt rule. In the browser's own copy, such a field is skipped.
 
 ## What's proved
 
@@ -45,14 +56,14 @@ These hold for every chamber, in any call that returns. The claims are in site/s
 - A split, a join or a move leaves the number of seats as it was.
 - A split takes just those seats from the bloc, and gives them to a new one that has the name and stance asked for and can rejoin it. Rejoining at once gives back the blocs that there were. A bloc that's joined keeps its name, stance and parent. A move changes only a bloc's stance and place. An edit changes only its name, seats and stance.
 - None of those, nor adding or removing a bloc, changes any other bloc or the rules. Each is refused only if it's impossible or the name isn't allowed, and then changes nothing.
-- Reading a saved chamber keeps its rules and each bloc's seats and stance. One that needs no mending is read exactly as it was saved. This starts once the JSON has been parsed.
+- Reading a saved chamber keeps its rules, and each bloc's seats, stance and the other bloc that it can rejoin. A bloc is renamed only if its name is blank, too long or an earlier bloc's. A chamber that needs no mending is read exactly as it was saved. This starts once the JSON has been parsed.
 - The count has every seat once, the only firm votes are those under For and Against, and the uncommitted are those who lean or are undecided. Each column's total is that of its blocs, and "If leanings hold" has the right four figures.
 
 **The vote** (voting.stet and outlook.stet)
 
 - A vote's outcome is the one given by a separate statement of the rules: the quorum and who counts toward it, the share and what it's a share of, and each rule for ties. Nothing passes with no ayes, with too few in the room, or, where half or more is needed, with more against than for. The number "to pass" is exact.
 - A result is called certain if, and only if, every way that the uncommitted could divide gives it. The quorum is called assured or out of reach on the same terms.
-- The best and worst cases can both happen, and no choice gives a better or a worse outcome.
+- The best and worst cases can both happen, and no choice gives a better or a worse outcome. In the best the uncommitted all vote for, and as many attend as can. In the worst they all vote against or all stay away.
 - The number of further votes that makes a motion certain to pass, or stops it, is the least that does.
 
 **Who can change it** (power.stet and combinations.stet)
@@ -68,6 +79,7 @@ The proofs stop at the rules' answers. They don't say that a call ends, that the
 
 - That the screen and the briefing give the rules' verdict, decisive counts and combinations, and that **Try** settles the vote. Tests read those back for generated chambers.
 - That the menus, the forms, dragging and Undo make the change that was asked for.
+- That the page asks before it replaces a chamber, and which forms stay open through another tab's change.
 - Writing and parsing JSON, including a file from the first version, and the names that mending chooses.
 - Reading lists, the seating plan, the wording, the attendance figures, and the order of two combinations that are the same size.
 - The rest of the screen. Page tests read back the figures, lists, bars and seats. They also try mistakes in the forms, an interrupted drag, two tabs, damaged or full storage, a phone's width and random use.

@@ -163,8 +163,9 @@ fn with_names_mended(blocs: [Bloc]) -> List<Bloc> {
 
     invariant if have_good_names(blocs) { mended == blocs[..at] }
 
-    // To count from 2 each time would take minutes if thousands had the same name.
     is_good = taken.problem(bloc.name) is none
+
+    // To count from 2 each time would take minutes if thousands had the same name.
     name = if is_good { bloc.name } else { spoken_for.unused(bloc.name, first_number: at + 1) }
     taken.add(name)
     spoken_for.add(name)
