@@ -120,3 +120,11 @@ test "any number of seats is read back as the page writes it" {
 test "a decimal comma isn't taken for thousands" {
   expect listing("Red\t" + each("2,5", "12,00", "0,120", ",120", "120,")) fails Mistake { .. }
 }
+
+test "a table's total isn't a bloc" {
+  text = each(
+    "Labour, 48, for\nTories, 40, against\nTotal, 88",
+    "TOTALS:, 88\nLabour, 48, for\nTories, 40, against",
+  )
+  expect listing(text) == ["Labour|48|For", "Tories|40|Against"]
+}

@@ -1,0 +1,22 @@
+import test_tabs { BrowserTab, css, open_tab, role }
+import ../steps { open_file, text_of }
+
+with test_tabs
+
+fn form_with(list: Str) -> BrowserTab {
+  tab = open_tab("/")
+  tab.click("New chamber")
+  tab.type(css("#list"), list)
+  tab
+}
+
+test "a table with a total gives the chamber that it lists, whether typed or opened" {
+  table = "Labour, 48, for\nTories, 40, against\nTotal, 88"
+  is_typed = each(true, false)
+  tab = if is_typed { form_with(table) } else { open_tab("/") }
+  if not is_typed { open_file(tab, "table.csv", table) }
+  expect tab.has_text(css("#list-preview"), "88 seats in 2 blocs.")
+  tab.click("Start")
+  expect text_of(tab, ".verdict h2") == "Certain to pass"
+  expect tab.texts(css(".result")) == List.filled(3, Text("48–40 Passes"))
+}
