@@ -4,6 +4,11 @@ fn listing(text: Str) -> List<Text> {
   chamber.blocs.map(bloc => "{bloc.name}|{bloc.seats}|{bloc.stance.label}")
 }
 
+fn mistake_in(text: Str) -> Mistake {
+  blocs = listing(text) catch Mistake(mistake) { return mistake }
+  panic("it was read as {blocs.join(", ")}")
+}
+
 test "commas, semicolons and tabs all separate the cells" {
   text = "Party, Seats, Stance\r\nRed, 40, for\r\n\r\n Blue ,35,Leaning Against\r\nGreen,25\r\n"
   expect listing(text.replace(",", each(",", ";", "\t")))
@@ -86,18 +91,27 @@ type Lines = List<Line> where it.size <= 30
 
 fn Style.write(self, cells: [Text]) -> Text { "{cells.join(@separator)}{@ending}\n" }
 
-test "every line gives the bloc that was written on it" (heading: Style?, lines: Lines) {
-  var text = heading.map(style => style.write(["Party", "Seats", "Stance"])) else ""
-  var expected = List<Text>()
-  for at, line in lines {
-    var cells: List<Text> = ["Bloc {at}", line.seats.map(seats => "{seats}") else ""]
-    cells.push(line.stance?.label else "")
-    while cells.last() == "" { _ = cells.pop() }
-    text += line.style.write(cells)
-    expected.push("Bloc {at}|{line.seats else 1}|{(line.stance else :undecided).label}")
-  }
+fn Line.write(self, name: Str) -> Text {
+  var cells: List<Text> = [name, @seats.map(seats => "{seats}") else "", @stance?.label else ""]
+  while cells.last() == "" { _ = cells.pop() }
+  @style.write(cells)
+}
 
-  expect listing(text) == expected
+fn Line.listed(self, name: Str) -> Text {
+  "{name}|{@seats else 1}|{(@stance else :undecided).label}"
+}
+
+fn written(lines: [Line]) -> List<Text> {
+  List.filled_by(lines.size, at => lines[at].write("Bloc {at}"))
+}
+
+fn listed(lines: [Line]) -> List<Text> {
+  List.filled_by(lines.size, at => lines[at].listed("Bloc {at}"))
+}
+
+test "every line gives the bloc that was written on it" (heading: Style?, lines: Lines) {
+  top = heading.map(style => style.write(["Party", "Seats", "Stance"])) else ""
+  expect listing(top + written(lines).join("")) == listed(lines)
 }
 
 test "a mistake is reported however its line and the others are written" {
@@ -127,4 +141,65 @@ test "a table's total isn't a bloc" {
     "TOTALS:, 88\nLabour, 48, for\nTories, 40, against",
   )
   expect listing(text) == ["Labour|48|For", "Tories|40|Against"]
+}
+
+test "a total that's wrong is refused with both figures, and one with no number with the list's" {
+  (total, message) = each(
+    ("Total, 90", "The total is 90, but the list's blocs have 88 seats."),
+    ("Total, 20000", "The total is 20000, but the list's blocs have 88 seats."),
+    ("Total, 88.5", "The total is 88.5, but the list's blocs have 88 seats."),
+    ("Total", "The total has no number. The list's blocs have 88 seats."),
+    ("Total, all", "The total has no number. The list's blocs have 88 seats."),
+  )
+  expect mistake_in("Labour, 48, for\nTories, 40, against\n{total}") == Mistake { line: 3, message }
+}
+
+test "every total is checked, so a subtotal is refused" {
+  expect listing("Total, 9\nRed, 4\nBlue, 5\nTotal, 9").size == 2
+  expect listing("Red, 4\nTotal, 4\nBlue, 5\nTotal, 9") fails Mistake { line: 2, .. }
+}
+
+test "a total's number may be in any column, and its other cells don't matter" {
+  expect listing("Ann,,for\nBob,,for\n" + each("Total,,2", "Total,2,100%,all")).size == 2
+}
+
+test "a name that only has Total in it is a bloc" {
+  name = each("Total Reform", "Subtotal", "Totality", "Total: Red")
+  expect listing("Red, 88\n{name}, 5") == ["Red|88|Undecided", "{name}|5|Undecided"]
+}
+
+test "a total doesn't count toward the limits on seats and blocs" {
+  expect listing("Red, 6000\nBlue, 4000\nTotal, 10000")
+    == ["Red|6000|Undecided", "Blue|4000|Undecided"]
+  members = List.filled_by(1000, at => "Member {at}").join("\n")
+  expect listing("Party, Seats\n{members}\nTotal, 1000").size == 1000
+}
+
+type Figure = right | too_high | too_low | missing | in_words
+
+test "a total is skipped if it's right, and otherwise refused" (
+  lines: Lines,
+  place: u8,
+  style: Style,
+) {
+  (name, figure) = (each("Total", "TOTALS:", "total:", "toTals"), each(Figure.all))
+  seats = lines.sum(line => line.seats else 1)
+  cell: Text = match figure {
+    :right => "{seats}"
+    :too_high => "{seats + 1}"
+    :too_low => "{seats - 1}"
+    :missing => ""
+    :in_words => "all"
+  }
+
+  var text = written(lines)
+  at = Int(place) % (lines.size + 1)
+  text.insert(at, style.write([name, cell]))
+  if figure == :right {
+    expect listing(text.join("")) == listed(lines)
+  } else {
+    mistake = mistake_in(text.join(""))
+    expect mistake.line == at + 1 and mistake.message.contains(" {seats.with_commas()} seat")
+    expect mistake.message.contains("is {cell},") == (figure is :too_high | :too_low)
+  }
 }

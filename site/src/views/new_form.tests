@@ -1,5 +1,7 @@
+import json
 import test_tabs { BrowserTab, css, open_tab, role }
-import ../steps { open_file, text_of }
+import ../rules/voting { Rules }
+import ../steps { cards, chamber_of, open_file, open_with, text_of }
 
 with test_tabs
 
@@ -19,4 +21,12 @@ test "a table with a total gives the chamber that it lists, whether typed or ope
   tab.click("Start")
   expect text_of(tab, ".verdict h2") == "Certain to pass"
   expect tab.texts(css(".result")) == List.filled(3, Text("48–40 Passes"))
+}
+
+test "a saved chamber isn't a list, so it keeps a bloc whatever that's called" {
+  var chamber = chamber_of(Rules {}, 48, 40, [])
+  chamber.add("Total", 88, :undecided)
+  from_file = open_tab("/", browser: "office")
+  open_file(from_file, "saved.json", json.encode(chamber))
+  for tab in [from_file, open_with(chamber)] { expect cards(tab, :undecided) == ["Total 88"] }
 }
