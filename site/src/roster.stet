@@ -5,6 +5,7 @@ import unicode
 import ./rules/chamber { Chamber, Seats, Stance }
 import ./rules/names
 import ./rules/voting { max_seats }
+import ./wording
 
 // Every bloc is drawn as a card, and the board is slow with many more than this.
 pub const max_blocs = 1000
@@ -12,6 +13,9 @@ pub const max_blocs = 1000
 const other_separators: List<csv.Separator> = [',', ';', '|']
 
 pub data Mistake { line: Int, message: Text }
+
+// A table's own sum of its seats, with the number as it was written.
+data Total { line: Int, number: Text? }
 
 table stance_called(word: Str) -> Stance? {
   "for" or "yes" or "aye"   => :firmly_for
@@ -28,7 +32,7 @@ table stance_called(word: Str) -> Stance? {
 pub fn read_into(edit chamber: Chamber, text: Str) fails Mistake {
   separator: csv.Separator = if text.has('\t') { '\t' } else { csv.guess_separator(text) }
   var rows = csv.reader(csv.repair(text, separator), separator)
-  var taken = chamber.taken_names()
+  var taken = chamber.taken_names(), totals = List<Total>()
   while advance(edit rows) {
     invariant every bloc in chamber.blocs { taken.has_key(names.key_of(bloc.name)) }
 
@@ -37,9 +41,25 @@ pub fn read_into(edit chamber: Chamber, text: Str) fails Mistake {
       continue
     }
 
+    if is_total(cells[0]) {
+      totals.push(Total { line: rows.line, number: cells.first_where(is_number) })
+      continue
+    }
+
     if taken.problem(cells[0]) is some(message) { fail Mistake { line: rows.line, message } }
     taken.add(cells[0])
     add_row(edit chamber, cells, rows.line)
+  }
+
+  for total in totals { total.check(chamber.seats()) }
+}
+
+fn Total.check(self, seats: Int) fails Mistake {
+  listed = "list's blocs have {wording.seats(seats)}"
+  number = @number
+    else fail Mistake { line: @line, message: "The total has no number. The {listed}." }
+  if parse_number(number) != seats {
+    fail Mistake { line: @line, message: "The total is {number}, but the {listed}." }
   }
 }
 
@@ -50,15 +70,17 @@ fn advance(edit rows: csv.Reader) -> Bool fails Mistake {
 }
 
 // A line may not have the separator that the rest of the list has, as when it's typed under lines
-// from a spreadsheet. It then looks like a name alone, so it's split again if that finds the seats
-// or a stance.
+// from a spreadsheet. It then looks like a name alone, so it's split again if that finds a heading,
+// a total, the seats or a stance.
 fn cells_in(row: [Text], separator: csv.Separator) -> List<Text> {
   cells = row.map(cell => Text(unicode.trim(cell)))
   if cells.is_empty() or cells[1..].any(cell => not cell.is_empty()) { return cells }
   for other in other_separators {
     if other == separator { continue }  // It was quoted, and so is part of the name.
     parts = cells[0].split(other).list().map(part => Text(unicode.trim(part)))
-    if is_heading(parts) or parts[1..].any(is_seats_or_stance) { return parts }
+    if is_heading(parts) or is_total(parts[0]) or parts[1..].any(is_seats_or_stance) {
+      return parts
+    }
   }
 
   cells
@@ -72,6 +94,13 @@ fn is_seats_or_stance(cell: Text) -> Bool {
 fn is_heading(cells: [Text]) -> Bool {
   unicode.lower(cells.get(1) else "") is "seats" | "members" | "votes"
 }
+
+fn is_total(name: Str) -> Bool {
+  unicode.lower(unicode.trim(name.strip_suffix(":") else name)) is "total" | "totals"
+}
+
+// This takes in numbers that can't be seats, such as 2.5.
+fn is_number(cell: Text) -> Bool { cell.replace(",", "").to_float() is not none }
 
 fn add_row(edit chamber: Chamber, cells: [Text], line: Int) fails Mistake {
   proved require cells.size > 0 and chamber.allows_name(cells[0], except: none)
