@@ -203,3 +203,9 @@ test "a total is skipped if it's right, and otherwise refused" (
     expect mistake.message.contains("is {cell},") == (figure is :too_high | :too_low)
   }
 }
+
+test "a heading isn't a member" {
+  expect listing("Name\nAnn,,for\nBob,,for\nCy,,against")
+    == ["Ann|1|For", "Bob|1|For", "Cy|1|Against"]
+  expect listing("Party, MPs, Stance\nRed, 3, for") == ["Red|3|For"]
+}

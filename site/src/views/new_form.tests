@@ -30,3 +30,10 @@ test "a saved chamber isn't a list, so it keeps a bloc whatever that's called" {
   open_file(from_file, "saved.json", json.encode(chamber))
   for tab in [from_file, open_with(chamber)] { expect cards(tab, :undecided) == ["Total 88"] }
 }
+
+test "a heading doesn't leave a settled vote open" {
+  tab = form_with("Name\nAnn,,for\nBob,,for\nCy,,against")
+  tab.click("Start")
+  expect text_of(tab, "#chamber") == "3 seats" and text_of(tab, ".verdict h2") == "Certain to pass"
+  expect tab.texts(css(".result")) == List.filled(3, Text("2–1 Passes"))
+}
