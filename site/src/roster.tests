@@ -209,3 +209,45 @@ test "a heading isn't a member" {
     == ["Ann|1|For", "Bob|1|For", "Cy|1|Against"]
   expect listing("Party, MPs, Stance\nRed, 3, for") == ["Red|3|For"]
 }
+
+test "a line that's named like a heading is a bloc if it has seats, or isn't first" {
+  expect listing("Group, 4, for\nMember") == ["Group|4|For", "Member|1|Undecided"]
+  above = each("Name", "Party, Seats", "Total, 1")
+  expect listing("{above}\nMember") == ["Member|1|Undecided"]
+  expect listing("Red\t4\nGroup, The") == ["Red|4|Undecided", "Group, The|1|Undecided"]
+  expect listing("Group, The; 2\nRed\t4") == ["Group, The|2|Undecided", "Red|4|Undecided"]
+}
+
+test "a first line with a number that can't be seats is refused, and isn't skipped" {
+  rest = each("0", "-4", "2.5", "2,5", "1 200", "20,000", "9".repeat(30), "MPs\t4", "for")
+  expect listing("Group\t{rest}\nRed\t3") fails Mistake { line: 1, .. }
+}
+
+test "a heading that names the seats may come under another" {
+  expect listing("Name\nList, Votes\nRed, 3") == ["Red|3|Undecided"]
+}
+
+table Heading | first_cell: Str {
+  names       | "Name"
+  parties     | "PARTY"
+  blocs       | "bloc"
+  groups      | "gRoup"
+  members     | "Member"
+}
+
+test "a heading adds no seat, however it's written" (heading: Heading, style: Style, lines: Lines) {
+  blank = each("", "\n \n")
+  others: List<Text> = each([], ["", ""], ["MPs"], ["", "Stance"], ["2024 seats", "Vote", "Notes"])
+  top = blank + style.write([Text(heading.first_cell)] + others)
+  expect listing(top + written(lines).join("")) == listed(lines)
+}
+
+test "no other line is taken for one" (heading: Heading, line: Line, lines: Lines, place: u8) {
+  name = each(heading.first_cell, "{heading.first_cell} A")
+  at = Int(place) % (lines.size + 1)
+  var text = written(lines), expected = listed(lines)
+  text.insert(at, line.write(name))
+  is_bare = name == heading.first_cell and line.seats is none and line.stance is none
+  if not (at == 0 and is_bare) { expected.insert(at, line.listed(name)) }
+  expect listing(text.join("")) == expected
+}
