@@ -32,15 +32,15 @@ table stance_called(word: Str) -> Stance? {
 pub fn read_into(edit chamber: Chamber, text: Str) fails Mistake {
   separator: csv.Separator = if text.has('\t') { '\t' } else { csv.guess_separator(text) }
   var rows = csv.reader(csv.repair(text, separator), separator)
-  var taken = chamber.taken_names(), totals = List<Total>()
+  var taken = chamber.taken_names(), totals = List<Total>(), is_first = true
   while advance(edit rows) {
     invariant every bloc in chamber.blocs { taken.has_key(names.key_of(bloc.name)) }
 
-    cells = cells_in(rows.row, separator)
-    if cells.all(cell => cell.is_empty()) or (chamber.blocs.is_empty() and is_heading(cells)) {
-      continue
-    }
-
+    cells = cells_in(rows.row, separator, is_first)
+    if cells.all(cell => cell.is_empty()) { continue }
+    is_skipped = chamber.blocs.is_empty() and is_heading(cells, is_first)
+    is_first = false
+    if is_skipped { continue }
     if is_total(cells[0]) {
       totals.push(Total { line: rows.line, number: cells.first_where(is_number) })
       continue
@@ -70,37 +70,43 @@ fn advance(edit rows: csv.Reader) -> Bool fails Mistake {
 }
 
 // A line may not have the separator that the rest of the list has, as when it's typed under lines
-// from a spreadsheet. It then looks like a name alone, so it's split again if that finds a heading,
-// a total, the seats or a stance.
-fn cells_in(row: [Text], separator: csv.Separator) -> List<Text> {
+// from a spreadsheet. It then looks like a name alone, so it's split again if that finds the seats
+// or a stance, or else a heading or a total.
+fn cells_in(row: [Text], separator: csv.Separator, is_first: Bool) -> List<Text> {
   cells = row.map(cell => Text(unicode.trim(cell)))
   if cells.is_empty() or cells[1..].any(cell => not cell.is_empty()) { return cells }
-  for other in other_separators {
-    if other == separator { continue }  // It was quoted, and so is part of the name.
-    parts = cells[0].split(other).list().map(part => Text(unicode.trim(part)))
-    if is_heading(parts) or is_total(parts[0]) or parts[1..].any(is_seats_or_stance) {
-      return parts
-    }
-  }
 
-  cells
+  // If the list's own separator is in the name, it was quoted.
+  splits = other_separators
+    .filter(other => other != separator)
+    .map(other => cells[0].split(other).list().map(part => Text(unicode.trim(part))))
+  splits.first_where(parts => parts[1..].any(is_seats_or_stance))
+    else splits.first_where(parts => is_heading(parts, is_first) or is_total(parts[0]))
+    else cells
 }
 
-fn is_seats_or_stance(cell: Text) -> Bool {
-  not cell.is_empty()
-    and (parse_number(cell) is not none or stance_called(unicode.lower(cell)) is not none)
+fn is_seats_or_stance(cell: Text) -> Bool { parse_number(cell) is not none or is_stance(cell) }
+
+fn is_stance(cell: Str) -> Bool {
+  not cell.is_empty() and stance_called(unicode.lower(cell)) is not none
 }
 
-fn is_heading(cells: [Text]) -> Bool {
-  unicode.lower(cells.get(1) else "") is "seats" | "members" | "votes"
+// A bloc may be called Group or Member, so only the first line with text is judged by its name.
+fn is_heading(cells: [Text], is_first: Bool) -> Bool {
+  if unicode.lower(cells.get(1) else "") is "seats" | "members" | "votes" { return true }
+  is_first
+    and unicode.lower(cells[0]) is "name" | "party" | "bloc" | "group" | "member"
+    and not cells[1..].any(cell => is_number(cell) or is_stance(cell))
 }
 
 fn is_total(name: Str) -> Bool {
   unicode.lower(unicode.trim(name.strip_suffix(":") else name)) is "total" | "totals"
 }
 
-// This takes in numbers that can't be seats, such as 2.5.
-fn is_number(cell: Text) -> Bool { cell.replace(",", "").to_float() is not none }
+// This takes in numbers that can't be seats, such as 2.5, and those with spaces for the thousands.
+fn is_number(cell: Text) -> Bool {
+  unicode.words(cell).join("").replace(",", "").to_float() is not none
+}
 
 fn add_row(edit chamber: Chamber, cells: [Text], line: Int) fails Mistake {
   proved require cells.size > 0 and chamber.allows_name(cells[0], except: none)
