@@ -1,7 +1,7 @@
 import json
 import test_tabs { BrowserTab, css, open_tab, role }
 import ../rules/voting { Rules }
-import ../steps { cards, chamber_of, open_file, open_with, text_of }
+import ../steps { cards, chamber_of, open_file, open_with, text_of, totals }
 
 with test_tabs
 
@@ -36,4 +36,21 @@ test "a heading doesn't leave a settled vote open" {
   tab.click("Start")
   expect text_of(tab, "#chamber") == "3 seats" and text_of(tab, ".verdict h2") == "Certain to pass"
   expect tab.texts(css(".result")) == List.filled(3, Text("2–1 Passes"))
+}
+
+test "a line without commas is refused, and the board is unchanged" {
+  tab = form_with("Labour, 48, for\nTories 40 leaning against")
+  tab.click("Start")
+  expect tab.texts(role(:alert))
+    == ["Line 2: Put commas between the name, the seats and the stance."]
+  expect totals(tab) == "61 9 21 7 57 2 3" and tab.is_disabled("Undo")
+}
+
+test "the form says which lines gave only a name, before they become members" {
+  tab = form_with("Labour 48\nWard 3\nAnn\nBob\nCy, 1")
+  expect text_of(tab, "#lone-names")
+    == "4 lines gave only a name, and each counts as one undecided member: “Labour 48”, “Ward 3”, “Ann” and 1 more."
+  expect tab.has_text(css("#list-preview"), "5 seats in 5 blocs.")
+  tab.click("Start")
+  expect cards(tab, :undecided) == ["Labour 48 1", "Ward 3 1", "Ann 1", "Bob 1", "Cy 1"]
 }
