@@ -251,3 +251,28 @@ test "no other line is taken for one" (heading: Heading, line: Line, lines: Line
   if not (at == 0 and is_bare) { expected.insert(at, line.listed(name)) }
   expect listing(text.join("")) == expected
 }
+
+test "seats and a stance never end up in a name" (lines: Lines, place: u8, style: Style, seats: Seats) {
+  stance = each(Stance.all.map(stance => Text(stance.label)) + ["YES", "aye", "no", "abstain"])
+  gap = each(" ", "  ", "\u{a0}")
+  var text = written(lines)
+  at = Int(place) % (lines.size + 1)
+  text.insert(at, style.write(["Ward 3 party {seats} {stance}".replace(" ", gap), ""]))
+  expect mistake_in(text.join(""))
+    == Mistake { line: at + 1, message: "Put commas between the name, the seats and the stance." }
+}
+
+test "that goes for any whole number, and any name before it" {
+  line = each("Red 1,200 for", "Red 0 no", "Red {"9".repeat(30)} no", "48 for", "{"x".repeat(60)} 4 no")
+  expect mistake_in("Blue\t3\n{line}").message.starts_with("Put commas between")
+}
+
+test "a name that doesn't end in a whole number and a stance is kept" {
+  name = each("Labour 48", "Labour for", "Vote for 48", "Ward 3 leaning", "Route 2.5 no", "M25 against")
+  expect listing(name) == ["{name}|1|Undecided"]
+}
+
+test "so is one that does, if its line gives more than the name" {
+  expect listing("Prop 8 No, 3\nProp 8 Yes,, for")
+    == ["Prop 8 No|3|Undecided", "Prop 8 Yes|1|For"]
+}

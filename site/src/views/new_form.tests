@@ -54,3 +54,34 @@ test "the form says which lines gave only a name, before they become members" {
   tab.click("Start")
   expect cards(tab, :undecided) == ["Labour 48 1", "Ward 3 1", "Ann 1", "Bob 1", "Cy 1"]
 }
+
+// Whether a line gives its seats, and whether it gives a stance.
+type Givens = List<(Bool, Bool)> where it.size <= 8
+
+test "the form owns up to every member that it made of a name alone" (givens: Givens) {
+  var list: Text = "Name\n", alone = List<Text>()
+  for at, (has_seats, has_stance) in givens {
+    list += "M{at},{if has_seats { "1" } else { "" }},{if has_stance { "undecided" } else { "" }}\n"
+    if not has_seats and not has_stance { alone.push("M{at}") }
+  }
+
+  notice = text_of(form_with(list), "#lone-names")
+  expect if alone.is_empty() { notice.is_empty() } else { notice.starts_with("{alone.size} line") }
+  for at in 0..givens.size {
+    expect notice.contains("“M{at}”") == alone[..min(alone.size, 3)].has("M{at}")
+  }
+}
+
+test "the notice is worded for few names, and there's none for a heading or a total" {
+  (list, notice) = each(
+    ("Ann", "1 line gave only a name, and counts as one undecided member: “Ann”."),
+    (
+      "Ann\nBob\nCy",
+      "3 lines gave only a name, and each counts as one undecided member: “Ann”, “Bob”, “Cy”.",
+    ),
+    ("Name\nAnn,,for", ""),
+    ("Labour, 48, for\nTories, 40, against\nTotal, 88", ""),
+    ("TOTALS:, 88\nLabour, 48, for\nTories, 40, against", ""),
+  )
+  expect text_of(form_with(list), "#lone-names") == notice
+}
