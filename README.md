@@ -12,7 +12,6 @@ A web page for answering "could this motion pass?". Sort a chamber's blocs from 
 - **Is a level vote a tie, when the share is of the members present or of all seats?** A tie is taken to be a vote exactly on the share. So 6–6 with 2 abstaining, where more than half of those present is needed, is defeated even if the chair would vote for. The alternative is a casting vote whenever the ayes equal the noes.
 - **Should the page name the blocs that can still matter when over 8 are uncommitted?** With 9 to 12 it counts only voting for or against, so if the vote hangs on a walkout, every bloc shows 0. The table has a footnote on that, but the briefing has none, and past 12 it leaves out the counts and combinations without saying why.
 - **Should the browser keep more than one chamber?** One that's replaced or changed can be had back only by Undo or from a file. A form's typing goes at Escape or a reload, and a browser that's killed can lose the last minute's changes.
-- **Should a list refuse a line that may not be a member?** `Labour 48 for`, with only spaces, is read as one undecided member. Only the form's count of seats and blocs shows it. Guessing would refuse names such as "Ward 3".
 - **Should names that only look alike count as the same?** Two may differ by a doubled or an invisible space, and one may be nothing but an invisible space. A stricter rule would rename blocs in chambers that are already saved.
 
 ## Using it
@@ -45,6 +44,7 @@ The brief leaves these open, and the page settles them like this.
 - **A list's lines** may have commas, semicolons, bars or tabs, and needn't all have the same. Seats may be written as 1,200 if commas don't separate the line, or in quotes.
 - **A heading** is a line above a list's blocs whose second cell is Seats, Members or Votes. The first line that isn't blank is also one if its first cell is Name, Party, Bloc, Group or Member, and no other cell is a number or a stance. Capitals don't matter, and a heading is skipped.
 - **A total** is a list's line whose name is Total or Totals, in any capitals and with or without a colon. Wherever it stands, it's skipped if its first number equals the seats of all the list's blocs, and otherwise the list is refused at that line. A saved chamber may still have a bloc called Total.
+- **A line that has only a name** is one undecided member. Before Start, the form says how many there are, and shows the first three. One that ends in a whole number and a stance, such as `Labour 48 for`, is refused until it has commas. But `Labour 48` can't be told from `Ward 3`, so both are single members, as is `Total 88`.
 - **Rejoin** is offered for as long as the bloc that was split from is on the board.
 - **A saved chamber that was edited by hand** is mended as it's read, from a file or from the browser. A blank name becomes "Unnamed", a long one is cut short and a repeated one is numbered, and opening such a file says so. No bloc is given a name that another has. A bloc that's split from itself loses its Rejoin, and ids that have run out are given out afresh. It's refused if it has over 10,000 seats, two blocs with one id or a value out of range, or if the file is over 5 MB. A file is also refused if it has a field that the page doesn't write, such as a misspelt rule. In the browser's own copy, such a field is skipped.
 

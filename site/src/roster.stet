@@ -12,6 +12,9 @@ pub const max_blocs = 1000
 
 const other_separators: List<csv.Separator> = [',', ';', '|']
 
+// `lone_names` are those of the lines that gave nothing else, and so were taken for single members.
+pub data Roster { chamber: Chamber, lone_names: List<Text> }
+
 pub data Mistake { line: Int, message: Text }
 
 // A table's own sum of its seats, with the number as it was written.
@@ -28,10 +31,10 @@ table stance_called(word: Str) -> Stance? {
   _                         => none
 }
 
-// Adds the listed blocs to the chamber.
-pub fn read_into(edit chamber: Chamber, text: Str) fails Mistake {
+pub fn read(text: Str) -> Roster fails Mistake {
   separator: csv.Separator = if text.has('\t') { '\t' } else { csv.guess_separator(text) }
   var rows = csv.reader(csv.repair(text, separator), separator)
+  var chamber = Chamber(""), lone_names = List<Text>()
   var taken = chamber.taken_names(), totals = List<Total>(), is_first = true
   while advance(edit rows) {
     invariant every bloc in chamber.blocs { taken.has_key(names.key_of(bloc.name)) }
@@ -46,12 +49,24 @@ pub fn read_into(edit chamber: Chamber, text: Str) fails Mistake {
       continue
     }
 
+    if is_name_alone(cells) {
+      if ends_in_seats_and_stance(cells[0]) {
+        fail Mistake {
+          line: rows.line,
+          message: "Put commas between the name, the seats and the stance.",
+        }
+      }
+
+      lone_names.push(cells[0])
+    }
+
     if taken.problem(cells[0]) is some(message) { fail Mistake { line: rows.line, message } }
     taken.add(cells[0])
     add_row(edit chamber, cells, rows.line)
   }
 
   for total in totals { total.check(chamber.seats()) }
+  Roster { chamber, lone_names }
 }
 
 fn Total.check(self, seats: Int) fails Mistake {
@@ -74,7 +89,7 @@ fn advance(edit rows: csv.Reader) -> Bool fails Mistake {
 // or a stance, or else a heading or a total.
 fn cells_in(row: [Text], separator: csv.Separator, is_first: Bool) -> List<Text> {
   cells = row.map(cell => Text(unicode.trim(cell)))
-  if cells.is_empty() or cells[1..].any(cell => not cell.is_empty()) { return cells }
+  if not is_name_alone(cells) { return cells }
 
   // If the list's own separator is in the name, it was quoted.
   splits = other_separators
@@ -83,6 +98,19 @@ fn cells_in(row: [Text], separator: csv.Separator, is_first: Bool) -> List<Text>
   splits.first_where(parts => parts[1..].any(is_seats_or_stance))
     else splits.first_where(parts => is_heading(parts, is_first) or is_total(parts[0]))
     else cells
+}
+
+fn is_name_alone(cells: [Text]) -> Bool {
+  not cells.is_empty() and cells[1..].all(cell => cell.is_empty())
+}
+
+// A number with no stance after it is left alone, since "Labour 48" can't be told from "Ward 3".
+fn ends_in_seats_and_stance(name: Str) -> Bool {
+  words = unicode.split_where(name, char => char.is_space() or char is ',' | ';' | '|')
+    .filter(word => not word.is_empty())
+  number_at =
+    words.find_last_where(word => word.bytes.all(byte => byte.is_digit())) else return false
+  is_stance(words[number_at + 1..].join(" "))
 }
 
 fn is_seats_or_stance(cell: Text) -> Bool { parse_number(cell) is not none or is_stance(cell) }

@@ -1,7 +1,5 @@
 fn listing(text: Str) -> List<Text> {
-  var chamber = Chamber("Senate")
-  read_into(edit chamber, text)
-  chamber.blocs.map(bloc => "{bloc.name}|{bloc.seats}|{bloc.stance.label}")
+  read(text).chamber.blocs.map(bloc => "{bloc.name}|{bloc.seats}|{bloc.stance.label}")
 }
 
 fn mistake_in(text: Str) -> Mistake {
@@ -252,7 +250,12 @@ test "no other line is taken for one" (heading: Heading, line: Line, lines: Line
   expect listing(text.join("")) == expected
 }
 
-test "seats and a stance never end up in a name" (lines: Lines, place: u8, style: Style, seats: Seats) {
+test "seats and a stance never end up in a name" (
+  lines: Lines,
+  place: u8,
+  style: Style,
+  seats: Seats,
+) {
   stance = each(Stance.all.map(stance => Text(stance.label)) + ["YES", "aye", "no", "abstain"])
   gap = each(" ", "  ", "\u{a0}")
   var text = written(lines)
@@ -263,16 +266,17 @@ test "seats and a stance never end up in a name" (lines: Lines, place: u8, style
 }
 
 test "that goes for any whole number, and any name before it" {
-  line = each("Red 1,200 for", "Red 0 no", "Red {"9".repeat(30)} no", "48 for", "{"x".repeat(60)} 4 no")
+  line =
+    each("Red 1,200 for", "Red 0 no", "Red {"9".repeat(30)} no", "48 for", "Red 48 for,", "Red,48 for", "{"x".repeat(60)} 4 no")
   expect mistake_in("Blue\t3\n{line}").message.starts_with("Put commas between")
 }
 
 test "a name that doesn't end in a whole number and a stance is kept" {
-  name = each("Labour 48", "Labour for", "Vote for 48", "Ward 3 leaning", "Route 2.5 no", "M25 against")
+  name =
+    each("Labour 48", "Labour for", "Vote for 48", "Ward 3 leaning", "Route 2.5 no", "M25 against")
   expect listing(name) == ["{name}|1|Undecided"]
 }
 
 test "so is one that does, if its line gives more than the name" {
-  expect listing("Prop 8 No, 3\nProp 8 Yes,, for")
-    == ["Prop 8 No|3|Undecided", "Prop 8 Yes|1|For"]
+  expect listing("Prop 8 No, 3\nProp 8 Yes,, for") == ["Prop 8 No|3|Undecided", "Prop 8 Yes|1|For"]
 }

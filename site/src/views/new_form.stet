@@ -1,15 +1,15 @@
 // The form that starts a chamber from a list of its blocs.
 import unicode
 import ../forms
-import ../roster { Mistake }
-import ../rules/chamber { Chamber }
+import ../roster { Mistake, Roster }
 import ../session
 import ../wording
 import ./form_parts { FormDialog, TitleFields }
 
 const example = "Labour, 48, for\nLiberals, 17, leaning against\nIndependents, 6"
+const lone_names_shown = 3
 
-type Reading = read(Chamber) | unreadable(Mistake)
+type Reading = read(Roster) | unreadable(Mistake)
 
 pub view NewForm(first_list: Str) {
   var name = ""
@@ -21,7 +21,7 @@ pub view NewForm(first_list: Str) {
   fn start() {
     @was_sent = true
     :read(listed) = @reading else return
-    var chamber = copy listed
+    var chamber = copy listed.chamber
     (chamber.name, chamber.motion) = (unicode.trim(@name), unicode.trim(@motion))
     if await session.replace_with(chamber) { forms.close() }
   }
@@ -52,16 +52,26 @@ pub view NewForm(first_list: Str) {
         "One on each line, with commas between its name, seats and stance. You can paste from a spreadsheet, or leave this blank and add them later."
       </small>
     </label>
-    if @reading is :read(chamber) and not chamber.blocs.is_empty() {
+    if @reading is :read(Roster { chamber, lone_names }) and not chamber.blocs.is_empty() {
       <p id="list-preview">
         "{wording.seats(chamber.seats())} in {Int(chamber.blocs.size).with_noun("bloc", "blocs")}. The rules start as a simple majority with no quorum."
       </p>
+      if not lone_names.is_empty() {
+        <p id="lone-names" class="alert warning">{notice_of(lone_names)}</p>
+      }
     }
   </FormDialog>
 }
 
 fn read_list(list: Str) -> Reading {
-  var chamber = Chamber("")
-  roster.read_into(edit chamber, list) catch mistake { return :unreadable(mistake) }
-  :read(chamber)
+  :read(roster.read(list) catch mistake { return :unreadable(mistake) })
+}
+
+fn notice_of(lone_names: [Text]) -> Text {
+  shown = lone_names[..min(lone_names.size, lone_names_shown)]
+  var names = shown.map(name => "“{name}”").join(", ")
+  if lone_names.size > shown.size { names += " and {lone_names.size - shown.size} more" }
+  lines = Int(lone_names.size).with_noun("line", "lines")
+  counts = if lone_names.size == 1 { "counts" } else { "each counts" }
+  "{lines} gave only a name, and {counts} as one undecided member: {names}."
 }

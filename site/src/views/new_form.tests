@@ -85,3 +85,9 @@ test "the notice is worded for few names, and there's none for a heading or a to
   )
   expect text_of(form_with(list), "#lone-names") == notice
 }
+
+test "the longest name in the notice fits a phone" {
+  tab = form_with("W".repeat(60))
+  tab.resize(340, 800)
+  expect not tab.overflows_horizontally(css("#lone-names"))
+}
