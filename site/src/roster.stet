@@ -106,7 +106,8 @@ fn is_name_alone(cells: [Text]) -> Bool {
 
 // A number with no stance after it is left alone, since "Labour 48" can't be told from "Ward 3".
 fn ends_in_seats_and_stance(name: Str) -> Bool {
-  words = unicode.split_where(name, char => char.is_space() or char is ',' | ';' | '|')
+  words = unicode
+    .split_where(name, char => char.is_space() or char is ',' | ';' | '|')
     .filter(word => not word.is_empty())
   number_at =
     words.find_last_where(word => word.bytes.all(byte => byte.is_digit())) else return false

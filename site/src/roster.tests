@@ -266,8 +266,15 @@ test "seats and a stance never end up in a name" (
 }
 
 test "that goes for any whole number, and any name before it" {
-  line =
-    each("Red 1,200 for", "Red 0 no", "Red {"9".repeat(30)} no", "48 for", "Red 48 for,", "Red,48 for", "{"x".repeat(60)} 4 no")
+  line = each(
+    "Red 1,200 for",
+    "Red 0 no",
+    "Red {"9".repeat(30)} no",
+    "48 for",
+    "Red 48 for,",
+    "Red,48 for",
+    "{"x".repeat(60)} 4 no",
+  )
   expect mistake_in("Blue\t3\n{line}").message.starts_with("Put commas between")
 }
 
@@ -279,4 +286,8 @@ test "a name that doesn't end in a whole number and a stance is kept" {
 
 test "so is one that does, if its line gives more than the name" {
   expect listing("Prop 8 No, 3\nProp 8 Yes,, for") == ["Prop 8 No|3|Undecided", "Prop 8 Yes|1|For"]
+}
+
+test "a heading above bars doesn't cut seats at their thousands" {
+  expect listing("Name\nRed|1,200\nTotal|1,200") == ["Red|1200|Undecided"]
 }
