@@ -291,3 +291,15 @@ test "so is one that does, if its line gives more than the name" {
 test "a heading above bars doesn't cut seats at their thousands" {
   expect listing("Name\nRed|1,200\nTotal|1,200") == ["Red|1200|Undecided"]
 }
+
+type Thousands = Seats where 1000 <= it <= 7000
+
+test "thousands are kept whole among any lines" (lines: Lines, seats: Thousands, stance: Stance?) {
+  style = each(Style.semicolons, :bars, :spreadsheet)
+  total = seats + lines.sum(line => line.seats else 1)
+  var cells: List<Text> = ["Red", seats.with_commas()]
+  if stance is some(given) { cells.push(given.label) }
+  ending = style.write(cells) + style.write(["Total", total.with_commas()])
+  expect listing(written(lines).join("") + ending)
+    == listed(lines) + ["Red|{seats}|{(stance else :undecided).label}"]
+}
