@@ -10,7 +10,8 @@ import ./wording
 // Every bloc is drawn as a card, and the board is slow with many more than this.
 pub const max_blocs = 1000
 
-const other_separators: List<csv.Separator> = [',', ';', '|']
+// The comma is tried last, since it may only mark the thousands.
+const other_separators: List<csv.Separator> = [';', '|', ',']
 
 // `lone_names` are those of the lines that gave nothing else, and so were taken for single members.
 pub data Roster { chamber: Chamber, lone_names: List<Text> }
@@ -88,16 +89,26 @@ fn advance(edit rows: csv.Reader) -> Bool fails Mistake {
 // from a spreadsheet. It then looks like a name alone, so it's split again if that finds the seats
 // or a stance, or else a heading or a total.
 fn cells_in(row: [Text], separator: csv.Separator, is_first: Bool) -> List<Text> {
+  if separator == ',' and with_thousands_restored(row) is some(restored) { return restored }
   cells = row.map(cell => Text(unicode.trim(cell)))
   if not is_name_alone(cells) { return cells }
 
   // If the list's own separator is in the name, it was quoted.
-  splits = other_separators
-    .filter(other => other != separator)
-    .map(other => cells[0].split(other).list().map(part => Text(unicode.trim(part))))
+  splits = other_separators.filter(other => other != separator).map(other => split(cells[0], other))
   splits.first_where(parts => parts[1..].any(is_seats_or_stance))
     else splits.first_where(parts => is_heading(parts, is_first) or is_total(parts[0]))
     else cells
+}
+
+// In a list that has commas, a line such as "Red|1,200" has been cut inside its seats.
+fn with_thousands_restored(row: [Text]) -> List<Text>? {
+  [split(row.join(","), ';'), split(row.join(","), '|')].first_where(
+    parts => parts.get(1) is some(seats) and seats.has(',') and parse_number(seats) is not none
+  )
+}
+
+fn split(line: Str, separator: csv.Separator) -> List<Text> {
+  line.split(separator).list().map(part => Text(unicode.trim(part)))
 }
 
 fn is_name_alone(cells: [Text]) -> Bool {
