@@ -1,7 +1,7 @@
-import test_tabs { BrowserTab }
+import test_tabs { BrowserTab, css }
 import ../rules/voting { Rules }
 import ../samples { Sample }
-import ../steps { chamber_of, open_with }
+import ../steps { chamber_of, open_with, text_of }
 
 with test_tabs
 
@@ -61,4 +61,31 @@ test "a briefing with eight combinations leaves none out" {
 test "with too many blocs to count, a briefing ends with where they stand" {
   text = copied_briefing(open_with(chamber_of(Rules {}, 5, 5, List.filled(13, 1))))
   expect text.contains("\nStill open. ") and text.ends_with("- Against, 5: Noes 5")
+}
+
+const only_the_quorum = "Votes against can't stop the motion, and only the loss of the quorum can."
+const not_counted = "Abstaining and staying away aren't counted past 8 uncommitted blocs, so a bloc with 0 may still matter."
+
+test "nine members who can only break the quorum aren't left looking as if none matters" {
+  tab = open_with(chamber_of(Rules { quorum: 55 }, 40, 10, List.filled(9, 1)))
+  expect tab.texts(css("#power .meter")) == List.filled(9, Text("0 of 256"))
+  text = copied_briefing(tab)
+  expect text.contains("\n{only_the_quorum}\nLine-ups in which")
+  expect text.contains("\n- Bloc 9: 0 of 256\n{not_counted}\n")
+  expect text_of(tab, "#power").starts_with("Who is decisive? {only_the_quorum}")
+}
+
+test "eight such members have their walkouts counted, and need neither sentence" {
+  tab = open_with(chamber_of(Rules { quorum: 55 }, 40, 10, List.filled(8, 1)))
+  text = copied_briefing(tab)
+  expect text.contains("\n- Bloc 8: 0 of 128 (2,835 of 16,384 if blocs may sit it out)\n")
+  expect not text.contains(only_the_quorum) and not text.contains(not_counted)
+  expect not text_of(tab, "#power").contains(only_the_quorum)
+}
+
+test "nine members whose votes matter only need the note on what isn't counted" {
+  tab = open_with(chamber_of(Rules {}, 40, 40, List.filled(9, 1)))
+  text = copied_briefing(tab)
+  expect text.contains("\n- Bloc 9: 70 of 256\n{not_counted}\n")
+  expect not text.contains(only_the_quorum) and not text_of(tab, "#power").contains(only_the_quorum)
 }
