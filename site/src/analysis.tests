@@ -104,3 +104,11 @@ test "so they do in the cases that a few generated chambers would miss" with tes
     )
   )
 }
+
+test "the page says that only the quorum is in doubt when its counts are all 0" with test_tabs {
+  (blocs, ayes) = (each(9, 12, 13), each(15, 40))
+  tab = open_with(chamber_of(Rules { quorum: ayes + 15 }, ayes, 10, List.filled(blocs, 1)))
+  counts = tab.texts(css("#power .meter"))
+  expect text_of(tab, "#power").contains("only the loss of the quorum can")
+    == (not counts.is_empty() and counts.all(count => count.starts_with("0 of ")))
+}

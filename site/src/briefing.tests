@@ -1,0 +1,24 @@
+import ./rules/drawn { Drawn }
+
+type Crowd = Int where 7 <= it <= 12
+
+// A chamber with this many uncommitted blocs. A large lead often leaves just the quorum in doubt.
+fn crowded(drawn: Drawn, blocs: Int, lead: Int) -> Chamber {
+  var chamber = drawn.chamber()
+  for at in drawn.uncommitted.size..blocs { chamber.add("Member {at}", 1, :undecided) }
+  chamber.add("Lead", lead, :firmly_for)
+  chamber.rules.quorum = max(Int(chamber.seats()) - 2 * drawn.quorum_in_ninths, 0)
+  chamber
+}
+
+test "a briefing owns up to what its counts leave out" (drawn: Drawn, blocs: Crowd) {
+  chamber = crowded(drawn, blocs, each(1, 100))
+  text = write(chamber)
+  counts = text.lines().filter(line => line.starts_with("- ") and line.contains(" of "))
+  expect counts.size == if text.contains("\nStill open. ") { blocs } else { 0 }
+
+  is_partial = counts.any(line => not line.contains("if blocs may sit it out"))
+  expect text.contains("staying away aren't counted past 8") == is_partial
+  expect text.contains("only the loss of the quorum can.\nLine-ups in which")
+    == (is_partial and counts.all(line => line.contains(": 0 of ")))
+}
