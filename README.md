@@ -38,7 +38,7 @@ The brief leaves these open, and the page settles them like this.
 - **A tie** is a vote that lands exactly on the share, whatever the share is. So "at least two thirds" is 2/3 with a tie passing. A casting vote is extra to the seats on the board, and if the chair hasn't declared, a tie is a win for neither side.
 - **A motion with no votes for it** never passes or ties.
 - **"Cannot pass"** is for a motion that may be either defeated or short of a quorum.
-- **A bloc is decisive** in a line-up of the other uncommitted blocs if its own choice then decides between passing, a tie that's left to the chair, and losing. Blocs act as one here. Voting for or against is counted for up to 12 blocs, and abstaining or staying away as well for up to 8.
+- **A bloc is decisive** in a line-up of the other uncommitted blocs if its own choice then decides between passing, a tie that's left to the chair, and losing. Blocs act as one here. Voting for or against is counted for up to 12 blocs, and abstaining or staying away as well for up to 8. With 9 to 12, the briefing says what isn't counted. If those counts are all 0, the page and the briefing say above them that only the loss of the quorum can stop the motion.
 - **A winning combination** settles the vote whatever the other members do, quorum included, and has no bloc to spare. They're listed for up to 12 uncommitted blocs.
 - **Limits.** A chamber has up to 10,000 seats, and a share's denominator is up to 1,000. A list has up to 1,000 blocs. Blocs need different names, of up to 60 characters, that aren't blank. Capitals don't make a name different.
 - **A list's lines** may have commas, semicolons, bars or tabs, and needn't all have the same. Seats may be written as 1,200 if commas don't separate the line, or in quotes.
@@ -66,6 +66,7 @@ These hold for every chamber, in any call that returns. The claims are in site/s
 - A vote's outcome is the one given by a separate statement of the rules: the quorum and who counts toward it, the share and what it's a share of, and each rule for ties. Nothing passes with no ayes, with too few in the room, or, where half or more is needed, with more against than for. The number "to pass" is exact.
 - A result is called certain if, and only if, every way that the uncommitted could divide gives it. The quorum is called assured or out of reach on the same terms.
 - The best and worst cases can both happen, and no choice gives a better or a worse outcome. In the best the uncommitted all vote for, and as many attend as can. In the worst they all vote against or all stay away.
+- A vote is found to hang on the quorum alone if, and only if, it's open and every way that the uncommitted could divide either passes the motion or lacks a quorum. That the page says so just when the counts for 9 to 12 blocs are all 0 is only tested.
 - The number of further votes that makes a motion certain to pass, or stops it, is the least that does.
 
 **Who can change it** (power.stet and combinations.stet)

@@ -2,7 +2,7 @@
 import ./rules/chamber { Chamber, Stance }
 import ./rules/combinations { smallest }
 import ./rules/outlook { quorum, verdict }
-import ./rules/power { powers }
+import ./rules/power { Options, powers }
 import ./scenarios { scenarios }
 import ./wording
 
@@ -54,9 +54,9 @@ fn stances(chamber: Chamber) -> List<Text> {
 fn decisive_blocs(chamber: Chamber) -> List<Text> {
   voting = powers(chamber, :for_or_against) else return []
   any_choice = powers(chamber, :any_choice)
-  var lines: List<Text> = [
-    "Line-ups in which each bloc is decisive, if each votes as one, for or against:",
-  ]
+  var lines = List<Text>()
+  if wording.why_none_is_decisive(chamber) is some(reason) { lines.push(reason) }
+  lines.push("Line-ups in which each bloc is decisive, if each votes as one, for or against:")
   for bloc in chamber.uncommitted_blocs().sorted_by(bloc => -bloc.seats) {
     var line = "- {bloc.name}: {wording.times(voting.get(bloc.id) else panic("each is counted"))}"
     if any_choice?.get(bloc.id) is some(wider) {
@@ -64,6 +64,12 @@ fn decisive_blocs(chamber: Chamber) -> List<Text> {
     }
 
     lines.push(line)
+  }
+
+  if any_choice is none {
+    lines.push(
+      "Abstaining and staying away aren't counted past {Options.any_choice.max_blocs} uncommitted blocs, so a bloc with 0 may still matter."
+    )
   }
 
   lines

@@ -2,9 +2,9 @@
 import ./rules/chamber { Chamber }
 import ./rules/combinations { Combination }
 import ./rules/outlook {
-  Count, Goal, Verdict, best_case, members_needed, quorum, verdict, worst_case,
+  Count, Goal, Verdict, best_case, hangs_on_quorum_alone, members_needed, quorum, verdict, worst_case,
 }
-import ./rules/power { Power }
+import ./rules/power { Options, Power }
 import ./rules/voting { Base, Outcome, Rules, Share, TieRule, outcome_of_tie }
 
 pub table outcome_label(outcome: Outcome) -> Str {
@@ -151,6 +151,13 @@ pub fn full_house(rules: Rules, size: Size) -> Text {
 
 pub fn times(power: Power) -> Text {
   "{power.decisive.with_commas()} of {power.line_ups.with_commas()}"
+}
+
+// What goes above the decisive counts if they're all 0 only because walkouts aren't counted.
+pub fn why_none_is_decisive(chamber: Chamber) -> Text? {
+  if chamber.uncommitted_blocs().size <= Options.any_choice.max_blocs { return none }
+  if not hangs_on_quorum_alone(chamber.rules, chamber.count()) { return none }
+  "Votes against can't stop the motion, and only the loss of the quorum can."
 }
 
 pub fn too_many_blocs(chamber: Chamber, limit: Int) -> Text {

@@ -130,6 +130,15 @@ pub fn verdict(rules: Rules, count: Count) -> Verdict {
   if best.rank == 0 { :cannot_pass } else { :open }
 }
 
+// Whether the motion passes however the uncommitted vote, but they could still break the quorum.
+pub fn hangs_on_quorum_alone(rules: Rules, count: Count) -> Bool {
+  claim result == (verdict(rules, count) == :open and every division: Division {
+    if can_end_as(count, division) { rules.decide(division) is :passes | :no_quorum }
+  })
+
+  rules.decide(count.if_all(:no)) == :passes and quorum(rules, count) == :at_risk
+}
+
 // What one side is after. Those who want to pass a motion vote for it, and the others against.
 pub table Goal | choice: Choice {
   pass         | :aye

@@ -21,6 +21,9 @@ pub view PowerTable() {
         {wording.too_many_blocs(session.current, Options.for_or_against.max_blocs)}
       </p>
     } else {
+      if wording.why_none_is_decisive(session.current) is some(reason) {
+        <p class="alert warning">{reason}</p>
+      }
       <p class="muted">
         "Every line-up of the other uncommitted blocs is tried. A bloc is decisive in one if the result then hangs on its own choice."
       </p>
