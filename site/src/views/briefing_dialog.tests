@@ -89,3 +89,16 @@ test "nine members whose votes matter only need the note on what isn't counted" 
   expect text.contains("\n- Bloc 9: 70 of 256\n{not_counted}\n")
   expect not text.contains(only_the_quorum) and not text_of(tab, "#power").contains(only_the_quorum)
 }
+
+const not_worked_out =
+  "13 blocs are uncommitted. Decisive counts and combinations are worked out for up to 12."
+
+test "a briefing says why thirteen blocs have no counts or combinations" {
+  text = copied_briefing(open_with(chamber_of(Rules {}, 40, 40, List.filled(13, 1))))
+  expect text.ends_with("- Against, 40: Noes 40\n\n{not_worked_out}")
+}
+
+test "a settled vote needs neither, so its briefing says nothing of the limit" {
+  text = copied_briefing(open_with(chamber_of(Rules {}, 60, 40, List.filled(13, 1))))
+  expect text.contains("\nCertain to pass. ") and text.ends_with("- Against, 40: Noes 40")
+}
