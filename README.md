@@ -10,7 +10,6 @@ A web page for answering "could this motion pass?". Sort a chamber's blocs from 
 ## Open questions for the owner
 
 - **Is a level vote a tie, when the share is of the members present or of all seats?** A tie is taken to be a vote exactly on the share. So 6–6 with 2 abstaining, where more than half of those present is needed, is defeated even if the chair would vote for. The alternative is a casting vote whenever the ayes equal the noes.
-- **Should the page name the blocs that can still matter when over 8 are uncommitted?** With 9 to 12 it counts only voting for or against, so if the vote hangs on a walkout, every bloc shows 0. The table has a footnote on that, but the briefing has none, and past 12 it leaves out the counts and combinations without saying why.
 - **Should the browser keep more than one chamber?** One that's replaced or changed can be had back only by Undo or from a file. A form's typing goes at Escape or a reload, and a browser that's killed can lose the last minute's changes.
 - **Should names that only look alike count as the same?** Two may differ by a doubled or an invisible space, and one may be nothing but an invisible space. A stricter rule would rename blocs in chambers that are already saved.
 
@@ -39,7 +38,7 @@ The brief leaves these open, and the page settles them like this.
 - **A motion with no votes for it** never passes or ties.
 - **"Cannot pass"** is for a motion that may be either defeated or short of a quorum.
 - **A bloc is decisive** in a line-up of the other uncommitted blocs if its own choice then decides between passing, a tie that's left to the chair, and losing. Blocs act as one here. Voting for or against is counted for up to 12 blocs, and abstaining or staying away as well for up to 8. With 9 to 12, the briefing says what isn't counted. If those counts are all 0, the page and the briefing say above them that only the loss of the quorum can stop the motion.
-- **A winning combination** settles the vote whatever the other members do, quorum included, and has no bloc to spare. They're listed for up to 12 uncommitted blocs.
+- **A winning combination** settles the vote whatever the other members do, quorum included, and has no bloc to spare. They're listed for up to 12 uncommitted blocs. Past that, an open vote's briefing says how many there are, and that neither these nor the decisive counts were worked out.
 - **Limits.** A chamber has up to 10,000 seats, and a share's denominator is up to 1,000. A list has up to 1,000 blocs. Blocs need different names, of up to 60 characters, that aren't blank. Capitals don't make a name different.
 - **A list's lines** may have commas, semicolons, bars or tabs, and needn't all have the same. Seats may be written as 1,200 if commas don't separate the line, or in quotes.
 - **A heading** is a line above a list's blocs whose second cell is Seats, Members or Votes. The first line that isn't blank is also one if its first cell is Name, Party, Bloc, Group or Member, and no other cell is a number or a stance. Capitals don't matter, and a heading is skipped.

@@ -1,8 +1,8 @@
 // The count as plain text, to paste into the reply to whoever asked.
 import ./rules/chamber { Chamber, Stance }
-import ./rules/combinations { smallest }
+import ./rules/combinations { Combination, max_blocs, smallest }
 import ./rules/outlook { quorum, verdict }
-import ./rules/power { Options, powers }
+import ./rules/power { Options, Power, powers }
 import ./scenarios { scenarios }
 import ./wording
 
@@ -10,9 +10,7 @@ const combinations_listed = 8
 
 pub fn write(chamber: Chamber) -> Text {
   var sections: List<List<Text>> = [heading(chamber), prospects(chamber), stances(chamber)]
-  if verdict(chamber.rules, chamber.count()) == :open {
-    sections += [decisive_blocs(chamber), winning_combinations(chamber)]
-  }
+  if verdict(chamber.rules, chamber.count()) == :open { sections += who_can_change_it(chamber) }
 
   sections.filter(lines => not lines.is_empty()).map(lines => lines.join("\n")).join("\n\n")
 }
@@ -51,8 +49,19 @@ fn stances(chamber: Chamber) -> List<Text> {
   lines
 }
 
-fn decisive_blocs(chamber: Chamber) -> List<Text> {
-  voting = powers(chamber, :for_or_against) else return []
+// One sentence gives the limit for both the counts and the combinations.
+claim Options.for_or_against.max_blocs == max_blocs
+
+fn who_can_change_it(chamber: Chamber) -> List<List<Text>> {
+  if powers(chamber, :for_or_against) is some(voting) and smallest(chamber, :pass) is some(found) {
+    return [decisive_blocs(chamber, voting), winning_combinations(found)]
+  }
+
+  blocs = chamber.uncommitted_blocs().size.with_commas()
+  [["{blocs} blocs are uncommitted. Decisive counts and combinations are worked out for up to {max_blocs}."]]
+}
+
+fn decisive_blocs(chamber: Chamber, voting: Map<Int, Power>) -> List<Text> {
   any_choice = powers(chamber, :any_choice)
   var lines = List<Text>()
   if wording.why_none_is_decisive(chamber) is some(reason) { lines.push(reason) }
@@ -75,8 +84,7 @@ fn decisive_blocs(chamber: Chamber) -> List<Text> {
   lines
 }
 
-fn winning_combinations(chamber: Chamber) -> List<Text> {
-  found = smallest(chamber, :pass) else return []
+fn winning_combinations(found: [Combination]) -> List<Text> {
   if found.is_empty() { return [] }
   var lines: List<Text> = ["Smallest combinations that would make it certain to pass:"]
   for combination in found[..min(found.size, combinations_listed)] {

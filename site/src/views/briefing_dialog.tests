@@ -58,9 +58,10 @@ test "a briefing with eight combinations leaves none out" {
   expect text.ends_with("Bloc 8 (7 seats)")
 }
 
-test "with too many blocs to count, a briefing ends with where they stand" {
+test "with too many blocs to count, a briefing still says where they stand" {
   text = copied_briefing(open_with(chamber_of(Rules {}, 5, 5, List.filled(13, 1))))
-  expect text.contains("\nStill open. ") and text.ends_with("- Against, 5: Noes 5")
+  expect text.contains("\nStill open. ")
+    and text.ends_with("- Against, 5: Noes 5\n\n{not_worked_out}")
 }
 
 const only_the_quorum = "Votes against can't stop the motion, and only the loss of the quorum can."
