@@ -103,3 +103,19 @@ test "a settled vote needs neither, so its briefing says nothing of the limit" {
   text = copied_briefing(open_with(chamber_of(Rules {}, 60, 40, List.filled(13, 1))))
   expect text.contains("\nCertain to pass. ") and text.ends_with("- Against, 40: Noes 40")
 }
+
+test "a level vote that isn't a tie comes with what a tie is" {
+  (ayes, noes, headline) = each((6, 6, "Certain to be defeated"), (7, 5, "Certain to pass"))
+  var chamber = chamber_of(Rules { base: :members_present, tie: :chair_for }, ayes, noes, [])
+  chamber.add("Neutrals", 2, :abstaining)
+  tab = open_with(chamber)
+  summary = "Needs more than half of the members present. On a tie, the chair casts a vote for. A tie is exactly half of the members present voting for. No quorum is required."
+  expect text_of(tab, ".verdict h2") == headline and text_of(tab, "#rules") == summary
+  expect copied_briefing(tab).contains("\n{summary}\n\n{headline}. ")
+}
+
+test "on half of the votes cast, a tie is a level vote and needs no explaining" {
+  tab = open_with(chamber_of(Rules { tie: :chair_for }, 6, 6, []))
+  expect text_of(tab, "#rules")
+    == "Needs more than half of the votes cast. On a tie, the chair casts a vote for. No quorum is required."
+}
