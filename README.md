@@ -9,7 +9,6 @@ A web page for answering "could this motion pass?". Sort a chamber's blocs from 
 
 ## Open questions for the owner
 
-- **Is a level vote a tie, when the share is of the members present or of all seats?** A tie is taken to be a vote exactly on the share. So 6–6 with 2 abstaining, where more than half of those present is needed, is defeated even if the chair would vote for. The alternative is a casting vote whenever the ayes equal the noes.
 - **Should the browser keep more than one chamber?** One that's replaced or changed can be had back only by Undo or from a file. A form's typing goes at Escape or a reload, and a browser that's killed can lose the last minute's changes.
 - **Should names that only look alike count as the same?** Two may differ by a doubled or an invisible space, and one may be nothing but an invisible space. A stricter rule would rename blocs in chambers that are already saved.
 
@@ -34,7 +33,7 @@ The brief leaves these open, and the page settles them like this.
 
 - **Uncommitted** means undecided or leaning either way. Each such member may vote for, vote against, abstain or stay away, whatever their bloc does. So a safe majority isn't certain while a walkout could break the quorum.
 - **Abstaining** is a seventh column. Abstainers are present, and the rules say whether they count toward the quorum.
-- **A tie** is a vote that lands exactly on the share, whatever the share is. So "at least two thirds" is 2/3 with a tie passing. A casting vote is extra to the seats on the board, and if the chair hasn't declared, a tie is a win for neither side.
+- **A tie** is a vote that lands exactly on the share, whatever the share is. So "at least two thirds" is 2/3 with a tie passing. A casting vote is extra to the seats on the board, and if the chair hasn't declared, a tie is a win for neither side. A level vote needn't be a tie: 6–6 with 2 abstaining falls short of half of those present, whatever the chair would do. So a summary of the rules that mentions the chair says what a tie is, unless the rule is half of the votes cast.
 - **A motion with no votes for it** never passes or ties.
 - **"Cannot pass"** is for a motion that may be either defeated or short of a quorum.
 - **A bloc is decisive** in a line-up of the other uncommitted blocs if its own choice then decides between passing, a tie that's left to the chair, and losing. Blocs act as one here. Voting for or against is counted for up to 12 blocs, and abstaining or staying away as well for up to 8. With 9 to 12, the briefing says what isn't counted. If those counts are all 0, the page and the briefing say above them that only the loss of the quorum can stop the motion.

@@ -2,7 +2,8 @@
 import ./rules/chamber { Chamber }
 import ./rules/combinations { Combination }
 import ./rules/outlook {
-  Count, Goal, Verdict, best_case, hangs_on_quorum_alone, members_needed, quorum, verdict, worst_case,
+  Count, Goal, Verdict, best_case, hangs_on_quorum_alone, members_needed, quorum, verdict,
+  worst_case,
 }
 import ./rules/power { Options, Power }
 import ./rules/voting { Base, Outcome, Rules, Share, TieRule, outcome_of_tie }
@@ -66,10 +67,20 @@ fn share_label(share: Share) -> Text {
 
 pub fn rules_summary(rules: Rules) -> Text {
   bound = if rules.tie == :carries { "at least" } else { "more than" }
-  var summary = "Needs {bound} {share_label(rules.share)} of {base_label(rules.base)}."
-  if rules.tie is not :falls | :carries { summary += " On a tie, {tie_label(rules.tie)}." }
+  share = "{share_label(rules.share)} of {base_label(rules.base)}"
+  var summary = "Needs {bound} {share}."
+  if rules.tie is not :falls | :carries {
+    summary += " On a tie, {tie_label(rules.tie)}."
+    if not is_half_of_votes_cast(rules) { summary += " A tie is exactly {share} voting for." }
+  }
+
   if rules.quorum == 0 { return summary + " No quorum is required." }
   summary + " The quorum is {rules.quorum.with_commas()} {attending(rules)}."
+}
+
+// Only then is a tie the same as a level vote.
+fn is_half_of_votes_cast(rules: Rules) -> Bool {
+  rules.base == :votes_cast and rules.share.numerator * 2 == rules.share.denominator
 }
 
 pub fn attending(rules: Rules) -> Str {

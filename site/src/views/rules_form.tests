@@ -39,7 +39,7 @@ test "rules that are entered by hand are kept and applied" {
   tab.reload()
   expect text_of(tab, "hgroup") == "Budget Diet, 160 seats"
   expect text_of(tab, "#rules")
-    == "Needs more than 5/8 of the members present. On a tie, the chair casts a vote for. The quorum is 100 voting."
+    == "Needs more than 5/8 of the members present. On a tie, the chair casts a vote for. A tie is exactly 5/8 of the members present voting for. The quorum is 100 voting."
   expect text_of(tab, ".verdict h2") == "Certain to be defeated"
 }
 
