@@ -7,11 +7,6 @@ A web page for answering "could this motion pass?". Sort a chamber's blocs from 
     stet prove          # proves the claims
     stet release        # writes the site to site/dist
 
-## Open questions for the owner
-
-- **Should the browser keep more than one chamber?** One that's replaced or changed can be had back only by Undo or from a file. A form's typing goes at Escape or a reload, and a browser that's killed can lose the last minute's changes.
-- **Should names that only look alike count as the same?** Two may differ by a doubled or an invisible space, and one may be nothing but an invisible space. A stricter rule would rename blocs in chambers that are already saved.
-
 ## Using it
 
 - Start from one of the invented **Examples**, or choose **New** and type or paste lines such as `Labour, 48, for`. **Open** takes the same list as a CSV file, or a chamber from **Save**.
@@ -38,13 +33,20 @@ The brief leaves these open, and the page settles them like this.
 - **"Cannot pass"** is for a motion that may be either defeated or short of a quorum.
 - **A bloc is decisive** in a line-up of the other uncommitted blocs if its own choice then decides between passing, a tie that's left to the chair, and losing. Blocs act as one here. Voting for or against is counted for up to 12 blocs, and abstaining or staying away as well for up to 8. With 9 to 12, the briefing says what isn't counted. If those counts are all 0, the page and the briefing say above them that only the loss of the quorum can stop the motion.
 - **A winning combination** settles the vote whatever the other members do, quorum included, and has no bloc to spare. They're listed for up to 12 uncommitted blocs. Past that, an open vote's briefing says how many there are, and that neither these nor the decisive counts were worked out.
-- **Limits.** A chamber has up to 10,000 seats, and a share's denominator is up to 1,000. A list has up to 1,000 blocs. Blocs need different names, of up to 60 characters, that aren't blank. Capitals don't make a name different.
+- **Sizes.** A chamber has up to 10,000 seats, and a share's denominator is up to 1,000. A list has up to 1,000 blocs. Blocs need different names, of up to 60 characters, that aren't blank. Capitals don't make a name different.
 - **A list's lines** may have commas, semicolons, bars or tabs, and needn't all have the same. Seats may be written as 1,200 if commas don't separate the line, or in quotes.
 - **A heading** is a line above a list's blocs whose second cell is Seats, Members or Votes. The first line that isn't blank is also one if its first cell is Name, Party, Bloc, Group or Member, and no other cell is a number or a stance. Capitals don't matter, and a heading is skipped.
 - **A total** is a list's line whose name is Total or Totals, in any capitals and with or without a colon. Wherever it stands, it's skipped if its first number equals the seats of all the list's blocs, and otherwise the list is refused at that line. A saved chamber may still have a bloc called Total.
-- **A line that has only a name** is one undecided member. Before Start, the form says how many there are, and shows the first three. One that ends in a whole number and a stance, such as `Labour 48 for`, is refused until it has commas. But `Labour 48` can't be told from `Ward 3`, so both are single members, as is `Total 88`.
+- **A line that has only a name** is one undecided member. Before Start, the form says how many there are, and shows the first three. One that ends in a whole number and a stance, such as `Labour 48 for`, is refused until it has commas.
 - **Rejoin** is offered for as long as the bloc that was split from is on the board.
 - **A saved chamber that was edited by hand** is mended as it's read, from a file or from the browser. A blank name becomes "Unnamed", a long one is cut short and a repeated one is numbered, and opening such a file says so. No bloc is given a name that another has. A bloc that's split from itself loses its Rejoin, and ids that have run out are given out afresh. It's refused if it has over 10,000 seats, two blocs with one id or a value out of range, or if the file is over 5 MB. A file is also refused if it has a field that the page doesn't write, such as a misspelt rule. In the browser's own copy, such a field is skipped.
+
+## Its limits
+
+- The browser keeps one chamber. One that's replaced or changed can be had back only by Undo or from a file, and a browser that's killed can lose the last minute's changes.
+- Escape or a reload discards what was typed in a form.
+- Names that only look alike are different. Two may differ by a doubled or an invisible space, and one may be nothing but an invisible space.
+- In a list, `Labour 48` can't be told from `Ward 3`, so each is one undecided member. So is `Total 88` or `Total: 88`, with no comma. In a list that has tabs, a first line with nothing but `Party, The` is taken for a typed heading.
 
 ## What's proved
 
@@ -82,7 +84,8 @@ The proofs stop at the rules' answers. They don't say that a call ends, that the
 - That the menus, the forms, dragging and Undo make the change that was asked for.
 - That the page asks before it replaces a chamber, and which forms stay open through another tab's change.
 - Writing and parsing JSON, including a file from the first version, and the names that mending chooses.
-- Reading lists, the seating plan, the wording, the attendance figures, and the order of two combinations that are the same size.
+- Reading lists, with their headings, totals and lines that have only a name.
+- The seating plan, the wording and the briefing's caveats, the attendance figures, and the order of two combinations that are the same size.
 - The rest of the screen. Page tests read back the figures, lists, bars and seats. They also try mistakes in the forms, an interrupted drag, two tabs, damaged or full storage, a phone's width and random use.
 
 A number's range is checked at run time, where it's typed or read. Beside their proofs, the verdict, the decisive counts and the combinations are compared with brute-force models, and the counts with the known figures for the first Council of the EEC.
