@@ -66,7 +66,8 @@ pub fn read(text: Str) -> Roster fails Mistake {
     add_row(edit chamber, cells, rows.line)
   }
 
-  for total in totals { total.check(chamber.seats()) }
+  seats = chamber.seats()
+  for total in totals { total.check(seats) }
   Roster { chamber, lone_names }
 }
 
@@ -102,7 +103,8 @@ fn cells_in(row: [Text], separator: csv.Separator, is_first: Bool) -> List<Text>
 
 // In a list that has commas, a line such as "Red|1,200" has been cut inside its seats.
 fn with_thousands_restored(row: [Text]) -> List<Text>? {
-  [split(row.join(","), ';'), split(row.join(","), '|')].first_where(
+  line = row.join(",")
+  [split(line, ';'), split(line, '|')].first_where(
     parts => parts.get(1) is some(seats) and seats.has(',') and parse_number(seats) is not none
   )
 }
