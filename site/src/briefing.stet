@@ -58,7 +58,8 @@ fn who_can_change_it(chamber: Chamber) -> List<List<Text>> {
   }
 
   blocs = chamber.uncommitted_blocs().size.with_commas()
-  [["{blocs} blocs are uncommitted. Decisive counts and combinations are worked out for up to {max_blocs}."]]
+  limit = "Decisive counts and combinations are worked out for up to {max_blocs}."
+  [["{blocs} blocs are uncommitted. {limit}"]]
 }
 
 fn decisive_blocs(chamber: Chamber, voting: Map<Int, Power>) -> List<Text> {

@@ -132,9 +132,10 @@ pub fn verdict(rules: Rules, count: Count) -> Verdict {
 
 // Whether the motion passes however the uncommitted vote, but they could still break the quorum.
 pub fn hangs_on_quorum_alone(rules: Rules, count: Count) -> Bool {
-  claim result == (verdict(rules, count) == :open and every division: Division {
-    if can_end_as(count, division) { rules.decide(division) is :passes | :no_quorum }
-  })
+  claim result
+    == (verdict(rules, count) == :open and every division: Division {
+      if can_end_as(count, division) { rules.decide(division) is :passes | :no_quorum }
+    })
 
   rules.decide(count.if_all(:no)) == :passes and quorum(rules, count) == :at_risk
 }
