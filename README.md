@@ -11,7 +11,7 @@ A web page for answering "could this motion pass?". Sort a chamber's blocs from 
 
 - Start from one of the invented **Examples**, or choose **New** and type or paste lines such as `Labour, 48, for`. **Open** takes the same list as a CSV file, or a chamber from **Save**.
 - Each of those asks before it replaces the chamber on the board, unless that's an untouched example, or is as this tab last saved or opened it.
-- Under **Rules**, set the share needed, what it's a share of, the rule for ties and the quorum.
+- Under **Rules**, set the share needed, what it's a share of, the rule for ties, up to three further conditions and the quorum. A preset replaces all of those but the quorum, and shows as chosen only if the conditions match too.
 - Drag blocs among the columns. From the keyboard, press Space on a card's handle, then the arrows, then Space.
 - A card's menu splits off rebels or abstainers, joins blocs, and moves, edits or removes one.
 - **Try** puts a winning combination on the board, and **Briefing** gives the count as text for a reply.
@@ -23,13 +23,25 @@ A web page for answering "could this motion pass?". Sort a chamber's blocs from 
 1. Splitting and joining blocs never changes the number of seats.
 2. A result is called certain only if no choice by the uncommitted members could change it.
 3. Thresholds are tested with exact whole numbers, using the chamber's rule for ties.
+4. A motion never passes, or is left to the chair, while it misses a further condition. So adding one never improves a vote's outcome.
+5. A chamber with no further conditions, and no share for its quorum, gets the answers and the briefing that it did before those were offered.
+
+A vote is judged in this order.
+
+1. **The quorum** is a number of members, or at least or more than a share of all seats, absent ones included. A share follows the chamber as its seats change.
+2. **Each further condition** asks that the votes for be at least, or more than, a share of the votes cast, the members present or all seats, or else at least a number from 1 to 10,000. A vote that misses one is defeated. A condition has no tie, and the chair's casting vote never counts toward it.
+3. **The main test,** which is the share needed with its rule for ties, decides the rest.
+
+"To pass" is the highest figure that any test needs. Where there are further conditions, each defeated case names the tests that it missed, with the votes that each needed. The main test is missed only if it would defeat the motion on its own, so not by a tie that's left to the chair.
+
+The form refuses a condition or a quorum's share that's incomplete, out of range or more than the whole, and a file that has one is refused too, as is a file with over three conditions. A number of votes that's above the chamber's seats is accepted, and the preview says that it can't be met.
 
 The brief leaves these open, and the page settles them like this.
 
 - **Uncommitted** means undecided or leaning either way. Each such member may vote for, vote against, abstain or stay away, whatever their bloc does. So a safe majority isn't certain while a walkout could break the quorum.
 - **Abstaining** is a seventh column. Abstainers are present, and the rules say whether they count toward the quorum.
 - **A tie** is a vote that lands exactly on the share, whatever the share is. So "at least two thirds" is 2/3 with a tie passing. A casting vote is extra to the seats on the board, and if the chair hasn't declared, a tie is a win for neither side. A level vote needn't be a tie: 6–6 with 2 abstaining falls short of half of those present, whatever the chair would do. So a summary of the rules that mentions the chair says what a tie is, unless the rule is half of the votes cast.
-- **A motion with no votes for it** never passes or ties.
+- **A motion with no votes for it** never passes or ties, and misses every test.
 - **"Cannot pass"** is for a motion that may be either defeated or short of a quorum.
 - **A bloc is decisive** in a line-up of the other uncommitted blocs if its own choice then decides between passing, a tie that's left to the chair, and losing. Blocs act as one here. Voting for or against is counted for up to 12 blocs, and abstaining or staying away as well for up to 8. With 9 to 12, the briefing says what isn't counted. If those counts are all 0, the page and the briefing say above them that only the loss of the quorum can stop the motion.
 - **A winning combination** settles the vote whatever the other members do, quorum included, and has no bloc to spare. They're listed for up to 12 uncommitted blocs. Past that, an open vote's briefing says how many there are, and that neither these nor the decisive counts were worked out.
