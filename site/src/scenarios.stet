@@ -23,7 +23,7 @@ pub fn scenarios(chamber: Chamber) -> List<Scenario> {
 }
 
 fn scenario(rules: Rules, title: Str, premise: Str, division: Division) -> Scenario {
-  ayes_needed = rules.ayes_to_pass(rules.base_of(division))
+  ayes_needed = rules.ayes_to_pass(division)
   Scenario { title, premise, division, outcome: rules.decide(division), ayes_needed }
 }
 

@@ -6,7 +6,7 @@ import ./rules/outlook {
   worst_case,
 }
 import ./rules/power { Options, Power }
-import ./rules/voting { Base, Outcome, Rules, Share, TieRule, outcome_of_tie }
+import ./rules/voting { Base, Division, Members, Outcome, Rules, Share, TieRule, outcome_of_tie }
 
 pub table outcome_label(outcome: Outcome) -> Str {
   :passes    => "Passes"
@@ -147,12 +147,12 @@ pub fn attendance(rules: Rules, count: Count) -> Text {
 }
 
 // What the rules come to if every member votes, so that a mistake in them is easy to see.
-pub fn full_house(rules: Rules, size: Size) -> Text {
+pub fn full_house(rules: Rules, size: Members) -> Text {
   if rules.quorum > size {
     return "No vote can count, since the quorum is more than the {members(size)}."
   }
 
-  needed = rules.ayes_to_pass(size)
+  needed = rules.ayes_to_pass(Division { ayes: size })
   if needed > size {
     return "Not even a unanimous vote passes outright. To ask for one, let a tie pass."
   }

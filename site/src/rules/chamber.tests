@@ -77,11 +77,11 @@ fn parents(chamber: Chamber) -> List<Text> {
   chamber.blocs.map(bloc => chamber.blocs.first_where(it => it.id == bloc.split_from)?.name else "")
 }
 
-test "a chamber is still read and written as the first version had it" {
+test "a chamber of the first version is still read, and is written back with no conditions" {
   chamber = json.decode<Chamber>(first_version)
   expect listing(chamber) == ["Red 34 For", "Orphans 1 Leaning for", "Rebels 6 Undecided"]
   expect parents(chamber) == ["", "", "Red"]
-  expect json.encode(chamber).bytes == first_version
+  expect json.encode(chamber).bytes == first_version.replace(`"quorum"`, `"conditions":[],"quorum"`)
 }
 
 test "a saved bloc isn't split from itself, or from a bloc that's still to come" {

@@ -1,10 +1,34 @@
 // Small chambers for generated tests, under every kind of rule.
 import ./chamber { Chamber, Stance }
-import ./voting { Base, Rules, Share, TieRule }
+import ./voting { Base, Bound, Condition, Portion, Rules, Share, Term, TieRule }
 
 pub type Few = Int where 0 <= it <= 9
 pub type Lean = Int where 0 <= it <= 2
 pub type Uncommitted = List<(Few, Lean)> where it.size <= 5
+
+pub data DrawnPortion { bound: Bound, terms: (Few, Few) }
+pub type DrawnCondition = share(DrawnPortion, Base) | votes(Few)
+pub type DrawnConditions = List<DrawnCondition> where it.size <= 3
+
+pub fn at_least(numerator: Term, denominator: Term) -> Portion {
+  Portion { bound: :at_least, share: Share { numerator, denominator } }
+}
+
+pub fn more_than(numerator: Term, denominator: Term) -> Portion {
+  Portion { bound: :more_than, share: Share { numerator, denominator } }
+}
+
+pub fn DrawnPortion.portion(self) -> Portion {
+  (part, rest) = (@terms.0 + 1, @terms.1)
+  if @bound == :at_least { at_least(part, part + rest) } else { more_than(part, part + rest + 1) }
+}
+
+pub fn DrawnCondition.condition(self) -> Condition {
+  match self {
+    :share(drawn, base) => :share(drawn.portion(), base)
+    :votes(few) => :votes(2 * few + 1)
+  }
+}
 
 pub data Drawn {
   // The members who are for, against, abstaining and absent.
@@ -13,6 +37,7 @@ pub data Drawn {
   share: (Few, Few),
   base: Base,
   tie: TieRule,
+  conditions: DrawnConditions,
   quorum_in_ninths: Few,
   abstainers_make_quorum: Bool,
 }
@@ -33,6 +58,7 @@ pub fn Drawn.chamber(self) -> Chamber {
     share: Share { numerator: @share.0 + 1, denominator: @share.0 + @share.1 + 1 },
     base: @base,
     tie: @tie,
+    conditions: @conditions.map(drawn => drawn.condition()),
     quorum: Int(chamber.seats()) * @quorum_in_ninths / 9,
     abstainers_make_quorum: @abstainers_make_quorum,
   }

@@ -1,3 +1,4 @@
+import ./drawn { DrawnConditions }
 import ./voting { Base, Share, TieRule }
 
 fn count_of(ayes: Members, noes: Members, uncommitted: Members) -> Count {
@@ -32,6 +33,12 @@ test "a tie that's left to the chair secures nothing for either side" {
   expect verdict(rules, count_of(50, 50, 0)) == :certain(:tied)
 }
 
+test "the votes still needed allow for a further condition" {
+  (rules, count) = (Rules { conditions: [:votes(100)] }, count_of(95, 20, 10))
+  expect verdict(rules, count) == :open
+  expect members_needed(rules, count, :pass) == 5 and members_needed(rules, count, :block) == 6
+}
+
 type Few = Int where 0 <= it <= 6
 
 // The outcomes that can be reached, found by trying every way to divide the uncommitted.
@@ -62,9 +69,11 @@ test "the verdict agrees with trying every choice" (
   base: Base,
   tie: TieRule,
   counts: Bool,
+  further: DrawnConditions,
 ) {
   share = each(Share { numerator: 1, denominator: 2 }, Share { numerator: 2, denominator: 3 })
-  rules = Rules { share, base, tie, quorum: least * 2, abstainers_make_quorum: counts }
+  conditions = each(further[..0], further[..]).map(drawn => drawn.condition())
+  rules = Rules { share, base, tie, conditions, quorum: least * 2, abstainers_make_quorum: counts }
   firm = Division { ayes, noes, abstaining, absent: 1 }
   outcomes = reachable(rules, firm, free)
   match verdict(rules, Count { firm, uncommitted: free }) {

@@ -6,9 +6,11 @@ must only panic explicitly
 // The largest real chamber has about 3,000 seats, and the page draws every seat.
 pub const max_seats = 10_000
 pub const max_denominator = 1000
+pub const max_conditions = 3
 
 pub type Members = Int where 0 <= it <= max_seats, "must be a whole number from 0 to 10,000"
 pub type Term = Int where 1 <= it <= max_denominator, "must be a whole number from 1 to 1,000"
+pub type Votes = Int where 1 <= it <= max_seats
 
 // The share of the votes that a motion has to reach, such as 2/3.
 pub data Share { numerator: Term, denominator: Term } where numerator <= denominator
@@ -19,10 +21,22 @@ pub type Base = votes_cast | members_present | all_seats
 // What happens when the votes for the motion land exactly on the share.
 pub type TieRule = falls | carries | chair_for | chair_against | chair_undeclared
 
+pub type Bound = at_least | more_than
+
+// A share with no tie, such as "at least 3/5". Nothing could be more than the whole.
+pub data Portion { bound: Bound, share: Share }
+  where bound == :at_least or share.numerator < share.denominator
+
+// What the ayes have to reach as well as the main test. A casting vote never counts toward it.
+pub type Condition = share(Portion, Base) | votes(Votes)
+pub type Conditions = List<Condition> where it.size <= max_conditions
+
+// The share, its base and the rule for ties make up the main test.
 pub data Rules {
   share: Share = Share { numerator: 1, denominator: 2 },
   base: Base = :votes_cast,
   tie: TieRule = :falls,
+  conditions: Conditions = [],
   quorum: Members = 0,
   abstainers_make_quorum: Bool = true,
 }
@@ -57,12 +71,30 @@ pub fn Rules.attendance(self, division: Division) -> Int {
   division.ayes + division.noes + if @abstainers_make_quorum { division.abstaining } else { 0 }
 }
 
-// The number that the share is taken of.
-pub fn Rules.base_of(self, division: Division) -> Int {
-  match @base {
-    :votes_cast => division.ayes + division.noes
-    :members_present => division.ayes + division.noes + division.abstaining
-    :all_seats => division.seats()
+// The number that a share is taken of.
+pub fn Division.size_of(self, base: Base) -> Int {
+  match base {
+    :votes_cast => @ayes + @noes
+    :members_present => @ayes + @noes + @abstaining
+    :all_seats => @seats()
+  }
+}
+
+// The fewest members who make up that much of `whole`.
+fn fewest(bound: Bound, share: Share, whole: Size) -> Int {
+  require whole <= 4 * max_seats  // That's the most that a Division can hold.
+
+  product = whole * share.numerator
+  match bound {
+    :at_least => product.ceil_div(share.denominator)
+    :more_than => product / share.denominator + 1
+  }
+}
+
+pub fn Condition.ayes_needed(self, division: Division) -> Int {
+  match self {
+    :share(portion, base) => max(fewest(portion.bound, portion.share, division.size_of(base)), 1)
+    :votes(votes) => votes
   }
 }
 
@@ -74,16 +106,33 @@ pub table outcome_of_tie(tie: TieRule) -> Outcome {
 
 // How far the ayes are above the share. The fraction is multiplied out, so nothing is rounded.
 pub fn Rules.margin(self, division: Division) -> Int {
-  division.ayes * @share.denominator - @base_of(division) * @share.numerator
+  division.ayes * @share.denominator - division.size_of(@base) * @share.numerator
 }
 
-// The rules as README.md gives them. This calls none of the code above, so that a slip there can't
-// change both sides of a claim, and its numbers have no limit.
+spec fn Portion.is_reached(self, part: Int, whole: Int) -> Bool {
+  match @bound {
+    :at_least => part * @share.denominator >= whole * @share.numerator
+    :more_than => part * @share.denominator > whole * @share.numerator
+  }
+}
+
+spec fn Condition.is_met(self, ayes: Int, noes: Int, abstaining: Int, absent: Int) -> Bool {
+  ayes > 0 and match self {
+    :share(portion, :votes_cast) => portion.is_reached(ayes, ayes + noes)
+    :share(portion, :members_present) => portion.is_reached(ayes, ayes + noes + abstaining)
+    :share(portion, :all_seats) => portion.is_reached(ayes, ayes + noes + abstaining + absent)
+    :votes(votes) => ayes >= votes
+  }
+}
+
+// The rules as README.md gives them. This calls only spec functions, so that a slip in the code
+// can't change both sides of a claim, and its numbers have no limit.
 pub spec fn Rules.ruling(self, ayes: Int, noes: Int, abstaining: Int, absent: Int) -> Outcome {
   opaque
 
   (voting, present) = (ayes + noes, ayes + noes + abstaining)
   if present < @quorum or (voting < @quorum and not @abstainers_make_quorum) { return :no_quorum }
+  if @conditions.any(it => not it.is_met(ayes, noes, abstaining, absent)) { return :defeated }
   base = match @base {
     :votes_cast => voting
     :members_present => present
@@ -103,9 +152,13 @@ pub fn Rules.decide(self, division: Division) -> Outcome {
   claim result == @ruling(division.ayes, division.noes, division.abstaining, division.absent)
 
   spec reached = division.ayes * @share.denominator
-  spec required = @base_of(division) * @share.numerator
+  spec required = division.size_of(@base) * @share.numerator
   claim (result == :no_quorum) == (@attendance(division) < @quorum)
-  claim if result != :no_quorum and division.ayes > 0 {
+  spec meets_conditions = every condition in @conditions {
+    condition.is_met(division.ayes, division.noes, division.abstaining, division.absent)
+  }
+
+  claim if result != :no_quorum and division.ayes > 0 and meets_conditions {
     (if reached > required { result == :passes })
       and (if reached < required { result == :defeated })
       and (if reached == required { result == outcome_of_tie(@tie) })
@@ -116,33 +169,41 @@ pub fn Rules.decide(self, division: Division) -> Outcome {
     division.ayes > 0 and division.seats() - division.absent >= @quorum
   }
 
+  // Nothing passes, or is left to the chair, while it misses a further condition.
+  claim if result.rank > 0 { meets_conditions }
+
   // Where at least half is asked for, nothing passes with more against it than for it.
   claim if result.rank > 0 and @share.numerator * 2 >= @share.denominator {
     division.ayes >= division.noes
   }
 
   if @attendance(division) < @quorum { return :no_quorum }
+  if @conditions.any(it => division.ayes < it.ayes_needed(division)) { return :defeated }
+  @main_outcome(division)
+}
+
+// What the main test would make of the vote on its own.
+fn Rules.main_outcome(self, division: Division) -> Outcome {
   margin = @margin(division)
   if margin < 0 or division.ayes == 0 { return :defeated }
   if margin > 0 { :passes } else { outcome_of_tie(@tie) }
 }
 
-// The fewest ayes that pass a motion, when the share is taken of `base` members.
-pub fn Rules.ayes_to_pass(self, base: Size) -> Int {
-  require base <= 4 * max_seats  // That's the most that a Division can hold.
+fn Rules.ayes_for_main_test(self, division: Division) -> Int {
+  bound = if outcome_of_tie(@tie) == :passes { Bound.at_least } else { :more_than }
+  max(fewest(bound, @share, division.size_of(@base)), 1)
+}
 
-  required = base * @share.numerator
-  if outcome_of_tie(@tie) == :passes {
-    max(required.ceil_div(@share.denominator), 1)
-  } else {
-    required / @share.denominator + 1
-  }
+// The fewest ayes that pass a motion, with as many voting and present as in this division.
+pub fn Rules.ayes_to_pass(self, division: Division) -> Int {
+  var highest = @ayes_for_main_test(division)
+  for condition in @conditions { highest = max(highest, condition.ayes_needed(division)) }
+  highest
 }
 
 // The number that the page gives as needed is the one that `decide` goes by.
 pub proof fn ayes_to_pass_is_exact(rules: Rules, division: Division) {
   require rules.attendance(division) >= rules.quorum
 
-  claim (rules.decide(division) == :passes)
-    == (division.ayes >= rules.ayes_to_pass(rules.base_of(division)))
+  claim (rules.decide(division) == :passes) == (division.ayes >= rules.ayes_to_pass(division))
 }

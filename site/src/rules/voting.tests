@@ -1,3 +1,5 @@
+import ./drawn { Drawn, at_least, more_than }
+
 const two_thirds = Share { numerator: 2, denominator: 3 }
 
 test "a simple majority needs more for than against" {
@@ -15,12 +17,13 @@ test "a tie goes by the chamber's rule" {
 }
 
 test "two thirds is never rounded" {
-  at_least = Rules { share: two_thirds, tie: :carries }
-  expect at_least.decide(Division { ayes: 66, noes: 33 }) == :passes
-  expect at_least.decide(Division { ayes: 6666, noes: 3334 }) == :defeated
+  carrying = Rules { share: two_thirds, tie: :carries }
+  expect carrying.decide(Division { ayes: 66, noes: 33 }) == :passes
+  expect carrying.decide(Division { ayes: 6666, noes: 3334 }) == :defeated
   expect Rules { share: two_thirds }.decide(Division { ayes: 66, noes: 33 }) == :defeated
-  expect at_least.ayes_to_pass(99) == 66 and at_least.ayes_to_pass(100) == 67
-  expect Rules { share: two_thirds }.ayes_to_pass(99) == 67
+  expect carrying.ayes_to_pass(Division { noes: 99 }) == 66
+  expect carrying.ayes_to_pass(Division { noes: 100 }) == 67
+  expect Rules { share: two_thirds }.ayes_to_pass(Division { noes: 99 }) == 67
 }
 
 test "abstainers and absentees weigh against a motion only if the base has them" {
@@ -42,4 +45,56 @@ test "the quorum is met by exactly that many members" {
 
 test "a vote in which nobody votes isn't a tie" {
   expect Rules { tie: each(TieRule.all) }.decide(Division { abstaining: 9 }) == :defeated
+}
+
+test "a vote has to meet its further conditions as well as the main test" {
+  rules = Rules {
+    share: two_thirds,
+    tie: :carries,
+    conditions: [:share(more_than(1, 2), :all_seats)],
+  }
+
+  (division, outcome, needed) = each(
+    (Division { ayes: 60, noes: 20, absent: 70 }, Outcome.defeated, 76),
+    (Division { ayes: 76, noes: 38, absent: 36 }, Outcome.passes, 76),
+    (Division { ayes: 76, noes: 39, absent: 35 }, Outcome.defeated, 77),
+    (Division { ayes: 75, noes: 39, absent: 36 }, Outcome.defeated, 76),
+  )
+  expect rules.decide(division) == outcome and rules.ayes_to_pass(division) == needed
+}
+
+test "a fixed number of votes is met by exactly that many" {
+  rules = Rules { conditions: [:votes(100)] }
+  expect rules.decide(Division { ayes: 100, noes: 99 }) == :passes
+  expect rules.decide(Division { ayes: 99 }) == :defeated
+}
+
+test "the casting vote never counts toward a condition" {
+  level = Division { ayes: 50, noes: 50, absent: 20 }
+  (tie, if_met) =
+    each((TieRule.chair_undeclared, Outcome.tied), (TieRule.chair_for, Outcome.passes))
+  expect Rules { tie, conditions: [:votes(50)] }.decide(level) == if_met
+  expect Rules { tie, conditions: [:votes(51)] }.decide(level) == :defeated
+}
+
+test "a condition has no tie, and is never rounded" {
+  half = Division { ayes: 60, noes: 10, absent: 50 }
+  tie = each(TieRule.all)
+  expect Rules { tie, conditions: [:share(at_least(1, 2), :all_seats)] }.decide(half) == :passes
+  expect Rules { tie, conditions: [:share(more_than(1, 2), :all_seats)] }.decide(half) == :defeated
+
+  rules = Rules { tie, conditions: [:share(at_least(667, 1000), :all_seats)] }
+  expect rules.decide(Division { ayes: 6670, noes: 3330 }) == :passes
+  expect rules.decide(Division { ayes: 6669, noes: 3331 }) == :defeated
+}
+
+test "the quorum is judged before the conditions" {
+  expect Rules { conditions: [:votes(9)], quorum: 9 }.decide(Division { ayes: 8 }) == :no_quorum
+}
+
+test "a further condition only ever turns a result into a defeat" (drawn: Drawn) {
+  (rules, division) = (drawn.chamber().rules, drawn.chamber().if_leanings_hold())
+  without = Rules { ..rules, conditions: [] }.decide(division)
+  expect rules.decide(division) == without
+    or (rules.decide(division) == :defeated and without != :no_quorum)
 }
