@@ -26,7 +26,8 @@ fn prospects(chamber: Chamber) -> List<Text> {
   ]
   for case in scenarios(chamber) {
     outcome = wording.outcome_label(case.outcome)
-    lines.push("- {case.title}: {outcome}, {case.score()} ({case.figures(rules)}). {case.premise}.")
+    line = "- {case.title}: {outcome}, {case.score()} ({case.figures(rules)}). {case.premise}."
+    lines.push(if case.why_defeated is some(why) { "{line} {why}" } else { line })
   }
 
   if rules.quorum > 0 {

@@ -15,7 +15,9 @@ fn crowded(drawn: Drawn, blocs: Int, lead: Int) -> Chamber {
 test "a briefing owns up to what its counts leave out" (drawn: Drawn, blocs: Crowd) {
   chamber = crowded(drawn, blocs, each(1, 100))
   text = write(chamber)
-  counts = text.lines().filter(line => line.starts_with("- ") and line.contains(" of "))
+  (_, after_cases) = text.cut_text("\nWhere the blocs stand:")
+  lines = (after_cases else panic("every briefing lists the blocs")).lines()
+  counts = lines.filter(line => line.starts_with("- ") and line.contains(" of "))
   expect counts.size == if text.contains("\nStill open. ") { blocs } else { 0 }
 
   is_partial = counts.any(line => not line.contains("if blocs may sit it out"))

@@ -10,6 +10,7 @@ pub data Scenario {
   division: Division,
   outcome: Outcome,
   ayes_needed: Int,
+  why_defeated: Text?,
 }
 
 pub fn scenarios(chamber: Chamber) -> List<Scenario> {
@@ -24,7 +25,8 @@ pub fn scenarios(chamber: Chamber) -> List<Scenario> {
 
 fn scenario(rules: Rules, title: Str, premise: Str, division: Division) -> Scenario {
   ayes_needed = rules.ayes_to_pass(division)
-  Scenario { title, premise, division, outcome: rules.decide(division), ayes_needed }
+  why_defeated = wording.why_defeated(rules, division)
+  Scenario { title, premise, division, outcome: rules.decide(division), ayes_needed, why_defeated }
 }
 
 pub fn Scenario.score(self) -> Text {

@@ -2,7 +2,8 @@
 import json
 import test_tabs { BrowserTab, css, open_blank_tab }
 import ./rules/chamber { Chamber, Stance }
-import ./rules/voting { Rules }
+import ./rules/drawn { at_least, more_than }
+import ./rules/voting { Rules, Share }
 
 // A column's cards, each as its name and its seats.
 pub fn cards(tab: BrowserTab, stance: Stance) -> List<Text> {
@@ -32,6 +33,26 @@ pub fn chamber_of(rules: Rules, ayes: Int, noes: Int, undecided: [Int]) -> Chamb
   chamber.add("Noes", noes, :firmly_against)
   for at, seats in undecided { chamber.add("Bloc {at + 1}", seats, :undecided) }
   chamber
+}
+
+// The same, with a bloc called Away.
+pub fn with_absent(take chamber: Chamber, absent: Int) -> Chamber {
+  chamber.add("Away", absent, :absent)
+  chamber
+}
+
+pub const double_majority = Rules {
+  share: Share { numerator: 2, denominator: 3 },
+  tie: :carries,
+  conditions: [:share(more_than(1, 2), :all_seats)],
+}
+
+pub const three_conditions = Rules {
+  conditions: [
+    :share(at_least(3, 5), :members_present),
+    :share(at_least(1, 2), :all_seats),
+    :votes(65),
+  ],
 }
 
 pub fn text_of(tab: BrowserTab, selector: Str) -> Text { tab.texts(css(selector)).join(" | ") }

@@ -6,7 +6,9 @@ import ./rules/outlook {
   worst_case,
 }
 import ./rules/power { Options, Power }
-import ./rules/voting { Base, Division, Members, Outcome, Rules, Share, TieRule, outcome_of_tie }
+import ./rules/voting {
+  Base, Bound, Condition, Division, Hurdle, Members, Outcome, Portion, Rules, Share, TieRule,
+}
 
 pub table outcome_label(outcome: Outcome) -> Str {
   :passes    => "Passes"
@@ -28,6 +30,11 @@ pub table base_label(base: Base) -> Str {
   :votes_cast      => "the votes cast"
   :members_present => "the members present"
   :all_seats       => "all seats"
+}
+
+table bound_label(bound: Bound) -> Str {
+  :at_least  => "at least"
+  :more_than => "more than"
 }
 
 pub table tie_label(tie: TieRule) -> Str {
@@ -65,13 +72,40 @@ fn share_label(share: Share) -> Text {
   }
 }
 
+fn share_of(share: Share, base: Base) -> Text { "{share_label(share)} of {base_label(base)}" }
+
+fn portion_of(portion: Portion, base: Base) -> Text {
+  "{bound_label(portion.bound)} {share_of(portion.share, base)}"
+}
+
+fn main_test_label(rules: Rules) -> Text {
+  bound = if rules.tie == :carries { Bound.at_least } else { :more_than }
+  "{bound_label(bound)} {share_of(rules.share, rules.base)}"
+}
+
+fn condition_label(condition: Condition) -> Text {
+  match condition {
+    :share(portion, base) => portion_of(portion, base)
+    :votes(votes) => "at least {votes.with_noun("vote", "votes")} for"
+  }
+}
+
 pub fn rules_summary(rules: Rules) -> Text {
-  bound = if rules.tie == :carries { "at least" } else { "more than" }
-  share = "{share_label(rules.share)} of {base_label(rules.base)}"
-  var summary = "Needs {bound} {share}."
-  if rules.tie is not :falls | :carries {
+  var summary = "Needs {main_test_label(rules)}."
+  has_chair = rules.tie is not :falls | :carries
+  if has_chair {
     summary += " On a tie, {tie_label(rules.tie)}."
-    if not is_half_of_votes_cast(rules) { summary += " A tie is exactly {share} voting for." }
+    if not is_half_of_votes_cast(rules) {
+      summary += " A tie is exactly {share_of(rules.share, rules.base)} voting for."
+    }
+  }
+
+  if not rules.conditions.is_empty() {
+    summary += " It also needs {rules.conditions.map(condition_label).join(", and ")}."
+    these = if rules.conditions.size == 1 { "that condition" } else { "those conditions" }
+    if has_chair {
+      summary += " The chair's casting vote doesn't count toward {these}."
+    }
   }
 
   if rules.quorum == 0 { return summary + " No quorum is required." }
@@ -85,6 +119,23 @@ fn is_half_of_votes_cast(rules: Rules) -> Bool {
 
 pub fn attending(rules: Rules) -> Str {
   if rules.abstainers_make_quorum { "present" } else { "voting" }
+}
+
+// Which tests a defeated vote missed. With no further conditions, that goes without saying.
+pub fn why_defeated(rules: Rules, division: Division) -> Text? {
+  if rules.conditions.is_empty() or rules.decide(division) != :defeated { return none }
+  misses = rules.misses(division)
+    .map(miss => "{hurdle_label(rules, miss.hurdle)} ({miss.ayes_needed.with_commas()} needed)")
+  "Missed: {misses.join("; ")}."
+}
+
+fn hurdle_label(rules: Rules, hurdle: Hurdle) -> Text {
+  match hurdle {
+    // Half of 100 is enough here, which "more than half (50 needed)" wouldn't explain.
+    :main_test if rules.tie == :chair_for => "{main_test_label(rules)}, or a tie"
+    :main_test => main_test_label(rules)
+    :further(condition) => condition_label(condition)
+  }
 }
 
 // Why the verdict is what it is, and what would settle it if it's open.

@@ -1,4 +1,4 @@
-import ./rules/voting { Division }
+import ./steps { double_majority, three_conditions }
 
 // Whether the chair is called on just when the ayes equal the noes, as a reader would take "a tie"
 // to mean. Some members sit out, since that's what tells the bases apart.
@@ -29,4 +29,18 @@ test "a summary that mentions the chair says what a tie is, unless it's a level 
   } else {
     expect not summary.contains("A tie is")
   }
+}
+
+test "the summary gives every condition" {
+  expect rules_summary(double_majority)
+    == "Needs at least two thirds of the votes cast. It also needs more than half of all seats. No quorum is required."
+  expect rules_summary(Rules { ..three_conditions, tie: :chair_for })
+    == "Needs more than half of the votes cast. On a tie, the chair casts a vote for. It also needs at least three fifths of the members present, and at least half of all seats, and at least 65 votes for. The chair's casting vote doesn't count toward those conditions. No quorum is required."
+}
+
+test "a summary with a chair and a condition says that the casting vote doesn't count" {
+  (tie, count) = (each(TieRule.all), each(0..=3))
+  summary = rules_summary(Rules { tie, conditions: three_conditions.conditions[..count] })
+  expect summary.contains("casting vote doesn't count toward")
+    == (count > 0 and summary.contains("On a tie, the chair"))
 }

@@ -201,6 +201,18 @@ pub fn Rules.ayes_to_pass(self, division: Division) -> Int {
   highest
 }
 
+pub type Hurdle = main_test | further(Condition)
+pub data Miss { hurdle: Hurdle, ayes_needed: Int }
+
+// Each test that would defeat the motion on its own, in the order of the rules.
+pub fn Rules.misses(self, division: Division) -> List<Miss> {
+  further = @conditions
+    .filter(it => division.ayes < it.ayes_needed(division))
+    .map(it => Miss { hurdle: :further(it), ayes_needed: it.ayes_needed(division) })
+  if @main_outcome(division) != :defeated { return further }
+  [Miss { hurdle: :main_test, ayes_needed: @ayes_for_main_test(division) }] + further
+}
+
 // The number that the page gives as needed is the one that `decide` goes by.
 pub proof fn ayes_to_pass_is_exact(rules: Rules, division: Division) {
   require rules.attendance(division) >= rules.quorum

@@ -1,7 +1,7 @@
 import test_tabs { BrowserTab, css }
 import ../rules/voting { Rules }
 import ../samples { Sample }
-import ../steps { chamber_of, open_with, text_of }
+import ../steps { chamber_of, double_majority, open_with, text_of, with_absent }
 
 with test_tabs
 
@@ -118,4 +118,16 @@ test "on half of the votes cast, a tie is a level vote and needs no explaining" 
   tab = open_with(chamber_of(Rules { tie: :chair_for }, 6, 6, []))
   expect text_of(tab, "#rules")
     == "Needs more than half of the votes cast. On a tie, the chair casts a vote for. No quorum is required."
+}
+
+test "a briefing gives the conditions, and the tests that each defeated case missed" {
+  chamber = with_absent(chamber_of(double_majority, 42, 20, [9, 6, 4]), 19)
+  expect copied_briefing(open_with(chamber)).lines()[2..8] == [
+    "Needs at least two thirds of the votes cast. It also needs more than half of all seats. No quorum is required.",
+    "",
+    "Still open. 19 members are uncommitted. 12 more in favour would make it certain to pass. 8 more against would stop it.",
+    "- Best case: Passes, 61–20 (54 to pass, 81 present). The uncommitted all vote for.",
+    "- If leanings hold: Defeated, 42–20 (51 to pass, 81 present). The undecided abstain. Missed: more than half of all seats (51 needed).",
+    "- Worst case: Defeated, 42–39 (54 to pass, 81 present). The uncommitted all vote against. Missed: at least two thirds of the votes cast (54 needed); more than half of all seats (51 needed).",
+  ]
 }

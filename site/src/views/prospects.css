@@ -41,6 +41,7 @@ small { display: block; color: var(--muted-foreground); font-size: 0.8125rem }
 .result { text-align: end; white-space: nowrap }
 .score { font: 600 1.2rem/1.1 var(--font-heading); font-variant-numeric: lining-nums }
 .outcome { color: var(--ink); font-weight: 650 }
+.missed { grid-column: 1 / -1; color: var(--ink) }
 
 .quorum { display: flex; gap: 0.5rem; margin: 0; font-size: 0.875rem }
 .quorum :global(svg) { flex: none; margin-top: 0.15rem }

@@ -60,6 +60,7 @@ view ScenarioRow(scenario: Scenario) {
       <b class="score">{scenario.score()}</b>
       <small class="outcome">{wording.outcome_label(scenario.outcome)}</small>
     </div>
+    if scenario.why_defeated is some(why) { <small class="missed">{why}</small> }
   </li>
 }
 

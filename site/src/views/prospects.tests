@@ -1,7 +1,12 @@
 import test_tabs { css, open_tab }
-import ../rules/voting { Rules }
+import ../briefing
+import ../rules/chamber { Chamber }
+import ../rules/drawn { at_least, more_than }
+import ../rules/voting { Rules, TieRule }
 import ../samples { Sample }
-import ../steps { chamber_of, drag, open_with, text_of }
+import ../steps {
+  chamber_of, double_majority, drag, open_with, text_of, three_conditions, with_absent,
+}
 
 with test_tabs
 
@@ -100,4 +105,122 @@ test "a quorum of those voting is at risk from abstainers too" {
     == "Quorum at risk. Only 10 of the 12 required can be relied on. 3 members could break it by not voting."
   expect text_of(tab, ".figures")
     == "8 to pass, 14 voting | 6 to pass, 10 voting | 6 to pass, 10 voting"
+}
+
+// For a chamber with nobody uncommitted, whose three cases are all the same vote.
+fn check_cases(chamber: Chamber, headline: Str, to_pass: Int, missed: [Str]) {
+  tab = open_with(chamber)
+  expect text_of(tab, ".verdict h2") == headline
+  expect tab.texts(css(".figures")).count(text => text.starts_with("{to_pass} to pass, ")) == 3
+
+  why = "Missed: {missed.join("; ")}."
+  times = if missed.is_empty() { 0 } else { 3 }
+  expect tab.texts(css(".missed")) == List.filled(times, why)
+  lines = briefing.write(chamber).lines().filter(line => line.contains("Missed"))
+  expect lines.size == times and lines.all(line => line.ends_with(". {why}"))
+}
+
+const defeated = "Certain to be defeated"
+const passes = "Certain to pass"
+
+test "a double majority names whichever of its two tests was missed" {
+  thirds = "at least two thirds of the votes cast"
+  half = "more than half of all seats (76 needed)"
+  vote = each(0..5)
+  (ayes, noes) = [(60, 20), (76, 38), (76, 39), (75, 39), (60, 20)][vote]
+  var chamber = with_absent(chamber_of(double_majority, ayes, noes, []), 150 - ayes - noes)
+  match vote {
+    0 => check_cases(chamber, defeated, 76, [half])
+    1 => check_cases(chamber, passes, 76, [])
+    2 => check_cases(chamber, defeated, 77, ["{thirds} (77 needed)"])
+    3 => check_cases(chamber, defeated, 76, ["{thirds} (76 needed)", half])
+    else => {
+      chamber.rules.conditions = []
+      check_cases(chamber, passes, 54, [])
+    }
+  }
+}
+
+test "an open vote's cases, counts and combinations follow both majorities" {
+  tab = open_with(with_absent(chamber_of(double_majority, 42, 20, [9, 6, 4]), 19))
+  expect text_of(tab, ".verdict")
+    == "Still open 19 members are uncommitted. 12 more in favour would make it certain to pass. 8 more against would stop it."
+  expect tab.texts(css(".scenarios li")) == [
+    "Best case The uncommitted all vote for 54 to pass, 81 present 61–20 Passes",
+    "If leanings hold The undecided abstain 51 to pass, 81 present 42–20 Defeated Missed: more than half of all seats (51 needed).",
+    "Worst case The uncommitted all vote against 54 to pass, 81 present 42–39 Defeated Missed: at least two thirds of the votes cast (54 needed); more than half of all seats (51 needed).",
+  ]
+  expect text_of(tab, "#power tbody tr")
+    == "Bloc 1 9 3 of 4 13 of 16 | Bloc 2 6 1 of 4 5 of 16 | Bloc 3 4 1 of 4 3 of 16"
+  expect text_of(tab, "#coalitions .partners") == "Bloc 1 9 Bloc 3 4 | Bloc 1 9 Bloc 2 6"
+  tab.click("To block")
+  expect text_of(tab, "#coalitions .partners") == "Bloc 1 9 | Bloc 2 6 Bloc 3 4"
+}
+
+test "the winning post stands at the highest figure that any test needs" {
+  tab = open_with(with_absent(chamber_of(double_majority, 60, 20, []), 70))
+  track = tab.bounding_box(css(".scenarios li:first-child .track"))
+  post = tab.bounding_box(css(".scenarios li:first-child .post"))
+  expect ((post.x + 1.0 - track.x) / track.width * 150.0).round() == 76.0
+}
+
+test "a tie that the chair could pass isn't a miss, but the condition beside it may be" {
+  (tie, votes) = (each(TieRule.chair_undeclared, TieRule.chair_for), each(50, 51))
+  chamber = with_absent(chamber_of(Rules { tie, conditions: [:votes(votes)] }, 50, 50, []), 20)
+  if votes == 51 {
+    check_cases(chamber, defeated, 51, ["at least 51 votes for (51 needed)"])
+  } else if tie == :chair_for {
+    check_cases(chamber, passes, 50, [])
+  } else {
+    check_cases(chamber, "Up to the chair", 51, [])
+  }
+}
+
+test "the main test is named when it would defeat the motion on its own" {
+  (tie, ayes, needed, or_tie) = each(
+    (TieRule.falls, 50, 51, ""),
+    (TieRule.chair_against, 50, 51, ""),
+    (TieRule.chair_undeclared, 49, 51, ""),
+    (TieRule.chair_for, 49, 50, ", or a tie"),
+  )
+  chamber = chamber_of(Rules { tie, conditions: [:votes(9)] }, ayes, 100 - ayes, [])
+  main = "more than half of the votes cast{or_tie} ({needed} needed)"
+  check_cases(chamber, defeated, needed, [main])
+}
+
+test "exactly half of all seats is at least half, but not more" {
+  portion = each(at_least(1, 2), more_than(1, 2))
+  rules = Rules { conditions: [:share(portion, :all_seats)] }
+  chamber = with_absent(chamber_of(rules, 60, 10, []), 50)
+  if portion.bound == :at_least {
+    check_cases(chamber, passes, 60, [])
+  } else {
+    check_cases(chamber, defeated, 61, ["more than half of all seats (61 needed)"])
+  }
+}
+
+test "of three conditions, only those that were missed are named" {
+  var chamber = with_absent(chamber_of(three_conditions, 60, 10, []), 19)
+  chamber.add("Neutrals", 31, :abstaining)
+  check_cases(chamber, defeated, 65, [
+    "at least three fifths of the members present (61 needed)",
+    "at least 65 votes for (65 needed)",
+  ])
+}
+
+test "every test needs a vote for, even if nobody votes" {
+  var chamber =
+    Chamber("", rules: Rules { tie: :carries, conditions: [:share(at_least(1, 2), :votes_cast)] })
+
+  chamber.add("Neutrals", 5, :abstaining)
+  check_cases(chamber, defeated, 1, List.filled(2, "at least half of the votes cast (1 needed)"))
+}
+
+test "no test is named for a vote that lacks a quorum, or that has only the one" {
+  if each(true, false) {
+    chamber = chamber_of(Rules { conditions: [:votes(8)], quorum: 11 }, 1, 9, [])
+    check_cases(chamber, "Certain to lack a quorum", 8, [])
+  } else {
+    check_cases(chamber_of(Rules {}, 1, 9, []), defeated, 6, [])
+  }
 }
