@@ -28,11 +28,12 @@ fn check_verdict(tab: BrowserTab, chamber: Chamber) {
   (headline, tone) = look_of(verdict(chamber.rules, chamber.count()))
   expect text_of(tab, ".verdict h2") == headline
   expect tab.attribute(css(".verdict"), "data-tone") == tone
-  expect tab.count(css(".quorum")) == if chamber.rules.quorum > 0 { 1 } else { 0 }
+  has_quorum = chamber.rules.quorum > 0 or chamber.rules.quorum_share is not none
+  expect tab.count(css(".quorum")) == if has_quorum { 1 } else { 0 }
 
   text = briefing.write(chamber)
   expect text.contains("\n{headline}. ")
-  expect text.contains("\nQuorum ") == (chamber.rules.quorum > 0)
+  expect text.contains("\nQuorum ") == has_quorum
   expect text.contains("\nLine-ups in which") == (headline == "Still open")
 }
 

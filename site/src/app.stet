@@ -99,7 +99,7 @@ view Heading() {
       <p id="chamber">{wording.venue(chamber)}</p>
     </hgroup>
     <div class="rules">
-      <p id="rules">{wording.rules_summary(chamber.rules)}</p>
+      <p id="rules">{wording.rules_summary(chamber.rules, chamber.seats())}</p>
       <button class="small" aria-label="Edit the motion and rules" on.click={forms.open(:rules)}>
         <Icon name={icons.scale}/>"Rules"
       </button>

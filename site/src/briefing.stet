@@ -16,7 +16,11 @@ pub fn write(chamber: Chamber) -> Text {
 }
 
 fn heading(chamber: Chamber) -> List<Text> {
-  [wording.motion(chamber), wording.venue(chamber), wording.rules_summary(chamber.rules)]
+  [
+    wording.motion(chamber),
+    wording.venue(chamber),
+    wording.rules_summary(chamber.rules, chamber.seats()),
+  ]
 }
 
 fn prospects(chamber: Chamber) -> List<Text> {
@@ -30,7 +34,7 @@ fn prospects(chamber: Chamber) -> List<Text> {
     lines.push(if case.why_defeated is some(why) { "{line} {why}" } else { line })
   }
 
-  if rules.quorum > 0 {
+  if rules.requires_quorum() {
     lines.push("{wording.quorum_label(quorum(rules, count))}. {wording.attendance(rules, count)}")
   }
 

@@ -8,6 +8,7 @@ fn crowded(drawn: Drawn, blocs: Int, lead: Int) -> Chamber {
   var chamber = drawn.chamber()
   for at in drawn.uncommitted.size..blocs { chamber.add("Member {at}", 1, :undecided) }
   chamber.add("Lead", lead, :firmly_for)
+  chamber.rules.quorum_share = none
   chamber.rules.quorum = max(Int(chamber.seats()) - 2 * drawn.quorum_in_ninths, 0)
   chamber
 }

@@ -90,7 +90,7 @@ fn condition_label(condition: Condition) -> Text {
   }
 }
 
-pub fn rules_summary(rules: Rules) -> Text {
+pub fn rules_summary(rules: Rules, size: Members) -> Text {
   var summary = "Needs {main_test_label(rules)}."
   has_chair = rules.tie is not :falls | :carries
   if has_chair {
@@ -108,8 +108,10 @@ pub fn rules_summary(rules: Rules) -> Text {
     }
   }
 
-  if rules.quorum == 0 { return summary + " No quorum is required." }
-  summary + " The quorum is {rules.quorum.with_commas()} {attending(rules)}."
+  if not rules.requires_quorum() { return summary + " No quorum is required." }
+  required = "{rules.quorum_of(size).with_commas()} {attending(rules)}"
+  portion = rules.quorum_share else return summary + " The quorum is {required}."
+  summary + " The quorum is {portion_of(portion, :all_seats)}, which comes to {required}."
 }
 
 // Only then is a tie the same as a level vote.
@@ -185,21 +187,22 @@ pub table quorum_label(state: outlook.Quorum) -> Str {
 pub fn attendance(rules: Rules, count: Count) -> Text {
   least = rules.attendance(count.if_all(:stay_away))
   most = rules.attendance(best_case(rules, count))
-  required = rules.quorum.with_commas()
+  needed = rules.quorum_of(count.firm.seats() + count.uncommitted)
+  required = needed.with_commas()
   match quorum(rules, count) {
     :assured => "At least {least.with_commas()} will be {attending(rules)}, of {required} required."
     :out_of_reach =>
       "At most {most.with_commas()} can be {attending(rules)}, of {required} required."
     :at_risk => {
       way = if rules.abstainers_make_quorum { "staying away" } else { "not voting" }
-      "Only {least.with_commas()} of the {required} required can be relied on. {members(most - rules.quorum + 1)} could break it by {way}."
+      "Only {least.with_commas()} of the {required} required can be relied on. {members(most - needed + 1)} could break it by {way}."
     }
   }
 }
 
 // What the rules come to if every member votes, so that a mistake in them is easy to see.
 pub fn full_house(rules: Rules, size: Members) -> Text {
-  if rules.quorum > size {
+  if rules.quorum_of(size) > size {
     return "No vote can count, since the quorum is more than the {members(size)}."
   }
 

@@ -23,7 +23,7 @@ test "a summary that mentions the chair says what a tie is, unless it's a level 
   )
   (base, tie, quorum) = (each(Base.all), each(TieRule.all), each(0, 9))
   rules = Rules { share: Share { numerator, denominator }, base, tie, quorum }
-  summary = rules_summary(rules)
+  summary = rules_summary(rules, 14)
   if summary.contains("chair") and not ties_are_level_votes(rules) {
     expect summary.contains(" A tie is exactly {share} of {base_label(base)} voting for. ")
   } else {
@@ -32,15 +32,15 @@ test "a summary that mentions the chair says what a tie is, unless it's a level 
 }
 
 test "the summary gives every condition" {
-  expect rules_summary(double_majority)
+  expect rules_summary(double_majority, 150)
     == "Needs at least two thirds of the votes cast. It also needs more than half of all seats. No quorum is required."
-  expect rules_summary(Rules { ..three_conditions, tie: :chair_for })
+  expect rules_summary(Rules { ..three_conditions, tie: :chair_for }, 120)
     == "Needs more than half of the votes cast. On a tie, the chair casts a vote for. It also needs at least three fifths of the members present, and at least half of all seats, and at least 65 votes for. The chair's casting vote doesn't count toward those conditions. No quorum is required."
 }
 
 test "a summary with a chair and a condition says that the casting vote doesn't count" {
   (tie, count) = (each(TieRule.all), each(0..=3))
-  summary = rules_summary(Rules { tie, conditions: three_conditions.conditions[..count] })
+  summary = rules_summary(Rules { tie, conditions: three_conditions.conditions[..count] }, 120)
   expect summary.contains("casting vote doesn't count toward")
     == (count > 0 and summary.contains("On a tie, the chair"))
 }

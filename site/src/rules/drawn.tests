@@ -39,6 +39,7 @@ pub data Drawn {
   tie: TieRule,
   conditions: DrawnConditions,
   quorum_in_ninths: Few,
+  quorum_share: DrawnPortion?,
   abstainers_make_quorum: Bool,
 }
 
@@ -59,7 +60,8 @@ pub fn Drawn.chamber(self) -> Chamber {
     base: @base,
     tie: @tie,
     conditions: @conditions.map(drawn => drawn.condition()),
-    quorum: Int(chamber.seats()) * @quorum_in_ninths / 9,
+    quorum: if @quorum_share is none { Int(chamber.seats()) * @quorum_in_ninths / 9 } else { 0 },
+    quorum_share: @quorum_share.map(drawn => drawn.portion()),
     abstainers_make_quorum: @abstainers_make_quorum,
   }
 

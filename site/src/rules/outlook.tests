@@ -1,4 +1,4 @@
-import ./drawn { DrawnConditions }
+import ./drawn { DrawnConditions, DrawnPortion }
 import ./voting { Base, Share, TieRule }
 
 fn count_of(ayes: Members, noes: Members, uncommitted: Members) -> Count {
@@ -70,10 +70,12 @@ test "the verdict agrees with trying every choice" (
   tie: TieRule,
   counts: Bool,
   further: DrawnConditions,
+  part: DrawnPortion,
 ) {
   share = each(Share { numerator: 1, denominator: 2 }, Share { numerator: 2, denominator: 3 })
   conditions = each(further[..0], further[..]).map(drawn => drawn.condition())
-  rules = Rules { share, base, tie, conditions, quorum: least * 2, abstainers_make_quorum: counts }
+  var rules = Rules { share, base, tie, conditions, abstainers_make_quorum: counts }
+  if each(true, false) { rules.quorum = least * 2 } else { rules.quorum_share = part.portion() }
   firm = Division { ayes, noes, abstaining, absent: 1 }
   outcomes = reachable(rules, firm, free)
   match verdict(rules, Count { firm, uncommitted: free }) {

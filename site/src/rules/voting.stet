@@ -31,15 +31,17 @@ pub data Portion { bound: Bound, share: Share }
 pub type Condition = share(Portion, Base) | votes(Votes)
 pub type Conditions = List<Condition> where it.size <= max_conditions
 
-// The share, its base and the rule for ties make up the main test.
+// The share, its base and the rule for ties make up the main test. The quorum is a number of
+// members or a share of all seats, and never both.
 pub data Rules {
   share: Share = Share { numerator: 1, denominator: 2 },
   base: Base = :votes_cast,
   tie: TieRule = :falls,
   conditions: Conditions = [],
   quorum: Members = 0,
+  quorum_share: Portion? = none,
   abstainers_make_quorum: Bool = true,
-}
+} where quorum == 0 or quorum_share is none
 
 pub Rules is Json
 
@@ -91,6 +93,16 @@ fn fewest(bound: Bound, share: Share, whole: Size) -> Int {
   }
 }
 
+pub fn Rules.requires_quorum(self) -> Bool { @quorum > 0 or @quorum_share is not none }
+
+// What the quorum comes to in a chamber of this many seats.
+pub fn Rules.quorum_of(self, seats: Size) -> Int {
+  require seats <= 4 * max_seats
+
+  portion = @quorum_share else return @quorum
+  fewest(portion.bound, portion.share, seats)
+}
+
 pub fn Condition.ayes_needed(self, division: Division) -> Int {
   match self {
     :share(portion, base) => max(fewest(portion.bound, portion.share, division.size_of(base)), 1)
@@ -116,6 +128,11 @@ spec fn Portion.is_reached(self, part: Int, whole: Int) -> Bool {
   }
 }
 
+spec fn Rules.is_quorum(self, attending: Int, seats: Int) -> Bool {
+  attending >= @quorum
+    and if @quorum_share is some(portion) { portion.is_reached(attending, seats) }
+}
+
 spec fn Condition.is_met(self, ayes: Int, noes: Int, abstaining: Int, absent: Int) -> Bool {
   ayes > 0 and match self {
     :share(portion, :votes_cast) => portion.is_reached(ayes, ayes + noes)
@@ -131,7 +148,8 @@ pub spec fn Rules.ruling(self, ayes: Int, noes: Int, abstaining: Int, absent: In
   opaque
 
   (voting, present) = (ayes + noes, ayes + noes + abstaining)
-  if present < @quorum or (voting < @quorum and not @abstainers_make_quorum) { return :no_quorum }
+  attending = if @abstainers_make_quorum { present } else { voting }
+  if not @is_quorum(attending, present + absent) { return :no_quorum }
   if @conditions.any(it => not it.is_met(ayes, noes, abstaining, absent)) { return :defeated }
   base = match @base {
     :votes_cast => voting
@@ -153,7 +171,7 @@ pub fn Rules.decide(self, division: Division) -> Outcome {
 
   spec reached = division.ayes * @share.denominator
   spec required = division.size_of(@base) * @share.numerator
-  claim (result == :no_quorum) == (@attendance(division) < @quorum)
+  claim (result == :no_quorum) == (@attendance(division) < @quorum_of(division.seats()))
   spec meets_conditions = every condition in @conditions {
     condition.is_met(division.ayes, division.noes, division.abstaining, division.absent)
   }
@@ -166,7 +184,7 @@ pub fn Rules.decide(self, division: Division) -> Outcome {
 
   // Nothing passes with nobody for it, or with fewer in the room than the quorum.
   claim if result.rank > 0 {
-    division.ayes > 0 and division.seats() - division.absent >= @quorum
+    division.ayes > 0 and @is_quorum(division.seats() - division.absent, division.seats())
   }
 
   // Nothing passes, or is left to the chair, while it misses a further condition.
@@ -177,7 +195,7 @@ pub fn Rules.decide(self, division: Division) -> Outcome {
     division.ayes >= division.noes
   }
 
-  if @attendance(division) < @quorum { return :no_quorum }
+  if @attendance(division) < @quorum_of(division.seats()) { return :no_quorum }
   if @conditions.any(it => division.ayes < it.ayes_needed(division)) { return :defeated }
   @main_outcome(division)
 }
@@ -215,7 +233,7 @@ pub fn Rules.misses(self, division: Division) -> List<Miss> {
 
 // The number that the page gives as needed is the one that `decide` goes by.
 pub proof fn ayes_to_pass_is_exact(rules: Rules, division: Division) {
-  require rules.attendance(division) >= rules.quorum
+  require rules.attendance(division) >= rules.quorum_of(division.seats())
 
   claim (rules.decide(division) == :passes) == (division.ayes >= rules.ayes_to_pass(division))
 }

@@ -43,6 +43,15 @@ test "the quorum is met by exactly that many members" {
   expect Rules { quorum: 41, abstainers_make_quorum: false }.decide(division) == :no_quorum
 }
 
+test "a quorum that's a share is of all seats, and may leave out abstainers" {
+  division = Division { ayes: 30, noes: 10, abstaining: 10, absent: 50 }
+  half = Rules { quorum_share: at_least(1, 2) }
+  expect half.decide(division) == :passes
+  expect half.decide(Division { ..division, absent: 51 }) == :no_quorum
+  expect Rules { ..half, abstainers_make_quorum: false }.decide(division) == :no_quorum
+  expect Rules { quorum_share: more_than(1, 2) }.decide(division) == :no_quorum
+}
+
 test "a vote in which nobody votes isn't a tie" {
   expect Rules { tie: each(TieRule.all) }.decide(Division { abstaining: 9 }) == :defeated
 }

@@ -31,7 +31,7 @@ pub view Prospects() {
     <ul class="scenarios">
       for scenario in scenarios(session.current) { <ScenarioRow scenario={scenario}/> }
     </ul>
-    if @rules.quorum > 0 {
+    if @rules.requires_quorum() {
       state = quorum(@rules, @count)
       <p class="quorum" data-state={state.name}>
         <Icon name={if state == :assured { icons.user_check } else { icons.user_x }}/>
