@@ -202,16 +202,22 @@ pub fn attendance(rules: Rules, count: Count) -> Text {
 
 // What the rules come to if every member votes, so that a mistake in them is easy to see.
 pub fn full_house(rules: Rules, size: Members) -> Text {
+  unanimous = Division { ayes: size }
+  var obstacles = List<Text>()
   if rules.quorum_of(size) > size {
-    return "No vote can count, since the quorum is more than the {members(size)}."
+    obstacles.push("No vote can count, since the quorum is more than the {members(size)}.")
+  } else if rules.ayes_for_main_test(unanimous) > size {
+    obstacles.push("Not even a unanimous vote passes outright. To ask for one, let a tie pass.")
   }
 
-  needed = rules.ayes_to_pass(Division { ayes: size })
-  if needed > size {
-    return "Not even a unanimous vote passes outright. To ask for one, let a tie pass."
+  for at, condition in rules.conditions {
+    if condition.ayes_needed(unanimous) <= size { continue }
+    needs = condition_label(condition)
+    obstacles.push("Condition {at + 1}, {needs}, can't be met with {seats(size)}.")
   }
 
-  "If all {size.with_commas()} vote, it takes {needed.with_commas()} to pass."
+  if not obstacles.is_empty() { return obstacles.join(" ") }
+  "If all {size.with_commas()} vote, it takes {rules.ayes_to_pass(unanimous).with_commas()} to pass."
 }
 
 pub fn times(power: Power) -> Text {

@@ -207,7 +207,7 @@ fn Rules.main_outcome(self, division: Division) -> Outcome {
   if margin > 0 { :passes } else { outcome_of_tie(@tie) }
 }
 
-fn Rules.ayes_for_main_test(self, division: Division) -> Int {
+pub fn Rules.ayes_for_main_test(self, division: Division) -> Int {
   bound = if outcome_of_tie(@tie) == :passes { Bound.at_least } else { :more_than }
   max(fewest(bound, @share, division.size_of(@base)), 1)
 }

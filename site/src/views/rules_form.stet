@@ -1,9 +1,10 @@
 // The form for the chamber's name, the motion and the voting rules.
 import unicode
 import ../forms
-import ../rules/voting { Base, Members, Rules, Share, Term, TieRule }
+import ../rules/voting { Base, Condition, Members, Rules, Share, Term, TieRule }
 import ../session
 import ../wording
+import ./conditions { ConditionFields, rows_of }
 import ./form_parts { FormDialog, TitleFields }
 
 table Preset   | label: Str          | numerator: Term | denominator: Term | base: Base  | tie: TieRule {
@@ -13,6 +14,8 @@ table Preset   | label: Str          | numerator: Term | denominator: Term | bas
   two_thirds   | "Two thirds"        | 2               | 3                 | :votes_cast | :carries
 }
 
+type Reading = read(Rules) | refused(problem: Text)
+
 pub view RulesForm() {
   var name = copy session.current.name
   var motion = copy session.current.motion
@@ -20,17 +23,32 @@ pub view RulesForm() {
   var denominator: Term? = session.current.rules.share.denominator
   var base = session.current.rules.base
   var tie = session.current.rules.tie
+  var rows = rows_of(session.current.rules.conditions)
   var quorum: Members? = session.current.rules.quorum
   var abstainers_make_quorum = session.current.rules.abstainers_make_quorum
   var was_sent = false
 
-  live entered = share_of(@numerator, @denominator).map(share => Rules {
-    share,
-    base: @base,
-    tie: @tie,
-    quorum: @quorum else 0,
-    abstainers_make_quorum: @abstainers_make_quorum,
-  })
+  live entered = read_fields()
+
+  fn read_fields() -> Reading {
+    share = share_of(@numerator, @denominator)
+      else return :refused("The share has to be a fraction of at most 1, such as 2/3.")
+    var conditions = List<Condition>()
+    for at, row in @rows {
+      conditions.push(row.entry.condition() catch fault {
+        return :refused("Condition {at + 1} {fault.complaint}")
+      })
+    }
+
+    :read(Rules {
+      share,
+      base: @base,
+      tie: @tie,
+      conditions,
+      quorum: @quorum else 0,
+      abstainers_make_quorum: @abstainers_make_quorum,
+    })
+  }
 
   fn use_preset(preset: Preset) {
     (@numerator, @denominator) = (preset.numerator, preset.denominator)
@@ -46,7 +64,7 @@ pub view RulesForm() {
 
   fn save() {
     @was_sent = true
-    rules = @entered else return
+    :read(rules) = @entered else return
     session.change(
       it => (it.name, it.motion, it.rules) = (unicode.trim(@name), unicode.trim(@motion), rules)
     )
@@ -56,13 +74,7 @@ pub view RulesForm() {
   <FormDialog
     title="Motion and rules"
     accept="Save"
-    problem={
-      if @was_sent and @entered is none {
-        "The share has to be a fraction of at most 1, such as 2/3."
-      } else {
-        none
-      }
-    }
+    problem={if @was_sent and @entered is :refused(problem) { problem } else { none }}
     on.accept={save()}
   >
     <TitleFields motion={edit @motion} name={edit @name}/>
@@ -102,6 +114,7 @@ pub view RulesForm() {
         }
       </select>
     </label>
+    <ConditionFields rows={edit @rows}/>
     <div class="pair quorum">
       <label>
         "Quorum, in members" <input inputmode="numeric" placeholder="None" value={edit @quorum}/>
@@ -111,7 +124,7 @@ pub view RulesForm() {
         "Abstainers count toward it"
       </label>
     </div>
-    if @entered is some(rules) and session.current.seats() > 0 {
+    if @entered is :read(rules) and session.current.seats() > 0 {
       <p class="preview" id="rules-preview">{wording.full_house(rules, session.current.seats())}</p>
     }
   </FormDialog>

@@ -1,0 +1,3 @@
+test "any condition is read back from the fields that show it" (condition: Condition) {
+  expect of_condition(condition).condition() == condition
+}
