@@ -1,4 +1,4 @@
-// Further conditions as they're typed in the rules form, where they may be unfinished or wrong.
+// A further condition or a quorum's share as it's typed, when it may be unfinished or wrong.
 import ./rules/voting { Base, Bound, Condition, Portion, Share, Term, Votes }
 
 pub type Kind = at_least | more_than | number

@@ -220,6 +220,11 @@ pub fn full_house(rules: Rules, size: Members) -> Text {
   "If all {size.with_commas()} vote, it takes {rules.ayes_to_pass(unanimous).with_commas()} to pass."
 }
 
+pub fn quorum_preview(portion: Portion, size: Members) -> Text {
+  required = members(Rules { quorum_share: portion }.quorum_of(size))
+  "With {seats(size)}, {bound_label(portion.bound)} {share_label(portion.share)} comes to {required}."
+}
+
 pub fn times(power: Power) -> Text {
   "{power.decisive.with_commas()} of {power.line_ups.with_commas()}"
 }

@@ -5,6 +5,10 @@
 .share span { grid-column: 1 / -1; font-weight: 500 }
 .share input { min-width: 0; text-align: center }
 
-.quorum { align-items: end }
-.quorum label:last-child { padding-block: 0.35rem }
+.quorum { grid-template-columns: minmax(0, 3fr) minmax(0, 2fr); row-gap: 0.375rem }
+.quorum small { grid-column: 1 / -1 }
 .preview { padding: 0.6rem 0.75rem; border-radius: var(--radius); background: var(--paper) }
+
+@media (max-width: 36rem) {
+  .quorum { grid-template-columns: minmax(0, 1fr) }
+}

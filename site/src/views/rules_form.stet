@@ -1,5 +1,6 @@
 // The form for the chamber's name, the motion and the voting rules.
 import unicode
+import ../entries { Entry, Kind }
 import ../forms
 import ../rules/voting { Base, Condition, Members, Rules, Share, Term, TieRule }
 import ../session
@@ -14,6 +15,12 @@ table Preset   | label: Str          | numerator: Term | denominator: Term | bas
   two_thirds   | "Two thirds"        | 2               | 3                 | :votes_cast | :carries
 }
 
+table quorum_label(kind: Kind) -> Str {
+  :at_least  => "At least a share of all seats"
+  :more_than => "More than a share of all seats"
+  :number    => "A number of members"
+}
+
 type Reading = read(Rules) | refused(problem: Text)
 
 pub view RulesForm() {
@@ -25,6 +32,8 @@ pub view RulesForm() {
   var tie = session.current.rules.tie
   var rows = rows_of(session.current.rules.conditions)
   var quorum: Members? = session.current.rules.quorum
+  var quorum_entry = session.current.rules.quorum_share.map(entries.of_portion)
+    else Entry { kind: :number }
   var abstainers_make_quorum = session.current.rules.abstainers_make_quorum
   var was_sent = false
 
@@ -40,12 +49,17 @@ pub view RulesForm() {
       })
     }
 
+    quorum_share = @quorum_entry.portion() catch fault {
+      return :refused("The quorum {fault.complaint}")
+    }
+
     :read(Rules {
       share,
       base: @base,
       tie: @tie,
       conditions,
-      quorum: @quorum else 0,
+      quorum: if quorum_share is none { @quorum else 0 } else { 0 },
+      quorum_share,
       abstainers_make_quorum: @abstainers_make_quorum,
     })
   }
@@ -115,19 +129,43 @@ pub view RulesForm() {
       </select>
     </label>
     <ConditionFields rows={edit @rows}/>
-    <div class="pair quorum">
-      <label>
-        "Quorum, in members" <input inputmode="numeric" placeholder="None" value={edit @quorum}/>
-      </label>
-      <label>
-        <input type="checkbox" checked={edit @abstainers_make_quorum}/>
-        "Abstainers count toward it"
-      </label>
-    </div>
+    <QuorumFields entry={edit @quorum_entry} members={edit @quorum}/>
+    <label>
+      <input type="checkbox" checked={edit @abstainers_make_quorum}/>
+      "Abstainers count toward it"
+    </label>
     if @entered is :read(rules) and session.current.seats() > 0 {
       <p class="preview" id="rules-preview">{wording.full_house(rules, session.current.seats())}</p>
     }
   </FormDialog>
+}
+
+view QuorumFields(edit entry: Entry, edit members: Members?) {
+  <div class="pair quorum">
+    <label>
+      "Quorum"
+      <select value={edit @entry.kind}>
+        for kind in Kind.all { <option value={kind.name}>{quorum_label(kind)}</option> }
+      </select>
+    </label>
+    if @entry.kind == :number {
+      <label>
+        "Quorum, in members" <input inputmode="numeric" placeholder="None" value={edit @members}/>
+      </label>
+    } else {
+      <div class="share" role="group" aria-label="Quorum, as a share">
+        <span>"Quorum, as a share"</span>
+        <input aria-label="Quorum numerator" inputmode="numeric" value={edit @entry.numerator}/>
+        <b>"/"</b>
+        <input aria-label="Quorum denominator" inputmode="numeric" value={edit @entry.denominator}/>
+      </div>
+      if (@entry.portion() catch _ { none }) is some(portion) {
+        <small id="quorum-preview" class="muted">
+          {wording.quorum_preview(portion, session.current.seats())}
+        </small>
+      }
+    }
+  </div>
 }
 
 fn share_of(numerator: Term?, denominator: Term?) -> Share? {

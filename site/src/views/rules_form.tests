@@ -1,6 +1,7 @@
 import test_tabs { BrowserTab, open_tab, role }
+import ../rules/drawn { at_least }
 import ../rules/voting { Rules, Share }
-import ../steps { chamber_of, open_with, text_of }
+import ../steps { chamber_of, open_with, text_of, three_conditions }
 
 with test_tabs
 
@@ -108,7 +109,9 @@ test "saving the form untouched changes no rule" {
     abstainers_make_quorum: false,
   }
 
-  tab = open_with(chamber_of(rules, 7, 7, []))
+  tab = open_with(
+    chamber_of(each(rules, Rules { ..three_conditions, quorum_share: at_least(2, 5) }), 7, 7, [])
+  )
   tab.click("Edit the motion and rules")
   tab.click("Save")
   expect tab.count(role(:dialog)) == 0 and tab.is_disabled("Undo")
@@ -121,4 +124,53 @@ test "a quorum of everyone, and a share that takes everyone, can be met" {
     == "Needs more than three quarters of the votes cast. The quorum is 4 present."
   tab.click("Edit the motion and rules")
   expect preview(tab) == "If all 4 vote, it takes 4 to pass."
+}
+
+fn enter_quorum(tab: BrowserTab, bound: Str, numerator: Str, denominator: Str) {
+  tab.click("Edit the motion and rules")
+  tab.type("Quorum", "{bound} a share of all seats")
+  tab.type("Quorum numerator", numerator)
+  tab.type("Quorum denominator", denominator)
+}
+
+test "a share takes the place of a fixed quorum, and the form says what it comes to" {
+  (bound, numerator, denominator, share, members) = each(
+    ("More than", "1", "2", "more than half", 81),
+    ("At least", "1", "2", "at least half", 80),
+    ("At least", "1", "3", "at least 1/3", 54),
+    ("At least", "1", "1", "at least 100%", 160),
+  )
+  tab = open_tab("/")
+  enter_quorum(tab, bound, numerator, denominator)
+  expect text_of(tab, "#quorum-preview") == "With 160 seats, {share} comes to {members} members."
+  tab.click("Abstainers count toward it")
+  tab.click("Save")
+  expect text_of(tab, "#rules")
+    == "Needs more than half of the votes cast. The quorum is {share} of all seats, which comes to {members} voting."
+}
+
+test "a number takes the place of a share again, even one that was left unfinished" {
+  tab = open_with(chamber_of(Rules { quorum_share: at_least(1, 2) }, 7, 7, []))
+  enter_quorum(tab, "At least", "", "2")
+  tab.type("Quorum", "A number of members")
+  tab.type("Quorum, in members", "9")
+  tab.click("Save")
+  expect text_of(tab, "#rules")
+    == "Needs more than half of the votes cast. The quorum is 9 present."
+}
+
+test "a quorum's share is refused if it's incomplete, out of range or more than the whole" {
+  (numerator, denominator, complaint) = each(
+    ("1", "1", "asks for more than the whole. To ask for everyone, choose “at least”."),
+    ("1", "", "is incomplete. Give both numbers of its share."),
+    ("4", "3", "is out of range. It has to be a fraction of at most 1, such as 2/3."),
+    ("0", "3", "is out of range. A share's numbers go from 1 to 1,000."),
+  )
+  tab = open_tab("/")
+  enter_quorum(tab, "More than", numerator, denominator)
+  expect text_of(tab, "#quorum-preview") == "" and preview(tab) == ""
+  tab.click("Save")
+  expect tab.texts(role(:alert)) == ["The quorum {complaint}"]
+  tab.click("Cancel")
+  expect tab.is_disabled("Undo")
 }
