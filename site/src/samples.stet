@@ -1,13 +1,14 @@
 // The chambers that come with the page. They're all invented, and each shows a different rule at
 // work.
 import ./rules/chamber { Chamber, Seats, Stance }
-import ./rules/voting { Rules, Share }
+import ./rules/voting { Rules, Share, more_than_half }
 
 pub table Sample | label: Str {
   assembly       | "A close simple majority"
   senate         | "Two thirds of all seats"
   walkout        | "A walkout and the quorum"
   council        | "A tie and the casting vote"
+  convention     | "A double majority"
 }
 
 pub fn Sample.chamber(self) -> Chamber {
@@ -16,6 +17,7 @@ pub fn Sample.chamber(self) -> Chamber {
     :senate => senate()
     :walkout => walkout()
     :council => council()
+    :convention => convention()
   }
 }
 
@@ -75,6 +77,27 @@ fn council() -> Chamber {
   ])
 }
 
+// If leanings hold, it wins two thirds of the votes cast but not a majority of the seats.
+fn convention() -> Chamber {
+  rules = Rules {
+    share: Share { numerator: 2, denominator: 3 },
+    tie: :carries,
+    conditions: [:share(more_than_half, :all_seats)],
+    quorum_share: more_than_half,
+  }
+
+  filled(Chamber("Convention of Ashmark", "Amendment on fixed terms", rules), [
+    ("Charter Party", 44, :firmly_for),
+    ("Lakeland Alliance", 8, :firmly_for),
+    ("Free Towns", 6, :leaning_for),
+    ("Guild Members", 11, :undecided),
+    ("Northern List", 5, :undecided),
+    ("Moderates", 4, :leaning_against),
+    ("Old Charter League", 22, :firmly_against),
+    ("Boycotting", 20, :absent),
+  ])
+}
+
 fn filled(take chamber: Chamber, blocs: [(Str, Seats, Stance)]) -> Chamber {
   for (name, seats, stance) in blocs {
     chamber.add(name, seats, stance) catch _ { panic("a sample has too many seats, or a bad name") }
@@ -83,4 +106,4 @@ fn filled(take chamber: Chamber, blocs: [(Str, Seats, Stance)]) -> Chamber {
   chamber
 }
 
-expect Sample.all.map(sample => Int(sample.chamber().seats())) == [160, 90, 150, 14]
+expect Sample.all.map(sample => Int(sample.chamber().seats())) == [160, 90, 150, 14, 120]

@@ -27,6 +27,8 @@ pub type Bound = at_least | more_than
 pub data Portion { bound: Bound, share: Share }
   where bound == :at_least or share.numerator < share.denominator
 
+pub const more_than_half = Portion { bound: :more_than, share: Share { numerator: 1, denominator: 2 } }
+
 // What the ayes have to reach as well as the main test. A casting vote never counts toward it.
 pub type Condition = share(Portion, Base) | votes(Votes)
 pub type Conditions = List<Condition> where it.size <= max_conditions

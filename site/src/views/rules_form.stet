@@ -2,7 +2,7 @@
 import unicode
 import ../entries { Entry, Kind }
 import ../forms
-import ../rules/voting { Base, Condition, Members, Rules, Share, Term, TieRule }
+import ../rules/voting { Base, Condition, Members, Rules, Share, Term, TieRule, more_than_half }
 import ../session
 import ../wording
 import ./conditions { ConditionFields, rows_of }
@@ -13,6 +13,12 @@ table Preset   | label: Str          | numerator: Term | denominator: Term | bas
   absolute     | "Absolute majority" | 1               | 2                 | :all_seats  | :falls
   three_fifths | "Three fifths"      | 3               | 5                 | :all_seats  | :carries
   two_thirds   | "Two thirds"        | 2               | 3                 | :votes_cast | :carries
+  double       | "Double majority"   | 2               | 3                 | :votes_cast | :carries
+}
+
+table conditions_of(preset: Preset) -> List<Condition> {
+  :double => [:share(more_than_half, :all_seats)]
+  _       => []
 }
 
 table quorum_label(kind: Kind) -> Str {
@@ -67,6 +73,7 @@ pub view RulesForm() {
   fn use_preset(preset: Preset) {
     (@numerator, @denominator) = (preset.numerator, preset.denominator)
     (@base, @tie) = (preset.base, preset.tie)
+    @rows = rows_of(conditions_of(preset))
   }
 
   fn is_preset(preset: Preset) -> Bool {
@@ -74,6 +81,8 @@ pub view RulesForm() {
       and @denominator == preset.denominator
       and @base == preset.base
       and @tie == preset.tie
+      and (@rows.map(row => row.entry.condition()) catch _ { return false })
+        == conditions_of(preset)
   }
 
   fn save() {

@@ -1,4 +1,4 @@
-import test_tabs { BrowserTab, open_tab, role }
+import test_tabs { BrowserTab, css, open_tab, role }
 import ../rules/drawn { at_least }
 import ../rules/voting { Rules, Share }
 import ../steps { chamber_of, open_with, text_of, three_conditions }
@@ -15,6 +15,11 @@ test "each common rule says what it takes in a house of 160" {
     ("Absolute majority", 81, "Needs more than half of all seats."),
     ("Three fifths", 96, "Needs at least three fifths of all seats."),
     ("Two thirds", 107, "Needs at least two thirds of the votes cast."),
+    (
+      "Double majority",
+      107,
+      "Needs at least two thirds of the votes cast. It also needs more than half of all seats.",
+    ),
   )
   tab = open_tab("/")
   tab.click("Edit the motion and rules")
@@ -173,4 +178,41 @@ test "a quorum's share is refused if it's incomplete, out of range or more than 
   expect tab.texts(role(:alert)) == ["The quorum {complaint}"]
   tab.click("Cancel")
   expect tab.is_disabled("Undo")
+}
+
+fn chosen(tab: BrowserTab) -> Text { text_of(tab, ".presets [aria-pressed=true]") }
+
+test "a preset replaces the conditions with its own, and leaves the quorum alone" {
+  preset = each(Preset.all)
+  tab = open_with(
+    chamber_of(Rules { ..three_conditions, quorum_share: at_least(2, 5) }, 75, 75, [])
+  )
+  tab.click("Edit the motion and rules")
+  expect chosen(tab) == ""
+  tab.click(preset.label)
+  expect chosen(tab) == preset.label
+  expect tab.count(css(".condition")) == if preset == :double { 1 } else { 0 }
+  tab.click("Save")
+  summary = text_of(tab, "#rules")
+  expect summary.contains("It also needs") == (preset == :double)
+  expect summary.ends_with(" The quorum is at least 2/5 of all seats, which comes to 60 present.")
+}
+
+test "a preset shows as chosen only while its conditions match" {
+  tab = open_with(chamber_of(Rules {}, 75, 75, []))
+  tab.click("Edit the motion and rules")
+  tab.click("Double majority")
+  expect preview(tab) == "If all 150 vote, it takes 100 to pass."
+  (field, other, same) = each(
+    ("Condition 1", "At least a share", "More than a share"),
+    ("Condition 1 numerator", "", "1"),
+    ("Condition 1 denominator", "3", "2"),
+    ("Condition 1 out of", "the votes cast", "all seats"),
+  )
+  tab.type(field, other)
+  expect chosen(tab) == ""
+  tab.type(field, same)
+  expect chosen(tab) == "Double majority"
+  tab.click("Remove condition 1")
+  expect chosen(tab) == "Two thirds"
 }
