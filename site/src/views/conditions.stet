@@ -57,9 +57,7 @@ pub view ConditionFields(edit rows: List<Row>) {
       >
         <Icon name={icons.plus}/>"Add a condition"
       </button>
-      <small class="muted">
-        "The votes for have to meet each as well. Up to {max_conditions}."
-      </small>
+      <small class="muted">"Up to {max_conditions}, and each has to be met."</small>
     </div>
   </div>
 }

@@ -1,5 +1,5 @@
 import json
-import test_tabs { BrowserTab, css, role }
+import test_tabs { BrowserTab, css, role, wait }
 import ../rules/drawn { at_least }
 import ../rules/voting { Rules }
 import ../steps { chamber_of, double_majority, open_with, text_of, three_conditions, with_absent }
@@ -124,4 +124,36 @@ test "more votes than there are seats are accepted, but the preview says they ca
   tab.type("Quorum, in members", "")
   tab.click("Save")
   expect text_of(tab, ".verdict h2") == "Certain to be defeated"
+}
+
+test "the longest rules fit a phone, and a refusal is brought into sight" {
+  tab = open_with(
+    with_absent(
+      chamber_of(
+        Rules { ..three_conditions, tie: :chair_for, quorum_share: at_least(1, 1000) },
+        1,
+        4999,
+        [],
+      ),
+      5000,
+    )
+  )
+  tab.resize(340, 640)
+  expect tab.count(css(".missed")) == 3 and not tab.overflows_horizontally(css("html"))
+  tab.click("Edit the motion and rules")
+  expect not tab.overflows_horizontally(css("dialog"))
+  tab.type("Condition 1 numerator", "")
+  tab.press_in("Motion", "enter")
+  wait(1s)
+  (dialog, alert) = (tab.bounding_box(css("dialog")), tab.bounding_box(css("#problem")))
+  expect alert.y + alert.height <= dialog.y + dialog.height + 1.0
+}
+
+test "a condition's number that isn't a whole one stops the form" {
+  tab = open_form(three_conditions)
+  tab.type(each("Condition 1 numerator", "Condition 3 votes"), each("2.5", "ten"))
+  tab.click("Save")
+  expect tab.count(role(:dialog)) == 1
+  tab.click("Cancel")
+  expect tab.is_disabled("Undo")
 }

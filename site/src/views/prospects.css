@@ -1,5 +1,7 @@
 /* There's room for the longest wording, so that the board doesn't jump as the verdict changes. */
 .prospects { display: grid; align-content: center; gap: 0.7rem; min-height: 19.5rem }
+.prospects[data-conditions="1"] { min-height: 22.5rem }
+.prospects:is([data-conditions="2"], [data-conditions="3"]) { min-height: 25.5rem }
 
 [data-tone="won"] { --ink: var(--for) }
 [data-tone="lost"] { --ink: var(--against) }

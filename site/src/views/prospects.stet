@@ -17,7 +17,7 @@ pub view Prospects() {
   live rules = session.current.rules
   live count = session.current.count()
 
-  <section class="prospects" aria-label="Prospects">
+  <section class="prospects" aria-label="Prospects" data-conditions="{@rules.conditions.size}">
     <div
       id="verdict"
       tabindex="-1"

@@ -272,3 +272,11 @@ test "a share of all seats counts the uncommitted among them" {
   expect text_of(tab, ".quorum")
     == "Quorum at risk. Only 10 of the 13 required can be relied on. 2 members could break it by not voting."
 }
+
+test "the board doesn't jump as tests are missed and met" {
+  tab = open_with(Sample.convention.chamber())
+  tab.resize(1280, 900)
+  height = tab.bounding_box(css(".overview")).height
+  for bloc in ["Guild Members", "Northern List"] { drag(tab, bloc, :firmly_for) }
+  expect tab.count(css(".missed")) == 0 and tab.bounding_box(css(".overview")).height == height
+}

@@ -87,7 +87,9 @@ pub view RulesForm() {
 
   fn save() {
     @was_sent = true
-    :read(rules) = @entered else return
+
+    // The form can be longer than the screen, and Enter may be pressed at the top of it.
+    :read(rules) = @entered else return Window.scroll_into_view("problem")
     session.change(
       it => (it.name, it.motion, it.rules) = (unicode.trim(@name), unicode.trim(@motion), rules)
     )
