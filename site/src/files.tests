@@ -1,5 +1,7 @@
-import ./rules/chamber { Bloc }
-import ./rules/voting { Rules }
+import test_tabs { open_tab }
+import ./rules/chamber { Bloc, Chamber }
+import ./rules/voting { Rules, more_than_half }
+import ./steps { chamber_of, open_file, open_with, text_of, three_conditions, with_absent }
 
 // A control character is the longest kind in JSON, at six bytes.
 test "the largest chamber that can be saved isn't too large to open" {
@@ -13,4 +15,110 @@ test "the largest chamber that can be saved isn't too large to open" {
 
   written = Written { name: "", motion: "", rules: Rules {}, blocs, next_id: 1_000_000_000 }
   expect 4_000_000 < json.encode(read(written) else panic("it keeps the rules")).size <= max_bytes
+}
+
+fn strict_chamber() -> Chamber {
+  rules = Rules { ..three_conditions, quorum_share: more_than_half }
+  with_absent(chamber_of(rules, 60, 10, [31]), 19)
+}
+
+const strict_summary = "Needs more than half of the votes cast. It also needs at least three fifths of the members present, and at least half of all seats, and at least 65 votes for. The quorum is more than half of all seats, which comes to 61 present."
+
+test "conditions and a quorum's share survive Save, Open, Undo and a reload, and reach other tabs"
+    with test_tabs {
+  tab = open_with(strict_chamber())
+  tab.click("Save to a file")
+  [saved] = tab.downloads() else panic("one file is saved")
+
+  (first, second) = (open_tab("/", browser: "office"), open_tab("/", browser: "office"))
+  plain = text_of(first, "#rules")
+  open_file(first, "strict.json", saved.body)
+  expect text_of(first, "#rules") == strict_summary and text_of(second, "#rules") == strict_summary
+  first.click("Undo")
+  expect text_of(first, "#rules") == plain and text_of(second, "#rules") == plain
+  first.click("Redo")
+  first.reload()
+  expect text_of(first, "main") == text_of(tab, "main")
+}
+
+// Files that are already saved depend on these names.
+test "conditions and a quorum's share are written as they first were" {
+  expect json.encode(strict_chamber().rules).bytes == concat([
+    `{"share":{"numerator":1,"denominator":2},"base":"votes_cast","tie":"falls","conditions":[`,
+    `{"share":[{"bound":"at_least","share":{"numerator":3,"denominator":5}},"members_present"]},`,
+    `{"share":[{"bound":"at_least","share":{"numerator":1,"denominator":2}},"all_seats"]},`,
+    `{"votes":65}],"quorum":0,`,
+    `"quorum_share":{"bound":"more_than","share":{"numerator":1,"denominator":2}},`,
+    `"abstainers_make_quorum":true}`,
+  ])
+}
+
+test "a file with a rule that the form would refuse is refused" with test_tabs {
+  three_fifths = `"at_least","share":{"numerator":3,"denominator":5}`
+  quorum = `"more_than","share":{"numerator":1,"denominator":2}`
+  (was, now) = each(
+    (`{"votes":65}`, `{"votes":65},{"votes":66}`),
+    (`{"votes":65}`, `{"votes":0}`),
+    (`{"votes":65}`, `{"votes":10001}`),
+    (`{"votes":65}`, `{"votes":null}`),
+    (`{"votes":65}`, `{"votes":65,"share":[]}`),
+    (`,"members_present"`, ""),
+    (three_fifths, `"at_least","share":{"numerator":4,"denominator":3}`),
+    (three_fifths, `"more_than","share":{"numerator":1,"denominator":1}`),
+    (three_fifths, `"at_least","share":{"numerator":3,"denominator":1001}`),
+    (three_fifths, `"at_least","share":{"numerator":3}`),
+    (quorum, `"more_than","share":{"numerator":1,"denominator":1}`),
+    (quorum, `"more_than","share":{"numerator":0,"denominator":2}`),
+    (quorum, `"more_than"`),
+    (`"quorum":0`, `"quorum":9`),
+    (`"conditions"`, `"condition"`),
+  )
+  tab = open_tab("/")
+  open_file(tab, "edited.json", json.encode(strict_chamber()).replace(was, now))
+  expect tab.is_visible("edited.json isn't a chamber that this page saved.")
+  expect text_of(tab, "#chamber") == "Assembly of Valmere, 160 seats" and tab.is_disabled("Undo")
+}
+
+// The page wrote this file and this briefing before it had conditions.
+test "an older chamber keeps its fixed quorum and its briefing" with test_tabs {
+  older = concat([
+    `{"name":"Assembly","motion":"A bill","rules":{"share":{"numerator":1,"denominator":2},`,
+    `"base":"votes_cast","tie":"falls","quorum":81,"abstainers_make_quorum":true},"blocs":[`,
+    `{"id":0,"name":"Red","seats":50,"stance":"firmly_for"},`,
+    `{"id":1,"name":"Green","seats":40,"stance":"undecided"},`,
+    `{"id":2,"name":"Blue","seats":30,"stance":"firmly_against"}],"next_id":3}`,
+  ])
+  tab = open_tab("/")
+  if each(true, false) {
+    open_file(tab, "older.json", older)
+  } else {
+    tab.store(:local, "chamber", older.utf8_lossy())
+    tab.reload()
+  }
+
+  expect json.decode<Chamber>(older).rules == Rules { quorum: 81 }
+  tab.click("Briefing")
+  tab.click("Copy")
+  expect tab.copied() == """
+    A bill
+    Assembly, 120 seats
+    Needs more than half of the votes cast. The quorum is 81 present.
+
+    Still open. 40 members are uncommitted. 11 more in favour would make it certain to pass. 30 more against would stop it.
+    - Best case: Passes, 90–30 (61 to pass, 120 present). The uncommitted all vote for.
+    - If leanings hold: Passes, 50–30 (41 to pass, 120 present). The undecided abstain.
+    - Worst case: Defeated, 50–70 (61 to pass, 120 present). The uncommitted all vote against.
+    Quorum at risk. Only 80 of the 81 required can be relied on. 40 members could break it by staying away.
+
+    Where the blocs stand:
+    - For, 50: Red 50
+    - Undecided, 40: Green 40
+    - Against, 30: Blue 30
+
+    Line-ups in which each bloc is decisive, if each votes as one, for or against:
+    - Green: 1 of 1 (1 of 1 if blocs may sit it out)
+
+    Smallest combinations that would make it certain to pass:
+    - Green (40 seats)
+    """
 }

@@ -56,3 +56,13 @@ test "a form that stayed open adds to the other tab's work" {
   first.click("Save")
   expect second.texts(css("hgroup")) == ["Budget Assembly of Valmere, 149 seats"]
 }
+
+test "the rules form closes when another tab adds a condition, and reopens with it" {
+  (first, second) = (open_tab("/"), open_tab("/"))
+  for tab in [first, second] { tab.click("Edit the motion and rules") }
+  second.click("Add a condition")
+  second.click("Save")
+  expect first.count(role(:dialog)) == 0 and first.is_visible(closed)
+  first.click("Edit the motion and rules")
+  expect first.count(css(".condition")) == 1
+}
