@@ -1,5 +1,5 @@
 // What can still happen, when some members have made up their minds and others haven't.
-import ./voting { Division, Members, Outcome, Rules, max_seats }
+import ./voting { Division, Members, Outcome, Rules, max_seats, support_never_hurts }
 
 must only panic explicitly
 
@@ -103,6 +103,25 @@ pub fn quorum(rules: Rules, count: Count) -> Quorum {
   if rules.decide(count.if_all(:aye)) == :no_quorum { :out_of_reach } else { :at_risk }
 }
 
+// Whether an outcome is within those of the uncommitted all voting for, against and staying away.
+spec fn is_between(outcome: Outcome, best: Outcome, against: Outcome, away: Outcome) -> Bool {
+  if outcome == :no_quorum { return away == :no_quorum }
+  best != :no_quorum and against.rank <= outcome.rank <= best.rank
+}
+
+proof fn extremes_bound(rules: Rules, count: Count, division: Division) {
+  require can_end_as(count, division)
+  claim is_between(
+    rules.decide(division),
+    rules.decide(count.if_all(:aye)),
+    rules.decide(count.if_all(:no)),
+    rules.decide(count.if_all(:stay_away)),
+  )
+
+  support_never_hurts(rules, count.if_all(:no), division)
+  support_never_hurts(rules, division, count.if_all(:aye))
+}
+
 // Three extremes settle it, out of all the ways in which the uncommitted could divide.
 pub fn verdict(rules: Rules, count: Count) -> Verdict {
   // A result is called certain if, and only if, no choice by the uncommitted could change it.
@@ -126,6 +145,12 @@ pub fn verdict(rules: Rules, count: Count) -> Verdict {
   best = rules.decide(count.if_all(:aye))
   against = rules.decide(count.if_all(:no))
   away = rules.decide(count.if_all(:stay_away))
+  prove every division: Division {
+    if can_end_as(count, division) { is_between(rules.decide(division), best, against, away) }
+  } by {
+    extremes_bound(rules, count, division)
+  }
+
   if best == against and best == away { return :certain(best) }
   if best.rank == 0 { :cannot_pass } else { :open }
 }

@@ -27,7 +27,10 @@ pub type Bound = at_least | more_than
 pub data Portion { bound: Bound, share: Share }
   where bound == :at_least or share.numerator < share.denominator
 
-pub const more_than_half = Portion { bound: :more_than, share: Share { numerator: 1, denominator: 2 } }
+pub const more_than_half = Portion {
+  bound: :more_than,
+  share: Share { numerator: 1, denominator: 2 },
+}
 
 // What the ayes have to reach as well as the main test. A casting vote never counts toward it.
 pub type Condition = share(Portion, Base) | votes(Votes)
@@ -87,6 +90,7 @@ pub fn Division.size_of(self, base: Base) -> Int {
 // The fewest members who make up that much of `whole`.
 fn fewest(bound: Bound, share: Share, whole: Size) -> Int {
   require whole <= 4 * max_seats  // That's the most that a Division can hold.
+  claim every part: Int { (part >= result) == reaches(bound, share, part, whole) }
 
   product = whole * share.numerator
   match bound {
@@ -100,12 +104,19 @@ pub fn Rules.requires_quorum(self) -> Bool { @quorum > 0 or @quorum_share is not
 // What the quorum comes to in a chamber of this many seats.
 pub fn Rules.quorum_of(self, seats: Size) -> Int {
   require seats <= 4 * max_seats
+  claim every attending: Int { (attending >= result) == @is_quorum(attending, seats) }
 
   portion = @quorum_share else return @quorum
   fewest(portion.bound, portion.share, seats)
 }
 
+// The fewest ayes that meet the condition, with as many voting and present as in this division.
 pub fn Condition.ayes_needed(self, division: Division) -> Int {
+  claim every ayes: Int {
+    (ayes >= result)
+      == @is_met(ayes, division.ayes + division.noes - ayes, division.abstaining, division.absent)
+  }
+
   match self {
     :share(portion, base) => max(fewest(portion.bound, portion.share, division.size_of(base)), 1)
     :votes(votes) => votes
@@ -123,11 +134,15 @@ pub fn Rules.margin(self, division: Division) -> Int {
   division.ayes * @share.denominator - division.size_of(@base) * @share.numerator
 }
 
-spec fn Portion.is_reached(self, part: Int, whole: Int) -> Bool {
-  match @bound {
-    :at_least => part * @share.denominator >= whole * @share.numerator
-    :more_than => part * @share.denominator > whole * @share.numerator
+spec fn reaches(bound: Bound, share: Share, part: Int, whole: Int) -> Bool {
+  match bound {
+    :at_least => part * share.denominator >= whole * share.numerator
+    :more_than => part * share.denominator > whole * share.numerator
   }
+}
+
+spec fn Portion.is_reached(self, part: Int, whole: Int) -> Bool {
+  reaches(@bound, @share, part, whole)
 }
 
 spec fn Rules.is_quorum(self, attending: Int, seats: Int) -> Bool {
@@ -153,6 +168,11 @@ pub spec fn Rules.ruling(self, ayes: Int, noes: Int, abstaining: Int, absent: In
   attending = if @abstainers_make_quorum { present } else { voting }
   if not @is_quorum(attending, present + absent) { return :no_quorum }
   if @conditions.any(it => not it.is_met(ayes, noes, abstaining, absent)) { return :defeated }
+  @main_ruling(ayes, noes, abstaining, absent)
+}
+
+spec fn Rules.main_ruling(self, ayes: Int, noes: Int, abstaining: Int, absent: Int) -> Outcome {
+  (voting, present) = (ayes + noes, ayes + noes + abstaining)
   base = match @base {
     :votes_cast => voting
     :members_present => present
@@ -210,12 +230,27 @@ fn Rules.main_outcome(self, division: Division) -> Outcome {
 }
 
 pub fn Rules.ayes_for_main_test(self, division: Division) -> Int {
+  claim every ayes: Int {
+    (ayes >= result)
+      == (@main_ruling(
+        ayes,
+        division.ayes + division.noes - ayes,
+        division.abstaining,
+        division.absent,
+      ) == :passes)
+  }
+
   bound = if outcome_of_tie(@tie) == :passes { Bound.at_least } else { :more_than }
   max(fewest(bound, @share, division.size_of(@base)), 1)
 }
 
 // The fewest ayes that pass a motion, with as many voting and present as in this division.
 pub fn Rules.ayes_to_pass(self, division: Division) -> Int {
+  claim result >= @ayes_for_main_test(division)
+  claim every condition in @conditions { result >= condition.ayes_needed(division) }
+  claim result == @ayes_for_main_test(division)
+    or any condition in @conditions { result == condition.ayes_needed(division) }
+
   var highest = @ayes_for_main_test(division)
   for condition in @conditions { highest = max(highest, condition.ayes_needed(division)) }
   highest
@@ -226,6 +261,22 @@ pub data Miss { hurdle: Hurdle, ayes_needed: Int }
 
 // Each test that would defeat the motion on its own, in the order of the rules.
 pub fn Rules.misses(self, division: Division) -> List<Miss> {
+  spec ayes = division.ayes
+  claim every miss: Miss {
+    result.has(miss) == match miss.hurdle {
+      :main_test => @main_ruling(ayes, division.noes, division.abstaining, division.absent)
+          == :defeated
+        and miss.ayes_needed == @ayes_for_main_test(division)
+      :further(condition) => @conditions.has(condition)
+        and not condition.is_met(ayes, division.noes, division.abstaining, division.absent)
+        and miss.ayes_needed == condition.ayes_needed(division)
+    }
+  }
+
+  // No defeat goes unexplained, and no test is said to be missed by a vote that had enough for it.
+  claim if @decide(division) != :no_quorum { result.is_empty() == (@decide(division) != :defeated) }
+  claim every miss in result { ayes < miss.ayes_needed }
+
   further = @conditions
     .filter(it => division.ayes < it.ayes_needed(division))
     .map(it => Miss { hurdle: :further(it), ayes_needed: it.ayes_needed(division) })
@@ -238,4 +289,25 @@ pub proof fn ayes_to_pass_is_exact(rules: Rules, division: Division) {
   require rules.attendance(division) >= rules.quorum_of(division.seats())
 
   claim (rules.decide(division) == :passes) == (division.ayes >= rules.ayes_to_pass(division))
+}
+
+// More conditions, wherever they're put in the list, can only turn a result into a defeat.
+pub proof fn conditions_never_help(rules: Rules, stricter: Rules, division: Division) {
+  require stricter == Rules { ..rules, conditions: stricter.conditions }
+  require every condition in rules.conditions { stricter.conditions.has(condition) }
+
+  claim stricter.decide(division).rank <= rules.decide(division).rank
+  claim stricter.decide(division) == rules.decide(division)
+    or stricter.decide(division) == :defeated
+}
+
+// Given a quorum, a motion does no worse with more for it and fewer against it or abstaining.
+pub proof fn support_never_hurts(rules: Rules, weaker: Division, stronger: Division) {
+  require stronger.seats() == weaker.seats()
+  require stronger.ayes >= weaker.ayes and stronger.noes <= weaker.noes
+  require stronger.noes + stronger.abstaining <= weaker.noes + weaker.abstaining
+
+  claim if rules.decide(stronger) != :no_quorum {
+    rules.decide(stronger).rank >= rules.decide(weaker).rank
+  }
 }

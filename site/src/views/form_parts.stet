@@ -10,7 +10,9 @@ pub view FormDialog(title: Str, accept: Str, problem: Text?, on.accept, children
     <form on.submit={on.accept()}>
       <h2>{title}</h2>
       children()
-      if problem is some(message) { <p id="problem" class="alert danger" role="alert">{message}</p> }
+      if problem is some(message) {
+        <p id="problem" class="alert danger" role="alert">{message}</p>
+      }
       <footer>
         <button type="button" on.click={forms.close()}>"Cancel"</button>
         <button class="primary">{accept}</button>
