@@ -34,7 +34,7 @@ A vote is judged in this order.
 
 "To pass" is the highest figure that any test needs. Where there are further conditions, each defeated case names the tests that it missed, with the votes that each needed. The main test is missed only if it would defeat the motion on its own, so not by a tie that's left to the chair.
 
-The form refuses a condition or a quorum's share that's incomplete, out of range or more than the whole, and a file that has one is refused too, as is a file with over three conditions. A number of votes that's above the chamber's seats is accepted, and the preview says that it can't be met.
+The form refuses a condition or a quorum's share that's incomplete, out of range or more than the whole, and a file that has one is refused too, as is a file with over three conditions or with both kinds of quorum. A number of votes that's above the chamber's seats is accepted, and the preview says that it can't be met. A chamber with no seats has no preview.
 
 The brief leaves these open, and the page settles them like this.
 
@@ -56,6 +56,7 @@ The brief leaves these open, and the page settles them like this.
 ## Its limits
 
 - The browser keeps one chamber. One that's replaced or changed can be had back only by Undo or from a file, and a browser that's killed can lose the last minute's changes.
+- A tab that still has the page from before further conditions ignores them and a quorum's share, and drops them if it changes the chamber. Reload it first.
 - Escape or a reload discards what was typed in a form.
 - Names that only look alike are different. Two may differ by a doubled or an invisible space, and one may be nothing but an invisible space.
 - In a list, `Labour 48` can't be told from `Ward 3`, so each is one undecided member. So is `Total 88` or `Total: 88`, with no comma. In a list that has tabs, a first line with nothing but `Party, The` is taken for a typed heading.
@@ -75,7 +76,10 @@ These hold for every chamber, in any call that returns. The claims are in site/s
 
 **The vote** (voting.stet and outlook.stet)
 
-- A vote's outcome is the one given by a separate statement of the rules: the quorum and who counts toward it, the share and what it's a share of, and each rule for ties. Nothing passes with no ayes, with too few in the room, or, where half or more is needed, with more against than for. The number "to pass" is exact.
+- A vote's outcome is the one given by a separate statement of the rules: the quorum, as a number or a share, and who counts toward it, each further condition, the share and what it's a share of, and each rule for ties. Nothing passes with no ayes, with too few in the room, or, where half or more is needed, with more against than for.
+- Nothing passes, or is left to the chair, while it misses a further condition. Adding conditions either leaves a vote's outcome as it was or makes it a defeat.
+- The members that a quorum's share comes to, and the votes that each test needs, are the fewest that meet it. The number "to pass" is the highest of those votes, and a vote that has its quorum passes if, and only if, it has that many.
+- A test is found to be missed if, and only if, it would defeat the motion on its own. A vote that has its quorum is defeated just when it misses one. That the page and the briefing name those tests is only tested.
 - A result is called certain if, and only if, every way that the uncommitted could divide gives it. The quorum is called assured or out of reach on the same terms.
 - The best and worst cases can both happen, and no choice gives a better or a worse outcome. In the best the uncommitted all vote for, and as many attend as can. In the worst they all vote against or all stay away.
 - A vote is found to hang on the quorum alone if, and only if, it's open and every way that the uncommitted could divide either passes the motion or lacks a quorum. That the page says so just when the counts for 9 to 12 blocs are all 0 is only tested.
@@ -95,7 +99,9 @@ The proofs stop at the rules' answers. They don't say that a call ends, that the
 - That the screen and the briefing give the rules' verdict, decisive counts and combinations, and that **Try** settles the vote. Tests read those back for generated chambers.
 - That the menus, the forms, dragging and Undo make the change that was asked for.
 - That the page asks before it replaces a chamber, and which forms stay open through another tab's change.
-- Writing and parsing JSON, including a file from the first version, and the names that mending chooses.
+- The presets, the rules form's preview, and which conditions and shares the form refuses.
+- That a chamber with no conditions or quorum's share keeps its old briefing.
+- Writing and parsing JSON, including files from earlier versions and ones whose rules are refused, and the names that mending chooses.
 - Reading lists, with their headings, totals and lines that have only a name.
 - The seating plan, the wording and the briefing's caveats, the attendance figures, and the order of two combinations that are the same size.
 - The rest of the screen. Page tests read back the figures, lists, bars and seats. They also try mistakes in the forms, an interrupted drag, two tabs, damaged or full storage, a phone's width and random use.
