@@ -150,5 +150,5 @@ fn is_decisive(rules: Rules, count: Count, choices: [Choice]) -> Bool {
   claim if verdict(rules, count) != :open { not result }
 
   if_for = rules.decide(count.if_all(:aye)).rank
-  choices.any(choice => rules.decide(count.if_all(choice)).rank != if_for)
+  choices.any(choice => choice != :aye and rules.decide(count.if_all(choice)).rank != if_for)
 }
