@@ -11,9 +11,10 @@ A web page for answering "could this motion pass?". Sort a chamber's blocs from 
 
 - Start from one of the invented **Examples**, or choose **New** and type or paste lines such as `Labour, 48, for`. **Open** takes the same list as a CSV file, or a chamber from **Save**.
 - Each of those asks before it replaces the chamber on the board, unless that's an untouched example, or is as this tab last saved or opened it.
-- Under **Rules**, set the share needed, what it's a share of, the rule for ties, up to three further conditions and the quorum. A preset replaces all of those but the quorum, and shows as chosen only if the conditions match too.
+- Under **Rules**, set the share needed, what it's a share of, the rule for ties, up to three further conditions and the quorum. A preset replaces all of those but the quorum, and shows as chosen only if the conditions match too. Save and Cancel stay in sight while the form scrolls.
 - Drag blocs among the columns. From the keyboard, press Space on a card's handle, then the arrows, then Space.
 - A card's menu splits off rebels or abstainers, joins blocs, and moves, edits or removes one.
+- **Count the leanings,** above the board, takes the leaning blocs at their word, so that only the undecided are left to choose.
 - **Try** puts a winning combination on the board, and **Briefing** gives the count as text for a reply.
 - The last 200 changes can be undone, until the page is reloaded or another tab changes the chamber.
 - Tabs share one chamber. If another tab changes the bloc or the rules that a form shows, the form closes and says so. Otherwise it keeps what was typed.
@@ -21,10 +22,12 @@ A web page for answering "could this motion pass?". Sort a chamber's blocs from 
 ## The rules that it keeps
 
 1. Splitting and joining blocs never changes the number of seats.
-2. A result is called certain only if no choice by the uncommitted members could change it.
+2. A result is called certain only if no choice by the uncommitted members could change it. That includes those who lean, even while their leanings are counted.
 3. Thresholds are tested with exact whole numbers, using the chamber's rule for ties.
 4. A motion never passes, or is left to the chair, while it misses a further condition. So adding one never improves a vote's outcome.
 5. A chamber with no further conditions, and no share for its quorum, gets the answers and the briefing that it did before those were offered.
+6. "Count the leanings" never changes the chamber. With it off, every answer and the briefing are as they were before it was offered.
+7. With it on, the scores, the votes needed, the decisive counts and the combinations are those that moving the leaning blocs to For and Against would give.
 
 A vote is judged in this order.
 
@@ -35,6 +38,12 @@ A vote is judged in this order.
 "To pass" is the highest figure that any test needs. Where there are further conditions, each defeated case names the tests that it missed, with the votes that each needed. The main test is missed only if it would defeat the motion on its own, so not by a tie that's left to the chair.
 
 The form refuses a condition or a quorum's share that's incomplete, out of range or more than the whole, and a file that has one is refused too, as is a file with over three conditions or with both kinds of quorum. A number of votes that's above the chamber's seats is accepted, and the preview says that it can't be met. A chamber with no seats has no preview.
+
+While **Count the leanings** is on, the verdict, the best and worst cases, the quorum, the votes needed, the decisive counts and the combinations all follow it, and the limits of 12 and 8 blocs count only the undecided. The briefing follows it too, and says that it's on.
+
+- **A lean still isn't a commitment.** A verdict that those who lean could overturn reads "Passes if leanings hold", "Defeated if leanings hold" and so on, and a quorum that needs them is "assured if leanings hold". One that stands whatever they do is worded as it is with the switch off. No further votes or combinations are said to make the motion certain.
+- **The board stays as it is.** Every bloc keeps its column, on the page and in the briefing. The columns' totals, "If leanings hold" and the seats' picture don't change, nor does the firm count that's written in that picture. **Try** moves only the blocs that it names.
+- **The switch belongs to the tab.** It's off when the page loads, and stays as it is until it's pressed, even if the chamber is replaced. It isn't saved, and isn't a step for Undo.
 
 The brief leaves these open, and the page settles them like this.
 
