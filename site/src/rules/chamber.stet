@@ -268,6 +268,35 @@ pub fn Chamber.if_leanings_hold(self) -> Division {
     .if_all(:abstain)
 }
 
+// A copy in which those who lean have gone that way, so that only the undecided are left to choose.
+pub fn Chamber.with_leanings_firm(self) -> Chamber {
+  claim result.follows(self) and result.blocs.size == @blocs.size
+  claim every at, was in @blocs {
+    result.blocs[at] == match was.stance {
+      :leaning_for => Bloc { ..was, stance: :firmly_for }
+      :leaning_against => Bloc { ..was, stance: :firmly_against }
+      else => was
+    }
+  }
+
+  claim result.uncommitted_blocs() == @blocs_that_are(:undecided)
+  claim result.count().uncommitted == @seats_that_are(:undecided)
+  claim result.count().firm == Division {
+    ayes: @if_leanings_hold().ayes,
+    noes: @if_leanings_hold().noes,
+    abstaining: @seats_that_are(:abstaining),
+    absent: @seats_that_are(:absent),
+  }
+
+  Chamber { ..self, blocs: @blocs.map(bloc => Bloc { ..bloc, stance: firmed(bloc.stance) }) }
+}
+
+table firmed(stance: Stance) -> Stance {
+  :leaning_for     => :firmly_for
+  :leaning_against => :firmly_against
+  _                => stance
+}
+
 fn Chamber.position(self, id: Int) -> Size {
   @blocs.find_where(bloc => bloc.id == id) else fail Refusal.no_such_bloc
 }

@@ -67,3 +67,10 @@ pub fn Drawn.chamber(self) -> Chamber {
 
   chamber
 }
+
+// What someone would do by hand, without the switch that counts the leanings.
+pub fn with_leaners_moved(take chamber: Chamber) -> Chamber {
+  for bloc in chamber.blocs_that_are(:leaning_for) { chamber.move(bloc.id, :firmly_for) }
+  for bloc in chamber.blocs_that_are(:leaning_against) { chamber.move(bloc.id, :firmly_against) }
+  chamber
+}

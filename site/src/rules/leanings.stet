@@ -1,0 +1,61 @@
+// Whether the leaning blocs are taken at their word, and which answers then depend on it.
+import ./chamber { Chamber }
+import ./outlook { Quorum, Verdict, can_end_as, quorum, verdict }
+import ./voting { Division }
+
+must only panic explicitly
+
+// The votes that are taken as given: just the firm ones, or the leanings as well.
+pub type Basis = firm_votes | leanings
+
+// The chamber that the answers are worked out from. It's never put on the board.
+pub fn counted(chamber: Chamber, basis: Basis) -> Chamber {
+  claim result == if basis == :leanings { chamber.with_leanings_firm() } else { chamber }
+
+  match basis {
+    :firm_votes => chamber
+    :leanings => chamber.with_leanings_firm()
+  }
+}
+
+// A lean isn't a commitment even while it's counted, so an answer that rests on one isn't certain.
+pub data Finding<T> { answer: T, rests_on_leanings: Bool }
+
+pub fn verdict_on(chamber: Chamber, basis: Basis) -> Finding<Verdict> {
+  claim result.answer == verdict(chamber.rules, counted(chamber, basis).count())
+  claim if basis == :firm_votes { not result.rests_on_leanings }
+
+  // A result stands by itself if, and only if, nobody who leans or is undecided could change it.
+  claim if result.answer is :certain(outcome) {
+    result.rests_on_leanings != every division: Division {
+      if can_end_as(chamber.count(), division) { chamber.rules.decide(division) == outcome }
+    }
+  }
+
+  claim if result.answer == :cannot_pass {
+    result.rests_on_leanings != every division: Division {
+      if can_end_as(chamber.count(), division) { chamber.rules.decide(division).rank == 0 }
+    }
+  }
+
+  // Counting the leanings never reopens a vote that's settled without them.
+  claim if result.answer == :open { not result.rests_on_leanings }
+
+  answer = verdict(chamber.rules, counted(chamber, basis).count())
+  Finding { answer, rests_on_leanings: answer != verdict(chamber.rules, chamber.count()) }
+}
+
+pub fn quorum_on(chamber: Chamber, basis: Basis) -> Finding<Quorum> {
+  claim result.answer == quorum(chamber.rules, counted(chamber, basis).count())
+  claim if basis == :firm_votes { not result.rests_on_leanings }
+
+  // Only an assured quorum can rest on the leanings, and it does just when a walkout could break
+  // it.
+  claim result.rests_on_leanings
+    == (result.answer == :assured and any division: Division {
+      can_end_as(chamber.count(), division) and chamber.rules.decide(division) == :no_quorum
+    })
+
+  answer = quorum(chamber.rules, counted(chamber, basis).count())
+  Finding { answer, rests_on_leanings: answer != quorum(chamber.rules, chamber.count()) }
+}
