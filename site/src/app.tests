@@ -92,6 +92,14 @@ test "the page fits a phone and a tablet" {
   expect not tab.overflows_horizontally(css("dialog"))
 }
 
+test "the page fits a small phone, whose buttons are larger for a finger" {
+  tab = open_blank_tab()
+  tab.add_touch_screen()
+  tab.resize(each(340, 360, 385), 800)
+  tab.visit("/")
+  expect not tab.overflows_horizontally(css("html"))
+}
+
 test "a phone repeats the verdict over the board" {
   tab = open_tab("/")
   expect tab.texts(css(".ticker")).is_empty()

@@ -19,6 +19,12 @@
 
 .divider { height: 1.25rem; margin-inline: 0.35rem; border-inline-start: 1px solid var(--line) }
 
+/* Buttons are larger under a finger, and on a small phone there's room for nothing else. */
+@media (max-width: 24rem) and (pointer: coarse) {
+  .bar { justify-content: space-between; gap: 0 }
+  .brand, .divider { display: none }
+}
+
 @media print {
   .bar { display: none }
 }
