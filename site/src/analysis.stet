@@ -1,11 +1,20 @@
 // What's worked out from the chamber on the board, once for all the views that show it.
-import ./rules/outlook { verdict }
+import ./rules/leanings { Basis, verdict_on }
 import ./rules/power { powers }
 import ./session
 
-pub live found = verdict(session.current.rules, session.current.count())
-pub live is_open = @found == :open
+// This is the switch "Count the leanings". It's no part of the chamber, so it isn't saved or
+// undone.
+pub var basis = Basis.firm_votes
+
+pub fn count_leanings(is_on: Bool) {
+  @basis = if is_on { :leanings } else { :firm_votes }
+}
+
+pub live counted = leanings.counted(session.current, @basis)
+pub live found = verdict_on(session.current, @basis)
+pub live is_open = @found.answer == :open
 
 // These are none if there's nothing left to decide, or if there are too many blocs to count.
-pub live voting_power = if @is_open { powers(session.current, :for_or_against) } else { none }
-pub live any_choice_power = if @is_open { powers(session.current, :any_choice) } else { none }
+pub live voting_power = if @is_open { powers(@counted, :for_or_against) } else { none }
+pub live any_choice_power = if @is_open { powers(@counted, :any_choice) } else { none }

@@ -5,7 +5,7 @@ import ./briefing
 import ./rules/chamber { Bloc, Chamber }
 import ./rules/combinations { smallest }
 import ./rules/drawn { Drawn }
-import ./rules/outlook { Goal, Verdict }
+import ./rules/outlook { Goal, Verdict, verdict }
 import ./rules/power { Options }
 import ./rules/voting { Rules }
 import ./steps { chamber_of, open_with, text_of }
@@ -20,8 +20,8 @@ table look_of(answer: Verdict) -> (Str, Str) {
 }
 
 fn power_text(chamber: Chamber, bloc: Bloc, options: Options) -> Text {
-  counted = powers(chamber, options)?.get(bloc.id) else panic("there are few blocs")
-  "{counted.decisive} of {counted.line_ups}"
+  power = powers(chamber, options)?.get(bloc.id) else panic("there are few blocs")
+  "{power.decisive} of {power.line_ups}"
 }
 
 fn check_verdict(tab: BrowserTab, chamber: Chamber) {

@@ -1,7 +1,8 @@
 // The count as plain text, to paste into the reply to whoever asked.
 import ./rules/chamber { Chamber, Stance }
 import ./rules/combinations { Combination, max_blocs, smallest }
-import ./rules/outlook { quorum, verdict }
+import ./rules/leanings { quorum_on, verdict_on }
+import ./rules/outlook { verdict }
 import ./rules/power { Options, Power, powers }
 import ./scenarios { scenarios }
 import ./wording
@@ -26,16 +27,18 @@ fn heading(chamber: Chamber) -> List<Text> {
 fn prospects(chamber: Chamber) -> List<Text> {
   (rules, count) = (chamber.rules, chamber.count())
   var lines: List<Text> = [
-    "{wording.headline(verdict(rules, count))}. {wording.explanation(rules, count)}",
+    "{wording.headline(verdict_on(chamber, :firm_votes))}. {wording.explanation(chamber, :firm_votes)}",
   ]
-  for case in scenarios(chamber) {
+  for case in scenarios(chamber, :firm_votes) {
     outcome = wording.outcome_label(case.outcome)
     line = "- {case.title}: {outcome}, {case.score()} ({case.figures(rules)}). {case.premise}."
     lines.push(if case.why_defeated is some(why) { "{line} {why}" } else { line })
   }
 
   if rules.requires_quorum() {
-    lines.push("{wording.quorum_label(quorum(rules, count))}. {wording.attendance(rules, count)}")
+    lines.push(
+      "{wording.quorum_label(quorum_on(chamber, :firm_votes))}. {wording.attendance(rules, count)}"
+    )
   }
 
   lines
@@ -70,7 +73,7 @@ fn who_can_change_it(chamber: Chamber) -> List<List<Text>> {
 fn decisive_blocs(chamber: Chamber, voting: Map<Int, Power>) -> List<Text> {
   any_choice = powers(chamber, :any_choice)
   var lines = List<Text>()
-  if wording.why_none_is_decisive(chamber) is some(reason) { lines.push(reason) }
+  if wording.why_none_is_decisive(chamber, :firm_votes) is some(reason) { lines.push(reason) }
   lines.push("Line-ups in which each bloc is decisive, if each votes as one, for or against:")
   for bloc in chamber.uncommitted_blocs().sorted_by(bloc => -bloc.seats) {
     var line = "- {bloc.name}: {wording.times(voting.get(bloc.id) else panic("each is counted"))}"

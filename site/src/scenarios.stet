@@ -1,5 +1,6 @@
 // The three ways for a vote to go that the page spells out.
 import ./rules/chamber { Chamber }
+import ./rules/leanings { Basis, counted }
 import ./rules/outlook { best_case, worst_case, worst_choice }
 import ./rules/voting { Division, Outcome, Rules }
 import ./wording
@@ -13,13 +14,14 @@ pub data Scenario {
   why_defeated: Text?,
 }
 
-pub fn scenarios(chamber: Chamber) -> List<Scenario> {
-  (rules, count) = (chamber.rules, chamber.count())
+pub fn scenarios(chamber: Chamber, basis: Basis) -> List<Scenario> {
+  (rules, count) = (chamber.rules, counted(chamber, basis).count())
+  who = wording.choosers(basis)
   worst = if worst_choice(rules, count) == :stay_away { "stay away" } else { "vote against" }
   [
-    scenario(rules, "Best case", "The uncommitted all vote for", best_case(rules, count)),
+    scenario(rules, "Best case", "The {who} all vote for", best_case(rules, count)),
     scenario(rules, "If leanings hold", "The undecided abstain", chamber.if_leanings_hold()),
-    scenario(rules, "Worst case", "The uncommitted all {worst}", worst_case(rules, count)),
+    scenario(rules, "Worst case", "The {who} all {worst}", worst_case(rules, count)),
   ]
 }
 

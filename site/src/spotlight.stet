@@ -1,4 +1,5 @@
 // The blocs that the pointer is on, which are picked out on the board and among the seats.
+import ./analysis
 import ./session
 
 var lit_ids: List<Int> = []
@@ -11,7 +12,7 @@ pub fn clear() { @lit_ids = [] }
 
 // A change may take away what's under the pointer, which is then never heard to leave it.
 task clear_at_each_change {
-  restart on session.current
+  restart on session.current, analysis.basis
 
   clear()
 }

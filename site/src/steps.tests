@@ -41,6 +41,15 @@ pub fn with_absent(take chamber: Chamber, absent: Int) -> Chamber {
   chamber
 }
 
+// The same, with blocs called Leaning for 1, Leaning against 1 and so on.
+pub fn with_leaners(take chamber: Chamber, toward: [Int], against: [Int]) -> Chamber {
+  for at, seats in toward { chamber.add("Leaning for {at + 1}", seats, :leaning_for) }
+  for at, seats in against { chamber.add("Leaning against {at + 1}", seats, :leaning_against) }
+  chamber
+}
+
+pub const leanings_switch = "Count the leanings"
+
 pub const double_majority = Rules {
   share: Share { numerator: 2, denominator: 3 },
   tie: :carries,

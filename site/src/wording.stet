@@ -1,6 +1,7 @@
 // The sentences in which the page gives a chamber's rules and its prospects.
 import ./rules/chamber { Chamber }
 import ./rules/combinations { Combination }
+import ./rules/leanings { Basis, Finding, counted, verdict_on }
 import ./rules/outlook {
   Count, Goal, Verdict, best_case, hangs_on_quorum_alone, members_needed, quorum, verdict,
   worst_case,
@@ -17,13 +18,32 @@ pub table outcome_label(outcome: Outcome) -> Str {
   :no_quorum => "No quorum"
 }
 
-pub table headline(found: Verdict) -> Str {
+table verdict_label(found: Verdict) -> Str {
   :certain(:passes)    => "Certain to pass"
   :certain(:tied)      => "Up to the chair"
   :certain(:defeated)  => "Certain to be defeated"
   :certain(:no_quorum) => "Certain to lack a quorum"
   :cannot_pass         => "Cannot pass"
   :open                => "Still open"
+}
+
+// Nothing is called certain that those who lean could still change.
+pub fn headline(found: Finding<Verdict>) -> Text {
+  if not found.rests_on_leanings { return verdict_label(found.answer) }
+  :certain(outcome) = found.answer else return "{verdict_label(found.answer)} if leanings hold"
+  "{outcome_label(outcome)} if leanings hold"
+}
+
+// What those who are left to choose are called.
+pub table choosers(basis: Basis) -> Str {
+  :firm_votes => "uncommitted"
+  :leanings   => "undecided"
+}
+
+// This ends a sentence that those who lean could make false.
+pub table proviso(basis: Basis) -> Str {
+  :firm_votes => ""
+  :leanings   => ", so long as leanings hold"
 }
 
 pub table base_label(base: Base) -> Str {
@@ -141,29 +161,53 @@ fn hurdle_label(rules: Rules, hurdle: Hurdle) -> Text {
 }
 
 // Why the verdict is what it is, and what would settle it if it's open.
-pub fn explanation(rules: Rules, count: Count) -> Text {
-  found = verdict(rules, count)
-  if found == :open {
+pub fn explanation(chamber: Chamber, basis: Basis) -> Text {
+  (rules, count) = (chamber.rules, counted(chamber, basis).count())
+  found = verdict_on(chamber, basis)
+  if found.answer == :open {
+    lead = if basis == :leanings { "With the leanings counted, " } else { "" }
     who = count.uncommitted.with_noun("member is", "members are")
-    return "{who} uncommitted. {to_pass(rules, count)} {to_block(rules, count)}"
+    return "{lead}{who} {choosers(basis)}. {to_pass(rules, count, basis)} {to_block(rules, count)}"
   }
 
-  if found == :cannot_pass {
-    return "It's defeated if there's a quorum, even with every uncommitted member for it."
+  if not found.rests_on_leanings {
+    return why_settled(found.answer, chamber.count(), :firm_votes)
   }
 
-  reason = if count.uncommitted == 0 {
-    "Every member is committed."
+  leaners = members(chamber.count().uncommitted - count.uncommitted)
+  caveat = if verdict(rules, chamber.count()) == :open {
+    "The {leaners} only leaning may yet do otherwise."
   } else {
-    "Nothing that the {members(count.uncommitted)} still uncommitted can do would change that."
+    "It can't pass even if leanings don't hold."
+  }
+
+  "{why_settled(found.answer, count, basis)} {caveat}"
+}
+
+fn why_settled(found: Verdict, count: Count, basis: Basis) -> Text {
+  if found == :cannot_pass {
+    return "It's defeated if there's a quorum, even with every {choosers(basis)} member for it."
+  }
+
+  reason = match (count.uncommitted, basis) {
+    (0, :firm_votes) => "Every member is committed."
+    (0, :leanings) => "Nobody is undecided."
+    (left, _) =>
+      "Nothing that the {members(left)} still {choosers(basis)} can do would change that."
   }
 
   if found == :certain(:tied) { "The vote is tied. {reason}" } else { reason }
 }
 
-fn to_pass(rules: Rules, count: Count) -> Text {
+fn to_pass(rules: Rules, count: Count, basis: Basis) -> Text {
   needed = members_needed(rules, count, :pass) else return "At best it ties, and the chair decides."
-  "{needed.with_commas()} more in favour would make it certain to pass."
+  "{needed.with_commas()} more in favour would {passing(basis)}."
+}
+
+// What enough further votes would do.
+pub table passing(basis: Basis) -> Str {
+  :firm_votes => "make it certain to pass"
+  :leanings   => "pass it"
 }
 
 fn to_block(rules: Rules, count: Count) -> Text {
@@ -178,10 +222,14 @@ fn to_block(rules: Rules, count: Count) -> Text {
   }
 }
 
-pub table quorum_label(state: outlook.Quorum) -> Str {
-  :assured      => "Quorum assured"
-  :at_risk      => "Quorum at risk"
-  :out_of_reach => "Quorum out of reach"
+pub fn quorum_label(found: Finding<outlook.Quorum>) -> Text {
+  label = match found.answer {
+    :assured => "Quorum assured"
+    :at_risk => "Quorum at risk"
+    :out_of_reach => "Quorum out of reach"
+  }
+
+  if found.rests_on_leanings { "{label} if leanings hold" } else { label }
 }
 
 pub fn attendance(rules: Rules, count: Count) -> Text {
@@ -230,27 +278,30 @@ pub fn times(power: Power) -> Text {
 }
 
 // What goes above the decisive counts if they're all 0 only because walkouts aren't counted.
-pub fn why_none_is_decisive(chamber: Chamber) -> Text? {
+pub fn why_none_is_decisive(board: Chamber, basis: Basis) -> Text? {
+  chamber = counted(board, basis)
   if chamber.uncommitted_blocs().size <= Options.any_choice.max_blocs { return none }
   if not hangs_on_quorum_alone(chamber.rules, chamber.count()) { return none }
-  "Votes against can't stop the motion, and only the loss of the quorum can."
+  "Votes against can't stop the motion, and only the loss of the quorum can{proviso(basis)}."
 }
 
-pub fn too_many_blocs(chamber: Chamber, limit: Int) -> Text {
-  blocs = chamber.uncommitted_blocs().size.with_commas()
-  "{blocs} blocs are uncommitted, and this is worked out for up to {limit}. Place or join some of them."
+pub fn too_many_blocs(chamber: Chamber, basis: Basis, limit: Int) -> Text {
+  blocs = counted(chamber, basis).uncommitted_blocs().size.with_commas()
+  "{blocs} blocs are {choosers(basis)}, and this is worked out for up to {limit}. Place or join some of them."
 }
 
 // What a combination of blocs has to bring, given the members that the goal still needs.
-pub fn requirement(goal: Goal, needed: Int?) -> Text {
-  match (goal, needed) {
-    (:pass, none) => "No combination can pass the motion outright."
-    (:block, none) => "No combination can be sure of stopping the motion by voting against."
-    (:pass, some(0)) => "The motion already has all the votes it needs."
-    (:block, some(0)) => "The motion is already stopped."
-    (:pass, some(count)) => "With {more_votes(count)} in favour it passes, whatever the rest do."
-    (:block, some(count)) => "With {more_votes(count)} against it is stopped, whatever the rest do."
+pub fn requirement(goal: Goal, needed: Int?, basis: Basis) -> Text {
+  sentence = match (goal, needed) {
+    (:pass, none) => "No combination can pass the motion outright"
+    (:block, none) => "No combination can be sure of stopping the motion by voting against"
+    (:pass, some(0)) => "The motion already has all the votes it needs"
+    (:block, some(0)) => "The motion is already stopped"
+    (:pass, some(count)) => "With {more_votes(count)} in favour it passes, whatever the rest do"
+    (:block, some(count)) => "With {more_votes(count)} against it is stopped, whatever the rest do"
   }
+
+  "{sentence}{proviso(basis)}."
 }
 
 fn more_votes(count: Int) -> Text { count.with_noun("more vote", "more votes") }

@@ -1,6 +1,6 @@
-.tools { display: flex; align-items: center; justify-content: space-between; gap: 1rem; margin-block: -0.25rem -0.5rem }
-.tools p { margin: 0 }
-.tools button { flex: none }
+.tools { display: flex; flex-wrap: wrap; align-items: center; justify-content: space-between; gap: 0.5rem 1rem; margin-block: -0.25rem -0.5rem }
+.tools p { flex: 1 1 20rem; margin: 0 }
+.tools :is(label, button) { flex: none }
 
 /* Five columns run from for to against. Those who sit the vote out share a sixth. */
 .board {

@@ -17,6 +17,15 @@ pub view Board() {
     <p class="muted">
       "Drag a bloc to where it stands, or use its menu to split off rebels. Leaning and undecided blocs are uncommitted."
     </p>
+    <label>
+      <input
+        type="checkbox"
+        role="switch"
+        checked={analysis.basis == :leanings}
+        on.change={analysis.count_leanings(checked)}
+      />
+      "Count the leanings"
+    </label>
     <button class="small" on.click={forms.open(:add_bloc)}>
       <Icon name={icons.plus}/>"Add a bloc"
     </button>

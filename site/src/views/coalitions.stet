@@ -1,5 +1,6 @@
 // The smallest combinations of uncommitted blocs that would pass the motion, or stop it.
 import widgets/tabs
+import ../analysis
 import ../rules/chamber { Stance }
 import ../rules/combinations { Combination, max_blocs, smallest }
 import ../rules/outlook { Goal, members_needed }
@@ -35,14 +36,14 @@ pub view Coalitions() {
 }
 
 view Answer(goal: Goal) {
-  live needed = members_needed(session.current.rules, session.current.count(), goal)
+  live needed = members_needed(analysis.counted.rules, analysis.counted.count(), goal)
 
-  <p class="muted">{wording.requirement(goal, @needed)}</p>
+  <p class="muted">{wording.requirement(goal, @needed, analysis.basis)}</p>
   if @needed is some(members) and members > 0 {
-    if smallest(session.current, goal) is some(found) {
+    if smallest(analysis.counted, goal) is some(found) {
       <Listing goal={goal} combinations={found}/>
     } else {
-      <p class="muted">{wording.too_many_blocs(session.current, max_blocs)}</p>
+      <p class="muted">{wording.too_many_blocs(session.current, analysis.basis, max_blocs)}</p>
     }
   }
 }

@@ -12,26 +12,30 @@ data Row { id: Int, name: Text, stance: Stance, seats: Int, voting: Power?, any_
 Row is fields.Fields
 
 pub view PowerTable() {
+  choosers = wording.choosers(analysis.basis)
+
   <section class="panel" id="power">
     <h2>"Who is decisive?"</h2>
     if not analysis.is_open {
-      <p class="muted">"Nobody. No uncommitted bloc can change whether the motion passes."</p>
+      <p class="muted">
+        "Nobody. No {choosers} bloc can change whether the motion passes{wording.proviso(analysis.basis)}."
+      </p>
     } else if analysis.voting_power is none {
       <p class="muted">
-        {wording.too_many_blocs(session.current, Options.for_or_against.max_blocs)}
+        {wording.too_many_blocs(session.current, analysis.basis, Options.for_or_against.max_blocs)}
       </p>
     } else {
-      if wording.why_none_is_decisive(session.current) is some(reason) {
+      if wording.why_none_is_decisive(session.current, analysis.basis) is some(reason) {
         <p class="alert warning">{reason}</p>
       }
       <p class="muted">
-        "Every line-up of the other uncommitted blocs is tried. A bloc is decisive in one if the result then hangs on its own choice."
+        "Every line-up of the other {choosers} blocs is tried. A bloc is decisive in one if the result then hangs on its own choice."
       </p>
       <Counts/>
       <p class="muted footnote">
         "These are counts and not odds. Each bloc acts as one, so a bloc with none may still matter if another splits. "
         if analysis.any_choice_power is none {
-          "With {Options.any_choice.max_blocs} uncommitted blocs or fewer, abstaining and staying away are counted too."
+          "With {Options.any_choice.max_blocs} {choosers} blocs or fewer, abstaining and staying away are counted too."
         } else {
           "The last column also lets blocs abstain or stay away."
         }
@@ -41,7 +45,7 @@ pub view PowerTable() {
 }
 
 view Counts() {
-  live rows = session.current.uncommitted_blocs().map(bloc => Row {
+  live rows = analysis.counted.uncommitted_blocs().map(bloc => Row {
     id: bloc.id,
     name: bloc.name,
     stance: bloc.stance,

@@ -2,7 +2,8 @@
 import icons { Icon }
 import ../analysis
 import ../rules/chamber { Stance }
-import ../rules/outlook { Verdict, quorum }
+import ../rules/leanings { quorum_on }
+import ../rules/outlook { Verdict }
 import ../scenarios { Scenario, scenarios }
 import ../session
 import ../wording
@@ -15,7 +16,7 @@ table tone_of(found: Verdict) -> Literal {
 
 pub view Prospects() {
   live rules = session.current.rules
-  live count = session.current.count()
+  live count = analysis.counted.count()
 
   <section class="prospects" aria-label="Prospects" data-conditions="{@rules.conditions.size}">
     <div
@@ -23,19 +24,22 @@ pub view Prospects() {
       tabindex="-1"
       class="verdict"
       role="status"
-      data-tone={tone_of(analysis.found)}
+      data-tone={tone_of(analysis.found.answer)}
     >
       <h2>{wording.headline(analysis.found)}</h2>
-      <p>{wording.explanation(@rules, @count)}</p>
+      <p>{wording.explanation(session.current, analysis.basis)}</p>
     </div>
     <ul class="scenarios">
-      for scenario in scenarios(session.current) { <ScenarioRow scenario={scenario}/> }
+      for scenario in scenarios(session.current, analysis.basis) {
+        <ScenarioRow scenario={scenario}/>
+      }
     </ul>
     if @rules.requires_quorum() {
-      state = quorum(@rules, @count)
+      found = quorum_on(session.current, analysis.basis)
+      state = found.answer
       <p class="quorum" data-state={state.name}>
         <Icon name={if state == :assured { icons.user_check } else { icons.user_x }}/>
-        <span><b>"{wording.quorum_label(state)}. "</b>{wording.attendance(@rules, @count)}</span>
+        <span><b>"{wording.quorum_label(found)}. "</b>{wording.attendance(@rules, @count)}</span>
       </p>
     }
   </section>
