@@ -4,11 +4,11 @@ import test_tabs { BrowserTab, css }
 import ./briefing
 import ./rules/chamber { Bloc, Chamber }
 import ./rules/combinations { smallest }
-import ./rules/drawn { Drawn }
+import ./rules/drawn { Drawn, with_leaners_moved }
 import ./rules/outlook { Goal, Verdict, verdict }
 import ./rules/power { Options }
 import ./rules/voting { Rules }
-import ./steps { chamber_of, open_with, text_of }
+import ./steps { chamber_of, leanings_switch, open_with, text_of, totals }
 
 table look_of(answer: Verdict) -> (Str, Str) {
   :certain(:passes)    => ("Certain to pass", "won")
@@ -112,4 +112,31 @@ test "the page says that only the quorum is in doubt when its counts are all 0" 
   counts = tab.texts(css("#power .meter"))
   expect text_of(tab, "#power").contains("only the loss of the quorum can")
     == (not counts.is_empty() and counts.all(count => count.starts_with("0 of ")))
+}
+
+fn answers(tab: BrowserTab) -> List<Text> {
+  var shown = tab.texts(css(".result, .figures, .missed, .label:has(.sway), #power tbody tr"))
+  shown.push(tab.attribute(css(".verdict"), "data-tone") else panic("a verdict has a tone"))
+  shown.push(text_of(tab, ".quorum").replace(" if leanings hold", ""))
+  for goal in Goal.all {
+    tab.click("To {goal.name}")
+    shown.push(text_of(tab, "#coalitions .answer").replace(", so long as leanings hold", ""))
+  }
+
+  shown
+}
+
+test "the switch shows what moving the leaning blocs would, and moves none" (drawn: Drawn)
+    with test_tabs {
+  var chamber = drawn.chamber()
+  chamber.add("Waverers", 2, :leaning_for)
+  moved = open_with(with_leaners_moved(chamber))
+  expected = answers(moved)
+  moved.close()
+
+  tab = open_with(chamber)
+  (columns, stored) = (totals(tab), tab.stored(:local, "chamber"))
+  tab.click(leanings_switch)
+  expect answers(tab) == expected
+  expect totals(tab) == columns and tab.stored(:local, "chamber") == stored
 }

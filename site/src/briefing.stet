@@ -1,17 +1,23 @@
 // The count as plain text, to paste into the reply to whoever asked.
 import ./rules/chamber { Chamber, Stance }
 import ./rules/combinations { Combination, max_blocs, smallest }
-import ./rules/leanings { quorum_on, verdict_on }
-import ./rules/outlook { verdict }
+import ./rules/leanings { Basis, counted, quorum_on, verdict_on }
 import ./rules/power { Options, Power, powers }
 import ./scenarios { scenarios }
 import ./wording
 
 const combinations_listed = 8
 
-pub fn write(chamber: Chamber) -> Text {
-  var sections: List<List<Text>> = [heading(chamber), prospects(chamber), stances(chamber)]
-  if verdict(chamber.rules, chamber.count()) == :open { sections += who_can_change_it(chamber) }
+pub fn write(chamber: Chamber, basis: Basis = :firm_votes) -> Text {
+  var sections: List<List<Text>> = [
+    heading(chamber),
+    assumptions(basis),
+    prospects(chamber, basis),
+    stances(chamber),
+  ]
+  if verdict_on(chamber, basis).answer == :open {
+    sections += who_can_change_it(counted(chamber, basis), basis)
+  }
 
   sections.filter(lines => not lines.is_empty()).map(lines => lines.join("\n")).join("\n\n")
 }
@@ -24,12 +30,19 @@ fn heading(chamber: Chamber) -> List<Text> {
   ]
 }
 
-fn prospects(chamber: Chamber) -> List<Text> {
-  (rules, count) = (chamber.rules, chamber.count())
-  var lines: List<Text> = [
-    "{wording.headline(verdict_on(chamber, :firm_votes))}. {wording.explanation(chamber, :firm_votes)}",
+fn assumptions(basis: Basis) -> List<Text> {
+  if basis == :firm_votes { return [] }
+  [
+    "“Count the leanings” is on. Blocs that lean are counted as voting that way, so only the undecided are left to choose.",
   ]
-  for case in scenarios(chamber, :firm_votes) {
+}
+
+fn prospects(chamber: Chamber, basis: Basis) -> List<Text> {
+  (rules, count) = (chamber.rules, counted(chamber, basis).count())
+  var lines: List<Text> = [
+    "{wording.headline(verdict_on(chamber, basis))}. {wording.explanation(chamber, basis)}",
+  ]
+  for case in scenarios(chamber, basis) {
     outcome = wording.outcome_label(case.outcome)
     line = "- {case.title}: {outcome}, {case.score()} ({case.figures(rules)}). {case.premise}."
     lines.push(if case.why_defeated is some(why) { "{line} {why}" } else { line })
@@ -37,7 +50,7 @@ fn prospects(chamber: Chamber) -> List<Text> {
 
   if rules.requires_quorum() {
     lines.push(
-      "{wording.quorum_label(quorum_on(chamber, :firm_votes))}. {wording.attendance(rules, count)}"
+      "{wording.quorum_label(quorum_on(chamber, basis))}. {wording.attendance(rules, count)}"
     )
   }
 
@@ -60,20 +73,20 @@ fn stances(chamber: Chamber) -> List<Text> {
 // One sentence gives the limit for both the counts and the combinations.
 claim Options.for_or_against.max_blocs == max_blocs
 
-fn who_can_change_it(chamber: Chamber) -> List<List<Text>> {
+fn who_can_change_it(chamber: Chamber, basis: Basis) -> List<List<Text>> {
   if powers(chamber, :for_or_against) is some(voting) and smallest(chamber, :pass) is some(found) {
-    return [decisive_blocs(chamber, voting), winning_combinations(found)]
+    return [decisive_blocs(chamber, basis, voting), winning_combinations(found, basis)]
   }
 
   blocs = chamber.uncommitted_blocs().size.with_commas()
   limit = "Decisive counts and combinations are worked out for up to {max_blocs}."
-  [["{blocs} blocs are uncommitted. {limit}"]]
+  [["{blocs} blocs are {wording.choosers(basis)}. {limit}"]]
 }
 
-fn decisive_blocs(chamber: Chamber, voting: Map<Int, Power>) -> List<Text> {
+fn decisive_blocs(chamber: Chamber, basis: Basis, voting: Map<Int, Power>) -> List<Text> {
   any_choice = powers(chamber, :any_choice)
   var lines = List<Text>()
-  if wording.why_none_is_decisive(chamber, :firm_votes) is some(reason) { lines.push(reason) }
+  if wording.why_none_is_decisive(chamber, basis) is some(reason) { lines.push(reason) }
   lines.push("Line-ups in which each bloc is decisive, if each votes as one, for or against:")
   for bloc in chamber.uncommitted_blocs().sorted_by(bloc => -bloc.seats) {
     var line = "- {bloc.name}: {wording.times(voting.get(bloc.id) else panic("each is counted"))}"
@@ -86,16 +99,18 @@ fn decisive_blocs(chamber: Chamber, voting: Map<Int, Power>) -> List<Text> {
 
   if any_choice is none {
     lines.push(
-      "Abstaining and staying away aren't counted past {Options.any_choice.max_blocs} uncommitted blocs, so a bloc with 0 may still matter."
+      "Abstaining and staying away aren't counted past {Options.any_choice.max_blocs} {wording.choosers(basis)} blocs, so a bloc with 0 may still matter."
     )
   }
 
   lines
 }
 
-fn winning_combinations(found: [Combination]) -> List<Text> {
+fn winning_combinations(found: [Combination], basis: Basis) -> List<Text> {
   if found.is_empty() { return [] }
-  var lines: List<Text> = ["Smallest combinations that would make it certain to pass:"]
+  var lines: List<Text> = [
+    "Smallest combinations that would {wording.passing(basis)}{wording.proviso(basis)}:",
+  ]
   for combination in found[..min(found.size, combinations_listed)] {
     lines.push("- {wording.partners(combination)} ({wording.seats(combination.seats())})")
   }

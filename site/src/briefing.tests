@@ -1,4 +1,4 @@
-import ./rules/drawn { Drawn }
+import ./rules/drawn { Drawn, with_leaners_moved }
 
 type Crowd = Int where 7 <= it <= 12
 type Throng = Int where 5 <= it <= 20
@@ -46,4 +46,45 @@ test "an open vote's briefing gives each count, or says that it doesn't" (
 
   // It goes to an enquirer, who has no board to change.
   expect not text.lower_ascii().contains("place") and not text.contains("join")
+}
+
+test "counting the leanings makes a briefing no more certain than it was" (drawn: Drawn) {
+  chamber = drawn.chamber()
+  (off, on) = (write(chamber), write(chamber, basis: :leanings))
+  for certainty in [
+    "\nCertain to ",
+    "\nCannot pass. ",
+    "\nUp to the chair. ",
+    "\nQuorum assured. ",
+  ] {
+    if on.contains(certainty) { expect off.contains(certainty) }
+  }
+
+  expect not on.contains("certain")
+  expect on.contains("“Count the leanings” is on") and not off.contains("Count the leanings")
+}
+
+// Every number in a briefing, apart from the blocs' seats and a settled vote's explanation.
+fn figures(text: Str) -> List<Text> {
+  lines = text.lines().filter(line => {
+    if Stance.all.any(stance => line.starts_with("- {stance.label}, ")) { return false }
+    ["- ", "Still open", "Quorum"].any(start => line.starts_with(start))
+  })
+
+  lines.map(
+    line => line.words()
+      .list()
+      .filter(word => word.bytes.any(byte => byte.is_digit()))
+      .map(word => word.utf8_lossy())
+      .join(" ")
+  )
+}
+
+test "a briefing that counts the leanings has the figures that moving those blocs would" (
+  drawn: Drawn,
+) {
+  chamber = drawn.chamber()
+  text = write(chamber, basis: :leanings)
+  expect figures(text) == figures(write(with_leaners_moved(chamber)))
+  expect text.contains(stances(chamber).join("\n"))
 }

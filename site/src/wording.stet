@@ -278,15 +278,15 @@ pub fn times(power: Power) -> Text {
 }
 
 // What goes above the decisive counts if they're all 0 only because walkouts aren't counted.
-pub fn why_none_is_decisive(board: Chamber, basis: Basis) -> Text? {
-  chamber = counted(board, basis)
+// Here and below, the chamber is the one that's been counted on that basis.
+pub fn why_none_is_decisive(chamber: Chamber, basis: Basis) -> Text? {
   if chamber.uncommitted_blocs().size <= Options.any_choice.max_blocs { return none }
   if not hangs_on_quorum_alone(chamber.rules, chamber.count()) { return none }
   "Votes against can't stop the motion, and only the loss of the quorum can{proviso(basis)}."
 }
 
 pub fn too_many_blocs(chamber: Chamber, basis: Basis, limit: Int) -> Text {
-  blocs = counted(chamber, basis).uncommitted_blocs().size.with_commas()
+  blocs = chamber.uncommitted_blocs().size.with_commas()
   "{blocs} blocs are {choosers(basis)}, and this is worked out for up to {limit}. Place or join some of them."
 }
 

@@ -1,12 +1,13 @@
 // Shows the briefing, and copies it.
 import widgets/dialog
 import widgets/toasts
+import ../analysis
 import ../briefing
 import ../forms
 import ../session
 
 pub view BriefingDialog() {
-  live text = briefing.write(session.current)
+  live text = briefing.write(session.current, basis: analysis.basis)
 
   <dialog.Dialog class="briefing" aria-label="Briefing" on.close={forms.close()}>
     <form on.submit={copy_text(@text)}>

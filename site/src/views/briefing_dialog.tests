@@ -1,7 +1,9 @@
 import test_tabs { BrowserTab, css }
 import ../rules/voting { Rules }
 import ../samples { Sample }
-import ../steps { chamber_of, double_majority, open_with, text_of, with_absent }
+import ../steps {
+  chamber_of, double_majority, leanings_switch, open_with, text_of, with_absent, with_leaners,
+}
 
 with test_tabs
 
@@ -130,4 +132,63 @@ test "a briefing gives the conditions, and the tests that each defeated case mis
     "- If leanings hold: Defeated, 42–20 (51 to pass, 81 present). The undecided abstain. Missed: more than half of all seats (51 needed).",
     "- Worst case: Defeated, 42–39 (54 to pass, 81 present). The uncommitted all vote against. Missed: at least two thirds of the votes cast (54 needed); more than half of all seats (51 needed).",
   ]
+}
+
+test "with the leanings counted, a briefing says so and leaves each bloc where it stands" {
+  tab = open_with(Sample.assembly.chamber())
+  before = copied_briefing(tab)
+  tab.click("Close")
+  tab.click(leanings_switch)
+  expect copied_briefing(tab) == """
+    Harbour Bridge Bill
+    Assembly of Valmere, 160 seats
+    Needs more than half of the votes cast. The quorum is 81 present.
+
+    “Count the leanings” is on. Blocs that lean are counted as voting that way, so only the undecided are left to choose.
+
+    Still open. With the leanings counted, 21 members are undecided. 8 more in favour would pass it. 14 more against would stop it.
+    - Best case: Passes, 91–64 (78 to pass, 157 present). The undecided all vote for.
+    - If leanings hold: Passes, 70–64 (68 to pass, 157 present). The undecided abstain.
+    - Worst case: Defeated, 70–85 (78 to pass, 157 present). The undecided all vote against.
+    Quorum assured. At least 136 will be present, of 81 required.
+
+    Where the blocs stand:
+    - For, 61: Labour Union 50; Greens 11
+    - Leaning for, 9: Coastal League 9
+    - Undecided, 21: Centre Party 12; Farmers' List 6; Islanders 3
+    - Leaning against, 7: Liberal Reform 7
+    - Against, 57: National Party 45; Heritage 12
+    - Abstaining, 2: Speaker's panel 2
+    - Absent, 3: On leave 3
+
+    Line-ups in which each bloc is decisive, if each votes as one, for or against:
+    - Centre Party: 3 of 4 (15 of 16 if blocs may sit it out)
+    - Farmers' List: 1 of 4 (7 of 16 if blocs may sit it out)
+    - Islanders: 1 of 4 (3 of 16 if blocs may sit it out)
+
+    Smallest combinations that would pass it, so long as leanings hold:
+    - Centre Party (12 seats)
+    - Farmers' List + Islanders (9 seats)
+    """
+  tab.click("Close")
+  tab.click(leanings_switch)
+  expect copied_briefing(tab) == before
+}
+
+test "with the leanings counted, the caveats count only the undecided" {
+  tab = open_with(
+    with_leaners(chamber_of(Rules { quorum: 55 }, 20, 10, List.filled(9, 1)), [5, 5, 5, 5], [])
+  )
+  tab.click(leanings_switch)
+  reason = only_the_quorum.replace("can.", "can, so long as leanings hold.")
+  expect text_of(tab, "#power").starts_with("Who is decisive? {reason}")
+  text = copied_briefing(tab)
+  expect text.contains("\n{reason}\nLine-ups in which")
+  expect text.contains("\n- Bloc 9: 0 of 256\n{not_counted.replace("uncommitted", "undecided")}\n")
+}
+
+test "with the leanings counted, thirteen undecided blocs are still too many" {
+  tab = open_with(with_leaners(chamber_of(Rules {}, 40, 40, List.filled(13, 1)), [1], [1]))
+  tab.click(leanings_switch)
+  expect copied_briefing(tab).ends_with("\n\n{not_worked_out.replace("uncommitted", "undecided")}")
 }

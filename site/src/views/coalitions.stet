@@ -43,7 +43,7 @@ view Answer(goal: Goal) {
     if smallest(analysis.counted, goal) is some(found) {
       <Listing goal={goal} combinations={found}/>
     } else {
-      <p class="muted">{wording.too_many_blocs(session.current, analysis.basis, max_blocs)}</p>
+      <p class="muted">{wording.too_many_blocs(analysis.counted, analysis.basis, max_blocs)}</p>
     }
   }
 }

@@ -4,7 +4,6 @@ import extra/data_table
 import ../analysis
 import ../rules/chamber { Stance }
 import ../rules/power { Options, Power }
-import ../session
 import ../spotlight
 import ../wording
 
@@ -22,10 +21,10 @@ pub view PowerTable() {
       </p>
     } else if analysis.voting_power is none {
       <p class="muted">
-        {wording.too_many_blocs(session.current, analysis.basis, Options.for_or_against.max_blocs)}
+        {wording.too_many_blocs(analysis.counted, analysis.basis, Options.for_or_against.max_blocs)}
       </p>
     } else {
-      if wording.why_none_is_decisive(session.current, analysis.basis) is some(reason) {
+      if wording.why_none_is_decisive(analysis.counted, analysis.basis) is some(reason) {
         <p class="alert warning">{reason}</p>
       }
       <p class="muted">
