@@ -44,7 +44,10 @@ pub fn with_absent(take chamber: Chamber, absent: Int) -> Chamber {
 // The same, with blocs called Leaning for 1, Leaning against 1 and so on.
 pub fn with_leaners(take chamber: Chamber, toward: [Int], against: [Int]) -> Chamber {
   for at, seats in toward { chamber.add("Leaning for {at + 1}", seats, :leaning_for) }
-  for at, seats in against { chamber.add("Leaning against {at + 1}", seats, :leaning_against) }
+  for at, seats in against {
+    chamber.add("Leaning against {at + 1}", seats, :leaning_against)
+  }
+
   chamber
 }
 

@@ -5,8 +5,19 @@ import ../rules/chamber { Refusal, Stance }
 import ../rules/voting { max_seats }
 
 // A stray click outside doesn't close a form, since that would throw away what was typed.
-pub view FormDialog(title: Str, accept: Str, problem: Text?, on.accept, children: view()) {
-  <dialog.AlertDialog aria-label={title} on.close={forms.close()}>
+pub view FormDialog(
+  title: Str,
+  accept: Str,
+  problem: Text?,
+  is_long: Bool = false,
+  on.accept,
+  children: view(),
+) {
+  <dialog.AlertDialog
+    class={if is_long { "long" } else { "" }}
+    aria-label={title}
+    on.close={forms.close()}
+  >
     <form on.submit={on.accept()}>
       <h2>{title}</h2>
       children()

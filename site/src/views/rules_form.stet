@@ -99,6 +99,7 @@ pub view RulesForm() {
   <FormDialog
     title="Motion and rules"
     accept="Save"
+    is_long
     problem={if @was_sent and @entered is :refused(problem) { problem } else { none }}
     on.accept={save()}
   >

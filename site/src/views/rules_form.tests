@@ -1,6 +1,7 @@
-import test_tabs { BrowserTab, css, open_tab, role }
+import test_tabs { BrowserTab, css, open_tab, role, wait }
 import ../rules/drawn { at_least }
 import ../rules/voting { Rules, Share }
+import ../samples { Sample }
 import ../steps { chamber_of, open_with, text_of, three_conditions }
 
 with test_tabs
@@ -215,4 +216,52 @@ test "a preset shows as chosen only while its conditions match" {
   expect chosen(tab) == "Double majority"
   tab.click("Remove condition 1")
   expect chosen(tab) == "Two thirds"
+}
+
+fn bottom_of(tab: BrowserTab, selector: Str) -> F64 {
+  box = tab.bounding_box(css(selector))
+  box.y + box.height
+}
+
+// Whether it's wholly inside the dialog, and not behind the buttons.
+fn is_in_sight(tab: BrowserTab, selector: Str) -> Bool {
+  tab.bounding_box(css(selector)).y >= tab.bounding_box(css("dialog")).y
+    and bottom_of(tab, selector) <= tab.bounding_box(css("dialog footer")).y
+}
+
+fn shows_buttons(tab: BrowserTab) -> Bool {
+  bottom_of(tab, "dialog footer") <= bottom_of(tab, "dialog") <= 800.0
+}
+
+test "Save and Cancel stay in sight, and hide no field, preview or refusal" {
+  set_time_limit(2m)
+  longest = chamber_of(Rules { ..three_conditions, quorum_share: at_least(1, 2) }, 60, 60, [])
+  tab = open_with(each(Sample.convention.chamber(), longest))
+  tab.resize(each(1280, 390), 800)
+  tab.click("Edit the motion and rules")
+  wait(1s)
+  expect shows_buttons(tab) and is_in_sight(tab, "dialog h2")
+  while not tab.is_focused("Abstainers count toward it") {
+    tab.press("tab")
+    expect shows_buttons(tab) and is_in_sight(tab, "dialog :focus")
+  }
+
+  tab.scroll_by(css("dialog"), 0.0, 2000.0)
+  wait(1s)
+  expect shows_buttons(tab) and is_in_sight(tab, "#rules-preview")
+
+  tab.type("Numerator", "")
+  tab.click("Save")
+  wait(1s)
+  expect shows_buttons(tab) and is_in_sight(tab, "#problem")
+}
+
+test "the toast that an example brings doesn't cover Save and Cancel on a phone" {
+  tab = open_tab("/")
+  tab.resize(390, 800)
+  tab.click("Examples")
+  tab.click(Sample.convention.label)
+  tab.click("Edit the motion and rules")
+  wait(1s)
+  expect bottom_of(tab, ".toast") <= tab.bounding_box(css("dialog footer")).y
 }
