@@ -280,13 +280,13 @@ pub fn Chamber.with_leanings_firm(self) -> Chamber {
   }
 
   claim result.uncommitted_blocs() == @blocs_that_are(:undecided)
-  claim result.count().uncommitted == @seats_that_are(:undecided)
-  claim result.count().firm == Division {
-    ayes: @if_leanings_hold().ayes,
-    noes: @if_leanings_hold().noes,
-    abstaining: @seats_that_are(:abstaining),
-    absent: @seats_that_are(:absent),
-  }
+  claim result.seats_that_are(:firmly_for)
+    == @seats_that_are(:firmly_for) + @seats_that_are(:leaning_for)
+  claim result.seats_that_are(:firmly_against)
+    == @seats_that_are(:firmly_against) + @seats_that_are(:leaning_against)
+  claim result.seats_that_are(:abstaining) == @seats_that_are(:abstaining)
+  claim result.seats_that_are(:absent) == @seats_that_are(:absent)
+  claim result.seats() == @seats()
 
   Chamber { ..self, blocs: @blocs.map(bloc => Bloc { ..bloc, stance: firmed(bloc.stance) }) }
 }

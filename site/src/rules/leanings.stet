@@ -1,6 +1,6 @@
 // Whether the leaning blocs are taken at their word, and which answers then depend on it.
 import ./chamber { Chamber }
-import ./outlook { Quorum, Verdict, can_end_as, quorum, verdict }
+import ./outlook { Count, Quorum, Verdict, best_case, can_end_as, quorum, verdict, worst_case }
 import ./voting { Division }
 
 must only panic explicitly
@@ -20,6 +20,15 @@ pub fn counted(chamber: Chamber, basis: Basis) -> Chamber {
 
 // A lean isn't a commitment even while it's counted, so an answer that rests on one isn't certain.
 pub data Finding<T> { answer: T, rests_on_leanings: Bool }
+
+// Whether the second count is the first, once some of the uncommitted have voted.
+spec fn narrows(whole: Count, narrowed: Count) -> Bool {
+  narrowed.firm.ayes >= whole.firm.ayes
+    and narrowed.firm.noes >= whole.firm.noes
+    and narrowed.firm.abstaining == whole.firm.abstaining
+    and narrowed.firm.absent == whole.firm.absent
+    and narrowed.firm.seats() + narrowed.uncommitted == whole.firm.seats() + whole.uncommitted
+}
 
 pub fn verdict_on(chamber: Chamber, basis: Basis) -> Finding<Verdict> {
   claim result.answer == verdict(chamber.rules, counted(chamber, basis).count())
@@ -41,8 +50,12 @@ pub fn verdict_on(chamber: Chamber, basis: Basis) -> Finding<Verdict> {
   // Counting the leanings never reopens a vote that's settled without them.
   claim if result.answer == :open { not result.rests_on_leanings }
 
-  answer = verdict(chamber.rules, counted(chamber, basis).count())
-  Finding { answer, rests_on_leanings: answer != verdict(chamber.rules, chamber.count()) }
+  (whole, narrowed) = (chamber.count(), counted(chamber, basis).count())
+  prove narrows(whole, narrowed)
+  answer = verdict(chamber.rules, narrowed)
+  prove can_end_as(whole, best_case(chamber.rules, narrowed))
+  prove can_end_as(whole, worst_case(chamber.rules, narrowed))
+  Finding { answer, rests_on_leanings: answer != verdict(chamber.rules, whole) }
 }
 
 pub fn quorum_on(chamber: Chamber, basis: Basis) -> Finding<Quorum> {
@@ -56,6 +69,8 @@ pub fn quorum_on(chamber: Chamber, basis: Basis) -> Finding<Quorum> {
       can_end_as(chamber.count(), division) and chamber.rules.decide(division) == :no_quorum
     })
 
-  answer = quorum(chamber.rules, counted(chamber, basis).count())
-  Finding { answer, rests_on_leanings: answer != quorum(chamber.rules, chamber.count()) }
+  (whole, narrowed) = (chamber.count(), counted(chamber, basis).count())
+  prove narrows(whole, narrowed)
+  answer = quorum(chamber.rules, narrowed)
+  Finding { answer, rests_on_leanings: answer != quorum(chamber.rules, whole) }
 }
