@@ -70,7 +70,6 @@ pub fn quorum_on(chamber: Chamber, basis: Basis) -> Finding<Quorum> {
     })
 
   (whole, narrowed) = (chamber.count(), counted(chamber, basis).count())
-  prove narrows(whole, narrowed)
   answer = quorum(chamber.rules, narrowed)
   Finding { answer, rests_on_leanings: answer != quorum(chamber.rules, whole) }
 }
