@@ -99,6 +99,11 @@ These hold for every chamber, in any call that returns. The claims are in site/s
 - Each uncommitted bloc's decisive count is the number of line-ups, in a list of them all, in which its choice changes the result. Nobody is decisive in a vote that's settled. The counts are given for up to 12 blocs, or 8 with abstaining and staying away.
 - For up to 12 uncommitted blocs, a combination is listed if, and only if, it's made of uncommitted blocs, settles the vote and has no bloc to spare. None is listed twice or repeats a bloc, and they come with the fewest blocs first, and then the fewest seats.
 
+**Counting the leanings** (chamber.stet and leanings.stet)
+
+- The answers are worked out from a copy of the chamber. With the switch off, it's the same chamber. With it on, it has the same rules and blocs, except that those who lean are under For or Against, so just the undecided are left to choose. All that's proved above holds of that copy.
+- A settled verdict is found to rest on the leanings if, and only if, some choice by those who lean or are undecided could overturn it. An assured quorum is found to rest on them if, and only if, those members could break it. No other answer is, and none with the switch off. That the page and the briefing then say "if leanings hold" is only tested.
+
 Outside names.stet, no sum or index in the rules can go out of range. The exception is the counter for new blocs' ids, which is checked at run time. It's proved to be at most a billion when a chamber is read, so it can't run out in use.
 
 ## What's only tested
@@ -106,9 +111,10 @@ Outside names.stet, no sum or index in the rules can go out of range. The except
 The proofs stop at the rules' answers. They don't say that a call ends, that the page passes on what you typed, or that it draws what it's told.
 
 - That the screen and the briefing give the rules' verdict, decisive counts and combinations, and that **Try** settles the vote. Tests read those back for generated chambers.
+- That the page and the briefing follow the switch, and that it leaves the board, the saved chamber and Undo alone. For generated chambers, tests compare their figures with those from moving the leaning blocs.
 - That the menus, the forms, dragging and Undo make the change that was asked for.
 - That the page asks before it replaces a chamber, and which forms stay open through another tab's change.
-- The presets, the rules form's preview, and which conditions and shares the form refuses.
+- The presets, the rules form's preview, which conditions and shares the form refuses, and that its buttons stay in sight.
 - That a chamber with no conditions or quorum's share keeps its old briefing.
 - Writing and parsing JSON, including files from earlier versions and ones whose rules are refused, and the names that mending chooses.
 - Reading lists, with their headings, totals and lines that have only a name.
