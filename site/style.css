@@ -64,7 +64,7 @@ dialog textarea { min-height: 9rem; max-height: 16rem }
 dialog p { margin: 0; overflow-wrap: anywhere }
 
 /* On a phone, a toast would cover a long form's buttons. */
-:root:has(dialog.long) .toasts { --toasts-inset: auto 1rem 6rem auto }
+dialog.long .toasts { --toasts-inset: auto 1rem 6rem auto }
 
 .pair { display: grid; grid-template-columns: repeat(2, minmax(0, 1fr)); align-items: start; gap: 0.75rem }
 
