@@ -72,46 +72,50 @@ The brief leaves these open, and the page settles them like this.
 
 ## What's proved
 
-These hold for every chamber, in any call that returns. The claims are in site/src/rules.
+These hold for every chamber. They cover how the answers are worked out. How the page and the briefing show and word them is only tested. The claims are in site/src/rules.
 
 **The blocs** (chamber.stet and names.stet)
 
 - Every chamber, however it was made or read, has at most 10,000 seats. Its blocs have different names of up to 60 characters, none is blank, and none is split from itself. What counts as blank, or as the same name, is left to Stet's unicode library and is only tested.
 - A split, a join or a move leaves the number of seats as it was.
-- A split takes just those seats from the bloc, and gives them to a new one that has the name and stance asked for and can rejoin it. Rejoining at once gives back the blocs that there were. A bloc that's joined keeps its name, stance and parent. A move changes only a bloc's stance and place. An edit changes only its name, seats and stance.
-- None of those, nor adding or removing a bloc, changes any other bloc or the rules. Each is refused only if it's impossible or the name isn't allowed, and then changes nothing.
-- Reading a saved chamber keeps its rules, and each bloc's seats, stance and the other bloc that it can rejoin. A bloc is renamed only if its name is blank, too long or an earlier bloc's. A chamber that needs no mending is read exactly as it was saved. This starts once the JSON has been parsed.
+- A split takes just those seats from the bloc, and gives them to a new one that has the name and stance asked for and can rejoin it. Rejoining at once gives back the blocs that there were.
+- When one bloc joins another, the other gains its seats and keeps its own name and stance. A move changes only a bloc's stance and place. An edit changes only its name, seats and stance.
+- None of those, nor adding or removing a bloc, changes any other bloc or the rules. Each is refused only if it's impossible, goes over 10,000 seats or has a name that isn't allowed, and then changes nothing.
+- Reading a saved chamber keeps its rules, and each bloc's seats, stance and the other bloc that it can rejoin. A bloc is renamed only if its name is blank, too long or an earlier bloc's. A chamber that needs no mending is read exactly as it was saved. Turning the file's text into those values is only tested.
 - The count has every seat once, the only firm votes are those under For and Against, and the uncommitted are those who lean or are undecided. Each column's total is that of its blocs, and "If leanings hold" has the right four figures.
 
 **The vote** (voting.stet and outlook.stet)
 
 - A vote's outcome is the one given by a separate statement of the rules: the quorum, as a number or a share, and who counts toward it, each further condition, the share and what it's a share of, and each rule for ties. Nothing passes with no ayes, with too few in the room, or, where half or more is needed, with more against than for.
 - Nothing passes, or is left to the chair, while it misses a further condition. Adding conditions either leaves a vote's outcome as it was or makes it a defeat.
-- The members that a quorum's share comes to, and the votes that each test needs, are the fewest that meet it. The number "to pass" is the highest of those votes, and a vote that has its quorum passes if, and only if, it has that many.
-- A test is found to be missed if, and only if, it would defeat the motion on its own. A vote that has its quorum is defeated just when it misses one. That the page and the briefing name those tests is only tested.
+- A quorum's share comes to the fewest members that meet it.
+- A vote that has its quorum passes if, and only if, it has the number "to pass". That's the most that any one test needs, with as many voting and present as in that case, so it can differ from case to case.
+- A test is found to be missed if, and only if, it would defeat the motion on its own. A vote that has its quorum is defeated just when it misses one.
 - A result is called certain if, and only if, every way that the uncommitted could divide gives it. The quorum is called assured or out of reach on the same terms.
-- The best and worst cases can both happen, and no choice gives a better or a worse outcome. In the best the uncommitted all vote for, and as many attend as can. In the worst they all vote against or all stay away.
-- A vote is found to hang on the quorum alone if, and only if, it's open and every way that the uncommitted could divide either passes the motion or lacks a quorum. That the page says so just when the counts for 9 to 12 blocs are all 0 is only tested.
-- The number of further votes that makes a motion certain to pass, or stops it, is the least that does.
+- The best and worst cases can both happen, and no choice gives a better or a worse outcome. A defeat and a missed quorum count as equally bad. In the best the uncommitted all vote for, and as many attend as can. In the worst they all vote against or all stay away.
+- An open vote is found to hang on the quorum alone if, and only if, the motion passes whenever there's a quorum.
+- The further votes needed are the fewest votes for that make a motion certain to pass, or the fewest votes against that stop it. Fewer members may be able to stop it by breaking the quorum.
 
 **Who can change it** (power.stet and combinations.stet)
 
-- Each uncommitted bloc's decisive count is the number of line-ups, in a list of them all, in which its choice changes the result. Nobody is decisive in a vote that's settled. The counts are given for up to 12 blocs, or 8 with abstaining and staying away.
-- For up to 12 uncommitted blocs, a combination is listed if, and only if, it's made of uncommitted blocs, settles the vote and has no bloc to spare. None is listed twice or repeats a bloc, and they come with the fewest blocs first, and then the fewest seats.
+- Each uncommitted bloc's decisive count is exact: of all the line-ups of the others, it's the number in which that bloc's choice changes the result. Nobody is decisive in a vote that's settled. The counts are given for up to 12 blocs, or 8 with abstaining and staying away.
+- For up to 12 uncommitted blocs, a combination is listed if, and only if, it's made of uncommitted blocs, has no bloc to spare, and settles the vote by all voting for (to pass) or all voting against (to block). Abstaining and staying away aren't tried, so blocs that could stop the motion by a walkout may be in no combination.
+- No combination is listed twice or repeats a bloc. They come with the fewest blocs first, and then the fewest seats.
 
 **Counting the leanings** (chamber.stet and leanings.stet)
 
-- The answers are worked out from a copy of the chamber. With the switch off, it's the same chamber. With it on, it has the same rules and blocs, except that those who lean are under For or Against, so just the undecided are left to choose. All that's proved above holds of that copy.
-- A settled verdict is found to rest on the leanings if, and only if, some choice by those who lean or are undecided could overturn it. An assured quorum is found to rest on them if, and only if, those members could break it. No other answer is, and none with the switch off. That the page and the briefing then say "if leanings hold" is only tested.
+- The answers are worked out from a copy of the chamber. With the switch off, it's the same chamber. With it on, it has the same rules and blocs, except that those who lean are under For or Against, so just the undecided are left to choose. So with it on, the best and worst cases, the votes needed, the decisive counts and the combinations are proved right only so long as the leanings hold.
+- With the switch on, a settled verdict is marked "if leanings hold" if, and only if, those who lean or are undecided could still change it. An assured quorum is marked if, and only if, they could break it. No other verdict or quorum is marked, and none with the switch off.
 
-Outside names.stet, no sum or index in the rules can go out of range. The exception is the counter for new blocs' ids, which is checked at run time. It's proved to be at most a billion when a chamber is read, so it can't run out in use.
+No sum or index in the rules can go out of range, except in names.stet and in the counter for new blocs' ids, where that's checked at run time. The counter is proved to be at most a billion when a chamber is read, so it can't run out in use.
 
 ## What's only tested
 
 The proofs stop at the rules' answers. They don't say that a call ends, that the page passes on what you typed, or that it draws what it's told.
 
 - That the screen and the briefing give the rules' verdict, decisive counts and combinations, and that **Try** settles the vote. Tests read those back for generated chambers.
-- That the page and the briefing follow the switch, and that it leaves the board, the saved chamber and Undo alone. For generated chambers, tests compare their figures with those from moving the leaning blocs.
+- That they name the tests that were missed, and say that only the quorum can stop the motion just when the counts for 9 to 12 blocs are all 0.
+- That the page and the briefing follow the switch and say "if leanings hold", and that the switch leaves the board, the saved chamber and Undo alone. For generated chambers, tests compare their figures with those from moving the leaning blocs.
 - That the menus, the forms, dragging and Undo make the change that was asked for.
 - That the page asks before it replaces a chamber, and which forms stay open through another tab's change.
 - The presets, the rules form's preview, which conditions and shares the form refuses, and that its buttons stay in sight.
