@@ -1,5 +1,41 @@
 # Reviews
 
+## 2027-01-09, second review, at 578fa6a
+
+Two small bugs were found, both to do with blocs' names. No verdict or count was wrong for the chamber on the board.
+
+### What was tried
+
+All of it was on the release build, in headless Chromium on Linux, and was chosen to be what the first review left out.
+
+- 804 random steps in three sittings, by mouse and keyboard: splitting, joining, rejoining, editing, adding, removing, dragging, Try, the switch, Undo, Redo and reloading. After each, the cards, the seats' picture, the decisive counts and whether the vote is open agreed with a separate brute-force model.
+- 205 changes and then Undo and Redo to their ends. Dragging by touch and by keyboard, and leaving a drag half done. Another tab's change during a drag and under the Join form.
+- Odd numbers in the seats, share and condition fields, presets over a field that's wrong, removing a condition from among three, and the split's slider.
+- 54 more lists, mostly for their names and punctuation, and one of 250,000 lines, which was refused in about 4 s. Saved files with missing, repeated or null fields. Saving under odd and long motions.
+- Storage that's switched off, a killed browser, the switch after Back, copying and printing the briefing, and small phones either way up.
+- 10,000 seats with three conditions and 8 or 12 undecided blocs. The counts took under 0.1 s, and showing all 792 combinations 0.3 s.
+
+### Bugs
+
+1. **A list is refused if a name has a quotation mark in it, even with tabs between the cells.**
+   - Input: in New, paste `Robert "Bob" Smith⇥1⇥for` or `ש"ס⇥11⇥for`, or type `Party "Unity", 12, for`, and press Start. Opening a .tsv file with such a name does the same. Unlike the first review's bug, no cell here is in quotes.
+   - Right answer: a bloc with that name, under For. README.md asks only that names differ, aren't blank and have up to 60 characters. The form invites typing or pasting from a spreadsheet, and Add a bloc takes names with quotation marks.
+   - What it did: it refused the whole list with "A quotation mark is out of place". `"Party ""Unity""",12,for` is read, but nothing says to write that. Nothing is lost.
+2. **In Turkish and Greek, capitals do make a name different, so a repeated bloc counts twice.**
+   - Input: a list of `İYİ Parti, 30, for`, `İyi Parti, 30, for` and `Blue, 40, against`. Or one with both `Νέα Δημοκρατία` and `ΝΕΑ ΔΗΜΟΚΡΑΤΙΑ`, since Greek drops its accents in capitals.
+   - Right answer: line 2 is refused as a repeat. README.md says "Capitals don't make a name different", with no exception, though it leaves the comparing to Stet's unicode library.
+   - What it did: it took both, and the first list gave "Certain to pass", where 30 to 40 is a defeat.
+
+### For the owner to decide
+
+These are in addition to the first review's. The worst are first.
+
+1. **Save can write no file if the motion is long and isn't in Latin letters.** The file is named after the motion. With 80 Chinese characters, 120 Russian ones or a Hindi title of 102, all of which the form allows, no file appeared and the page said nothing. With 79 Chinese or 119 Russian, it did. After the Hindi one, choosing an example replaced the chamber without the question, and after a reload it was gone. That's the first review's third gap, but with downloads allowed. It isn't listed as a bug, since it was seen only in headless Chromium on Linux, and a browser with a window may shorten the name or ask for another.
+2. **A pasted motion is cut to 120 characters without a word.** Of 150, the last 30 were dropped, so the briefing can go out under part of a title. README.md doesn't give that limit.
+3. **Two stray quotation marks can swallow the lines between them.** `"Red⇥40⇥for`, `Blue⇥30⇥against` and `Green"⇥5⇥for` become one bloc of 5, whose name has all three lines in it, and the vote is "Certain to pass".
+4. **A killed browser loses the latest changes,** as README.md says. A chamber made 2 s before the kill was gone, and the first example was shown with no notice. One made 15 s before was kept.
+5. **Printing the briefing adds blank pages.** The first example's briefing fits on one page, and prints as three.
+
 ## 2027-01-09, at b4e5292
 
 One small bug was found, in reading a list. No verdict, count or combination was wrong.
