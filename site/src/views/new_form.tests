@@ -91,3 +91,40 @@ test "the longest name in the notice fits a phone" {
   tab.resize(340, 800)
   expect not tab.overflows_horizontally(css("#lone-names"))
 }
+
+test "the form warns of a total that it took for a bloc, and still starts" {
+  tab = form_with("Red, 60, for\nBlue, 28, against\nGrand Total, 88")
+  expect tab.texts(css("dialog .warning"))
+    == ["1 line gave seats but no stance, and counts as undecided: “Grand Total” with 88 seats."]
+  expect text_of(tab, "#list-preview").starts_with("176 seats in 3 blocs.")
+  tab.click("Start")
+  expect totals(tab) == "60 0 88 0 28 0 0"
+}
+
+test "there's no such warning for a total that's skipped" {
+  tab = form_with("Red, 60, for\nBlue, 28, against\nTotal, 88")
+  expect text_of(tab, "#list-preview").starts_with("88 seats in 2 blocs.")
+  expect tab.count(css("dialog .warning")) == 0
+}
+
+test "the warning names the three largest, and equals in the list's order" {
+  (last_line, lines, largest) = each(
+    (
+      "Grand Total, 100",
+      5,
+      "“Grand Total” with 100 seats, “Red” with 60 seats, “Blue” with 28 seats",
+    ),
+    ("", 4, "“Red” with 60 seats, “Blue” with 28 seats, “Green” with 6 seats"),
+  )
+  expect text_of(form_with("Green, 6\nRed, 60\nGold, 6\nBlue, 28\n{last_line}"), "#no-stance")
+    == "{lines} lines gave seats but no stance, and count as undecided: {largest} and {lines - 3} more."
+}
+
+test "a name alone keeps its own notice, and a bloc that's said to be undecided has none" {
+  tab = form_with("Red, 60\nBlue, 28, undecided\nAnn\nTotal, 89")
+  expect text_of(tab, "#list-preview").starts_with("89 seats in 3 blocs.")
+  expect tab.texts(css("dialog .warning")) == [
+    "1 line gave seats but no stance, and counts as undecided: “Red” with 60 seats.",
+    "1 line gave only a name, and counts as one undecided member: “Ann”.",
+  ]
+}
