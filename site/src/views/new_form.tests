@@ -1,5 +1,6 @@
 import json
 import test_tabs { BrowserTab, css, open_tab, role }
+import ../rules/chamber { Stance }
 import ../rules/voting { Rules }
 import ../steps { cards, chamber_of, open_file, open_with, text_of, totals }
 
@@ -127,4 +128,32 @@ test "a name alone keeps its own notice, and a bloc that's said to be undecided 
     "1 line gave seats but no stance, and counts as undecided: “Red” with 60 seats.",
     "1 line gave only a name, and counts as one undecided member: “Ann”.",
   ]
+}
+
+// There are few sizes, so that some are equal.
+type Small = Int where 1 <= it <= 3
+type Entries = List<(Small?, Stance?)> where it.size <= 8
+
+test "no bloc is made undecided without a notice, unless its line says so" (entries: Entries) {
+  var list = "", seated = List<(Text, Int)>(), alone = 0
+  for at, (seats, stance) in entries {
+    list += "M{at},{seats.map(count => "{count}") else ""},{stance?.label else ""}\n"
+    if stance is not none { continue }
+    if seats is some(count) { seated.push(("M{at}", count)) } else { alone += 1 }
+  }
+
+  tab = form_with(list)
+  for (selector, lines) in [("#no-stance", Int(seated.size)), ("#lone-names", alone)] {
+    notice = text_of(tab, selector)
+    expect if lines == 0 { notice.is_empty() } else { notice.starts_with("{lines} line") }
+  }
+
+  var largest = List<Text>()
+  for size in reverse 1..=3 {
+    largest += seated.filter(line => line.1 == size).map(line => "{line.0}” with {size} seat")
+  }
+
+  named = text_of(tab, "#no-stance").split_text("“").list()[1..]
+  expect named.size == min(seated.size, 3)
+  for at, mention in named { expect mention.starts_with(largest[at]) }
 }
