@@ -57,7 +57,8 @@ The brief leaves these open, and the page settles them like this.
 - **Sizes.** A chamber has up to 10,000 seats, and a share's denominator is up to 1,000. A list has up to 1,000 blocs. Blocs need different names, of up to 60 characters, that aren't blank. Capitals don't make a name different.
 - **A list's lines** may have commas, semicolons, bars or tabs, and needn't all have the same. Seats may be written as 1,200 if commas don't separate the line, or in quotes.
 - **A heading** is a line above a list's blocs whose second cell is Seats, Members or Votes. The first line that isn't blank is also one if its first cell is Name, Party, Bloc, Group or Member, and no other cell is a number or a stance. Capitals don't matter, and a heading is skipped.
-- **A total** is a list's line whose name is Total or Totals, in any capitals and with or without a colon. Wherever it stands, it's skipped if its first number equals the seats of all the list's blocs, and otherwise the list is refused at that line. A saved chamber may still have a bloc called Total.
+- **A total** is a list's line whose name is Total or Totals, in any capitals and with or without a colon. Wherever it stands, it's skipped if its first number equals the seats of all the list's blocs, and otherwise the list is refused at that line. A total under another name, such as Grand Total, is read as a bloc. A saved chamber may still have a bloc called Total.
+- **A line that has seats but no stance** is an undecided bloc. Before Start, the form says how many there are, and names the three largest with their seats, largest first and equals in the list's order. That doesn't stop Start.
 - **A line that has only a name** is one undecided member. Before Start, the form says how many there are, and shows the first three. One that ends in a whole number and a stance, such as `Labour 48 for`, is refused until it has commas.
 - **Rejoin** is offered for as long as the bloc that was split from is on the board.
 - **A saved chamber that was edited by hand** is mended as it's read, from a file or from the browser. A blank name becomes "Unnamed", a long one is cut short and a repeated one is numbered, and opening such a file says so. No bloc is given a name that another has. A bloc that's split from itself loses its Rejoin, and ids that have run out are given out afresh. It's refused if it has over 10,000 seats, two blocs with one id or a value out of range, or if the file is over 5 MB. A file is also refused if it has a field that the page doesn't write, such as a misspelt rule. In the browser's own copy, such a field is skipped.
@@ -121,7 +122,7 @@ The proofs stop at the rules' answers. They don't say that a call ends, that the
 - The presets, the rules form's preview, which conditions and shares the form refuses, and that its buttons stay in sight.
 - That a chamber with no conditions or quorum's share keeps its old briefing.
 - Writing and parsing JSON, including files from earlier versions and ones whose rules are refused, and the names that mending chooses.
-- Reading lists, with their headings, totals and lines that have only a name.
+- Reading lists, with their headings and totals, and the notices of lines that give no stance.
 - The seating plan, the wording and the briefing's caveats, the attendance figures, and the order of two combinations that are the same size.
 - The rest of the screen. Page tests read back the figures, lists, bars and seats. They also try mistakes in the forms, an interrupted drag, two tabs, damaged or full storage, a phone's width and random use.
 

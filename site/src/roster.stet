@@ -2,7 +2,7 @@
 // name, then the seats and the stance. A name alone is one undecided member.
 import csv
 import unicode
-import ./rules/chamber { Chamber, Seats, Stance }
+import ./rules/chamber { Bloc, Chamber, Seats, Stance }
 import ./rules/names
 import ./rules/voting { max_seats }
 import ./wording
@@ -14,7 +14,8 @@ pub const max_blocs = 1000
 const other_separators: List<csv.Separator> = [';', '|', ',']
 
 // `lone_names` are those of the lines that gave nothing else, and so were taken for single members.
-pub data Roster { chamber: Chamber, lone_names: List<Text> }
+// `without_stance` are the blocs whose lines gave seats but no stance, as a misnamed total does.
+pub data Roster { chamber: Chamber, lone_names: List<Text>, without_stance: List<Bloc> }
 
 pub data Mistake { line: Int, message: Text }
 
@@ -35,7 +36,7 @@ table stance_called(word: Str) -> Stance? {
 pub fn read(text: Str) -> Roster fails Mistake {
   separator: csv.Separator = if text.has('\t') { '\t' } else { csv.guess_separator(text) }
   var rows = csv.reader(csv.repair(text, separator), separator)
-  var chamber = Chamber(""), lone_names = List<Text>()
+  var chamber = Chamber(""), lone_names = List<Text>(), without_stance = List<Bloc>()
   var taken = chamber.taken_names(), totals = List<Total>(), is_first = true
   while advance(edit rows) {
     invariant every bloc in chamber.blocs { taken.has_key(names.key_of(bloc.name)) }
@@ -64,11 +65,14 @@ pub fn read(text: Str) -> Roster fails Mistake {
     if taken.problem(cells[0]) is some(message) { fail Mistake { line: rows.line, message } }
     taken.add(cells[0])
     add_row(edit chamber, cells, rows.line)
+    if not is_name_alone(cells) and (cells.get(2) else "").is_empty() {
+      without_stance.push(chamber.blocs.last() else panic("one has just been added"))
+    }
   }
 
   seats = chamber.seats()
   for total in totals { total.check(seats) }
-  Roster { chamber, lone_names }
+  Roster { chamber, lone_names, without_stance }
 }
 
 fn Total.check(self, seats: Int) fails Mistake {
