@@ -1,4 +1,4 @@
-import test_tabs { open_tab }
+import test_tabs { TestFile, open_tab }
 import ./rules/chamber { Bloc, Chamber }
 import ./rules/voting { Rules, more_than_half }
 import ./steps { chamber_of, open_file, open_with, text_of, three_conditions, with_absent }
@@ -121,4 +121,21 @@ test "an older chamber keeps its fixed quorum and its briefing" with test_tabs {
     Smallest combinations that would make it certain to pass:
     - Green (40 seats)
     """
+}
+
+fn saved_with(motion: Str) -> TestFile {
+  tab = open_with(Chamber("Senate", motion))
+  tab.click("Save to a file")
+  [saved] = tab.downloads() else panic("one file is saved")
+  saved
+}
+
+test "a file's name has as much of the motion as fits in 200 bytes, and the file has it all"
+    with test_tabs {
+  (piece, written, kept) = each(("议", 80, 65), ("ж", 120, 97), ("a", 120, 120), ("Budget", 1, 1))
+  saved = saved_with(piece.repeat(written))
+  expect saved.name == "{piece.repeat(kept)}.json"
+  other = open_tab("/", browser: "office")
+  open_file(other, saved.name, saved.body)
+  expect text_of(other, "h1") == piece.repeat(written)
 }
