@@ -10,9 +10,21 @@ import ./session
 const max_bytes = 5_000_000
 
 pub fn save() {
-  name = if session.current.motion.is_blank() { "Chamber" } else { session.current.motion }
-  Files.download(File([json.encode(session.current)], "{name}.json"))
+  Files.download(File([json.encode(session.current)], file_name(session.current.motion)))
   session.note_filed()
+}
+
+fn file_name(motion: Str) -> Text {
+  claim result.size <= 200 and result.ends_with(".json")
+
+  // It starts as the motion does, and no more of that would fit.
+  claim if not motion.is_blank() {
+    motion.bytes.starts_with(result.bytes[..result.size - 5])
+      and every end in result.size - 4..=min(motion.size, 195) { not motion.is_boundary(end) }
+  }
+
+  name = if motion.is_blank() { "Chamber" } else { motion }
+  "{name}.json"
 }
 
 // A saved chamber opens at once. Any other text is taken for a list of blocs, and goes to the form
