@@ -11,6 +11,7 @@ A web page for answering "could this motion pass?". Sort a chamber's blocs from 
 
 - Start from one of the invented **Examples**, or choose **New** and type or paste lines such as `Labour, 48, for`. **Open** takes the same list as a CSV file, or a chamber from **Save**.
 - Each of those asks before it replaces the chamber on the board, unless that's an untouched example, or is as this tab last saved or opened it.
+- **Save** names its file after the motion. The name keeps as much of the motion's start as fits in 200 bytes of UTF-8 with its ending, cut between characters. The file holds the whole motion.
 - Under **Rules**, set the share needed, what it's a share of, the rule for ties, up to three further conditions and the quorum. A preset replaces all of those but the quorum, and shows as chosen only if the conditions match too. Save and Cancel stay in sight while the form scrolls.
 - Drag blocs among the columns. From the keyboard, press Space on a card's handle, then the arrows, then Space.
 - A card's menu splits off rebels or abstainers, joins blocs, and moves, edits or removes one.
@@ -66,6 +67,7 @@ The brief leaves these open, and the page settles them like this.
 ## Its limits
 
 - The browser keeps one chamber. One that's replaced or changed can be had back only by Undo or from a file, and a browser that's killed can lose the last minute's changes.
+- The page can't tell whether a download arrived. Once Save is pressed, it takes the chamber for saved and will replace it without asking, so check that the file is there.
 - A tab that still has the page from before further conditions ignores them and a quorum's share, and drops them if it changes the chamber. Reload it first.
 - Escape or a reload discards what was typed in a form.
 - Names that only look alike are different. Two may differ by a doubled or an invisible space, and one may be nothing but an invisible space.
@@ -73,7 +75,7 @@ The brief leaves these open, and the page settles them like this.
 
 ## What's proved
 
-These hold for every chamber. They cover how the answers are worked out. How the page and the briefing show and word them is only tested. The claims are in site/src/rules.
+These hold for every chamber. They cover how the answers are worked out. How the page and the briefing show and word them is only tested. The claims are in site/src/rules, apart from those on a file's name.
 
 **The blocs** (chamber.stet and names.stet)
 
@@ -107,6 +109,10 @@ These hold for every chamber. They cover how the answers are worked out. How the
 
 - The answers are worked out from a copy of the chamber. With the switch off, it's the same chamber. With it on, it has the same rules and blocs, except that those who lean are under For or Against, so just the undecided are left to choose. So with it on, the best and worst cases, the votes needed, the decisive counts and the combinations are proved right only so long as the leanings hold.
 - With the switch on, a settled verdict is marked "if leanings hold" if, and only if, those who lean or are undecided could still change it. An assured quorum is marked if, and only if, they could break it. No other verdict or quorum is marked, and none with the switch off.
+
+**A file's name** (files.stet)
+
+- The name that's worked out for a motion ends in `.json` and takes at most 200 bytes. Unless the motion is blank, the rest is as much of its start as fits, cut between characters. That Save asks for that name is only tested.
 
 No sum or index in the rules can go out of range, except in names.stet and in the counter for new blocs' ids, where that's checked at run time. The counter is proved to be at most a billion when a chamber is read, so it can't run out in use.
 

@@ -9,6 +9,10 @@ import ./session
 // The largest chamber that can be saved is smaller than this.
 const max_bytes = 5_000_000
 
+// Most disks take 255, and a browser may add to the name.
+const max_name_bytes = 200
+const ending = ".json"
+
 pub fn save() {
   Files.download(File([json.encode(session.current)], file_name(session.current.motion)))
   session.note_filed()
@@ -24,7 +28,7 @@ fn file_name(motion: Str) -> Text {
   }
 
   name = if motion.is_blank() { "Chamber" } else { motion }
-  "{name}.json"
+  "{name.first_bytes(max_name_bytes - ending.size)}{ending}"
 }
 
 // A saved chamber opens at once. Any other text is taken for a list of blocs, and goes to the form
