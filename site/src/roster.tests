@@ -303,3 +303,33 @@ test "thousands are kept whole among any lines" (lines: Lines, seats: Thousands,
   expect listing(written(lines).join("") + ending)
     == listed(lines) + ["Red|{seats}|{(stance else :undecided).label}"]
 }
+
+test "a quoted cell is read among spaces, and under a line with another separator" {
+  expect listing(`Labour, "1,200", "for"`) == ["Labour|1200|For"]
+  greens = each("Greens\t11\tfor", "Greens;11;for")
+  expect listing([greens, `Labour,"1,200",for`, `"Smith, Ann", 1, against`].join("\n"))
+    == ["Greens|11|For", "Labour|1200|For", "Smith, Ann|1|Against"]
+}
+
+test "a name keeps its marks, unless it's wholly inside them" {
+  expect listing("Robert \"Bob\" Smith\t1\tfor\nש\"ס\t11\tfor\n\"Unity\" Party\t12\tagainst")
+    == [`Robert "Bob" Smith|1|For`, `ש"ס|11|For`, `"Unity" Party|12|Against`]
+  expect listing(each(`Party "Unity", 12, for`, `"Party ""Unity""",12,for`))
+    == [`Party "Unity"|12|For`]
+}
+
+const left_open = "A quotation mark opens a cell that isn't closed on this line. Remove the mark, or close the cell on the same line and double any mark inside it."
+
+test "a cell that's left open is refused at its line, even if a later mark could close it" {
+  (text, line) = each(
+    ("\"Red\t40\tfor\nBlue\t30\tagainst\nGreen\"\t5\tfor", 1),
+    ("\"Red, 40, for\nBlue, 30, against", 1),
+    ("Red,1,for\n\"Blue,30,against\nGreen\",5,for", 2),
+  )
+  expect mistake_in(text) == Mistake { line, message: left_open }
+}
+
+test "a spreadsheet's cell may have a line break" {
+  expect listing("Red\t40\tfor\n\"Social\nDemocrats\"\t30\tagainst")
+    == ["Red|40|For", "Social\nDemocrats|30|Against"]
+}

@@ -157,3 +157,18 @@ test "no bloc is made undecided without a notice, unless its line says so" (entr
   expect named.size == min(seated.size, 3)
   for at, mention in named { expect mention.starts_with(largest[at]) }
 }
+
+test "names with quotation marks are counted like any others" {
+  tab = form_with("Robert \"Bob\" Smith\t1\tfor\nש\"ס\t11\tfor\n\"Unity\" Party\t12\tagainst")
+  tab.click("Start")
+  expect cards(tab, :firmly_for) == [`Robert "Bob" Smith 1`, `ש"ס 11`]
+  expect text_of(tab, ".verdict h2") == "Certain to be defeated"
+  expect tab.texts(css(".score")) == List.filled(3, Text("12–12"))
+}
+
+test "two stray marks don't make one bloc of three lines, and the board is unchanged" {
+  tab = form_with("\"Red\t40\tfor\nBlue\t30\tagainst\nGreen\"\t5\tfor")
+  tab.click("Start")
+  expect text_of(tab, "#problem").starts_with("Line 1: A quotation mark opens a cell")
+  expect totals(tab) == "61 9 21 7 57 2 3" and tab.is_disabled("Undo")
+}
