@@ -333,3 +333,92 @@ test "a spreadsheet's cell may have a line break" {
   expect listing("Red\t40\tfor\n\"Social\nDemocrats\"\t30\tagainst")
     == ["Red|40|For", "Social\nDemocrats|30|Against"]
 }
+
+// A name is written as it stands, or else wholly in marks.
+table Naming    | name: Str                 | needs_quotes: Bool {
+  plain         | "Red"                     | false
+  mark_inside   | `ש"ס`                     | false
+  mark_at_end   | `Pipe 5"`                 | false
+  pair_inside   | `Robert "Bob" Smith`      | false
+  pair_at_end   | `Party "Unity"`           | false
+  pair_first    | `"Unity" Party`           | false
+  spaced_pair   | `" Unité " Parti`         | false
+  pair_of_parts | `"Yes, we; can" Party`    | false
+  comma         | "Smith, Ann"              | true
+  comma_at_end  | "Smith,"                  | true
+  separators    | "A;B|C\tD"                | true
+  like_a_line   | "Ward;3;for"              | true
+  mark_first    | `"Tis`                    | true
+  mark_in_parts | `A,"B;"C`                 | true
+  line_break    | "Social\nDemocrats"       | true
+  both          | "\"Social\"\r\nDemocrats" | true
+}
+
+table Quoting | before: Str | after: Str {
+  bare        | ""          | ""
+  quoted      | `"`         | `"`
+  spaced      | `  "`       | `" `
+  wide_spaced | "\u{a0}\""  | "\"\u{3000}"
+}
+
+fn Quoting.write(self, cell: Str) -> Text {
+  if self == :bare { cell } else { @before + cell.replace(`"`, `""`) + @after }
+}
+
+data Marked { style: Style, naming: Naming, seats: Few, stance: Stance, quotings: [Quoting; 3] }
+type MarkedLines = List<Marked> where it.size <= 8
+
+test "every line gives its bloc, however it and the others are quoted" (lines: MarkedLines) {
+  var text = "", expected = List<Text>()
+  for at, line in lines {
+    // This keeps the names apart, and leaves their ends as they are.
+    name = line.naming.name.first_chars(2)
+      + "{at}"
+      + line.naming.name[line.naming.name.first_chars(2).size..]
+    is_forced = line.naming.needs_quotes and line.quotings[0] == :bare
+    seats = if at == 0 and line.quotings[1] != :bare { line.seats + 1000 } else { line.seats }
+    text += line.style.write([
+      (if is_forced { Quoting.quoted } else { line.quotings[0] }).write(name),
+      line.quotings[1].write(seats.with_commas()),
+      line.quotings[2].write(line.stance.label),
+    ])
+    expected.push("{name}|{seats}|{line.stance.label}")
+  }
+
+  expect listing(text) == expected
+}
+
+// A mark goes at one end of a cell, or else at any place in the line.
+data Stray { line: u8, place: u8, is_at_edge: Bool }
+type Strays = List<Stray> where it.size <= 4
+type FewLines = List<(Style, Few, Stance)> where 1 <= it.size <= 4
+
+test "wherever marks stray, no line is swallowed" (lines: FewLines, strays: Strays) {
+  var text = List.filled_by(lines.size, at => {
+    (style, seats, stance) = lines[at]
+    style.write(["Bloc {at}", "{seats}", stance.label])
+  })
+
+  for stray in strays {
+    edit line = text[Int(stray.line) % lines.size]
+    edges = [0, line.size - 1]
+      + List.filled_by(line.size, at => at).filter(at => line[at] is ',' | ';' | '|' | '\t')
+    place = if stray.is_at_edge {
+      edges[Int(stray.place) % edges.size]
+    } else {
+      Int(stray.place) % line.size
+    }
+
+    line = "{line[..place]}\"{line[place..]}"
+  }
+
+  blocs = listing(text.join("")) catch Mistake(mistake) {
+    expect text[mistake.line - 1].has('"')
+    return
+  }
+
+  expect blocs.size == lines.size
+  for at, (_, seats, stance) in lines {
+    expect text[at].has('"') or blocs[at] == "Bloc {at}|{seats}|{stance.label}"
+  }
+}
