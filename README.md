@@ -57,6 +57,12 @@ The brief leaves these open, and the page settles them like this.
 - **A winning combination** settles the vote whatever the other members do, quorum included, and has no bloc to spare. They're listed for up to 12 uncommitted blocs. Past that, an open vote's briefing says how many there are, and that neither these nor the decisive counts were worked out.
 - **Sizes.** A chamber has up to 10,000 seats, and a share's denominator is up to 1,000. A list has up to 1,000 blocs. Blocs need different names, of up to 60 characters, that aren't blank. Capitals don't make a name different.
 - **A list's lines** may have commas, semicolons, bars or tabs, and needn't all have the same. Seats may be written as 1,200 if commas don't separate the line, or in quotes.
+- **A cell that's wholly in quotation marks** is read as in a CSV file, even with spaces around it, and whichever separator its line and the others have. So it may hold a separator or a line break, and a doubled mark stands for one: `"Party ""Unity"""` is `Party "Unity"`.
+- **Other marks are part of a name,** if they're in its middle, at its end or a pair around its first words, as in `Robert "Bob" Smith`, `ש"ס` and `"Unity" Party`. A pair in the middle of a name doesn't hide a separator.
+- **A cell that's left open** has the list refused at the line of its first mark, with a message that says how to put it right. That's a cell whose mark is never closed, or one that holds both a line break and a tab, comma, semicolon or bar. These are refused in the same way:
+  - A pair around a name's first words that has a line break in it.
+  - A cell whose second mark opens a word, as in `"Red, "1,200", for` or `"Party "Unity""`.
+  - A name with an unclosed mark just after a separator that's tried before its line's own, as in `A; "B, 1, for`. They're tried in the order tab, semicolon, bar and comma.
 - **A heading** is a line above a list's blocs whose second cell is Seats, Members or Votes. The first line that isn't blank is also one if its first cell is Name, Party, Bloc, Group or Member, and no other cell is a number or a stance. Capitals don't matter, and a heading is skipped.
 - **A total** is a list's line whose name is Total or Totals, in any capitals and with or without a colon. Wherever it stands, it's skipped if its first number equals the seats of all the list's blocs, and otherwise the list is refused at that line. A total under another name, such as Grand Total, is read as a bloc. A saved chamber may still have a bloc called Total.
 - **A line that has seats but no stance** is an undecided bloc. Before Start, the form says how many there are, and names the three largest with their seats, largest first and equals in the list's order. That doesn't stop Start.
@@ -72,6 +78,8 @@ The brief leaves these open, and the page settles them like this.
 - Escape or a reload discards what was typed in a form.
 - Names that only look alike are different. Two may differ by a doubled or an invisible space, and one may be nothing but an invisible space.
 - In a list, `Labour 48` can't be told from `Ward 3`, so each is one undecided member. So is `Total 88` or `Total: 88`, with no comma. In a list that has tabs, a first line with nothing but `Party, The` is taken for a typed heading.
+- A line that's quoted as a whole is still split if it reads as a bloc, a heading or a total by a separator other than the list's, since a spreadsheet quotes a line that was typed into one cell. So `"Ward, 3"` among lines with tabs is Ward with 3 seats, and `"Ward, 3", 1` is the way to keep that name. Likewise `"Ward;3",200` is Ward with 3,200.
+- Two stray marks with a line break and no separator between them can't be told from a spreadsheet's cell. So `"Ann` above `Bob", 3` is one bloc.
 
 ## What's proved
 
@@ -128,7 +136,7 @@ The proofs stop at the rules' answers. They don't say that a call ends, that the
 - The presets, the rules form's preview, which conditions and shares the form refuses, and that its buttons stay in sight.
 - That a chamber with no conditions or quorum's share keeps its old briefing.
 - Writing and parsing JSON, including files from earlier versions and ones whose rules are refused, and the names that mending chooses.
-- Reading lists, with their headings and totals, and the notices of lines that give no stance.
+- Reading lists, with their quotation marks, headings and totals, and the notices of lines that give no stance.
 - The seating plan, the wording and the briefing's caveats, the attendance figures, and the order of two combinations that are the same size.
 - The rest of the screen. Page tests read back the figures, lists, bars and seats. They also try mistakes in the forms, an interrupted drag, two tabs, damaged or full storage, a phone's width and random use.
 

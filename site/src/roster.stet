@@ -2,6 +2,7 @@
 // name, then the seats and the stance. A name alone is one undecided member.
 import csv
 import unicode
+import ./rows { Row }
 import ./rules/chamber { Bloc, Chamber, Seats, Stance }
 import ./rules/names
 import ./rules/voting { max_seats }
@@ -12,6 +13,7 @@ pub const max_blocs = 1000
 
 // The comma is tried last, since it may only mark the thousands.
 const other_separators: List<csv.Separator> = [';', '|', ',']
+const all_separators: List<csv.Separator> = ['\t', ';', '|', ',']
 
 // `lone_names` are those of the lines that gave nothing else, and so were taken for single members.
 // `without_stance` are the blocs whose lines gave seats but no stance, as a misnamed total does.
@@ -34,37 +36,44 @@ table stance_called(word: Str) -> Stance? {
 }
 
 pub fn read(text: Str) -> Roster fails Mistake {
-  separator: csv.Separator = if text.has('\t') { '\t' } else { csv.guess_separator(text) }
-  var rows = csv.reader(csv.repair(text, separator), separator)
+  separator = main_separator(text)
+  var rest = text, next_line = 1
   var chamber = Chamber(""), lone_names = List<Text>(), without_stance = List<Bloc>()
   var taken = chamber.taken_names(), totals = List<Total>(), is_first = true
-  while advance(edit rows) {
+  while not rest.is_empty() {
     invariant every bloc in chamber.blocs { taken.has_key(names.key_of(bloc.name)) }
 
-    cells = cells_in(rows.row, separator, is_first)
+    row = first_row(rest, separator, is_first)
+    (cells, line) = (row.cells, next_line)
+    next_line += rows.line_breaks_in(rest[..row.size])
+    if row.marks == :left_open {
+      fail Mistake {
+        line: next_line,
+        message: "A quotation mark opens a cell that isn't closed on this line. Remove the mark, or close the cell on the same line and double any mark inside it.",
+      }
+    }
+
+    rest = rest[row.size..]
     if cells.all(cell => cell.is_empty()) { continue }
     is_skipped = chamber.blocs.is_empty() and is_heading(cells, is_first)
     is_first = false
     if is_skipped { continue }
     if is_total(cells[0]) {
-      totals.push(Total { line: rows.line, number: cells.first_where(is_number) })
+      totals.push(Total { line, number: cells.first_where(is_number) })
       continue
     }
 
     if is_name_alone(cells) {
       if ends_in_seats_and_stance(cells[0]) {
-        fail Mistake {
-          line: rows.line,
-          message: "Put commas between the name, the seats and the stance.",
-        }
+        fail Mistake { line, message: "Put commas between the name, the seats and the stance." }
       }
 
       lone_names.push(cells[0])
     }
 
-    if taken.problem(cells[0]) is some(message) { fail Mistake { line: rows.line, message } }
+    if taken.problem(cells[0]) is some(message) { fail Mistake { line, message } }
     taken.add(cells[0])
-    add_row(edit chamber, cells, rows.line)
+    add_row(edit chamber, cells, line)
     if not is_name_alone(cells) and (cells.get(2) else "").is_empty() {
       without_stance.push(chamber.blocs.last() else panic("one has just been added"))
     }
@@ -84,10 +93,51 @@ fn Total.check(self, seats: Int) fails Mistake {
   }
 }
 
-fn advance(edit rows: csv.Reader) -> Bool fails Mistake {
-  rows.next() catch problem {
-    fail Mistake { line: problem.line, message: "A quotation mark is out of place." }
+// The guess is misled by a space beside a quoted cell.
+fn main_separator(text: Str) -> csv.Separator {
+  if text.has('\t') { return '\t' }
+  csv.guess_separator(text.replace(` "`, `"`).replace(`" `, `"`))
+}
+
+// The row at the start of `text`, with its cells trimmed.
+fn first_row(text: Str, separator: csv.Separator, is_first: Bool) -> Row {
+  row = rows.first(text, separator)
+  if row.marks is :loose | :left_open { return row_by_own_separator(text, separator, is_first) }
+
+  // A spreadsheet quotes a whole line that was typed into one of its cells. Anything else that's
+  // quoted stays in one piece.
+  cells = cells_in(row.cells, separator, is_first)
+  if row.marks == :unmarked or is_bloc(cells) or is_heading_or_total(cells, is_first) {
+    Row { ..row, cells }
+  } else {
+    trimmed(row)
   }
+}
+
+// Marks that make no sense with the list's separator may do with another, so each is tried.
+fn row_by_own_separator(text: Str, separator: csv.Separator, is_first: Bool) -> Row {
+  tried = all_separators.map(other => trimmed(rows.first(text, other)))
+  quoted = tried.filter(row => row.marks == :quoting)
+  if quoted.first_where(row => has_seats_or_stance(row.cells)) is some(row) { return row }
+
+  for row in tried {
+    // If the search went on, Red;"1,200 would be 200 seats.
+    if row.marks == :left_open { break }
+    if has_seats_or_stance(row.cells) { return row }
+  }
+
+  if quoted.first() is some(row) { return row }
+  if tried.filter(row => row.marks == :left_open).max_by(row => row.size) is some(row) {
+    return row
+  }
+
+  own = trimmed(rows.first(text, separator))
+  if not is_name_alone(own.cells) { return own }
+  tried.first_where(row => is_heading_or_total(row.cells, is_first)) else own
+}
+
+fn trimmed(row: Row) -> Row {
+  Row { ..row, cells: row.cells.map(cell => Text(unicode.trim(cell))) }
 }
 
 // A line may not have the separator that the rest of the list has, as when it's typed under lines
@@ -100,8 +150,8 @@ fn cells_in(row: [Text], separator: csv.Separator, is_first: Bool) -> List<Text>
 
   // If the list's own separator is in the name, it was quoted.
   splits = other_separators.filter(other => other != separator).map(other => split(cells[0], other))
-  splits.first_where(parts => parts[1..].any(is_seats_or_stance))
-    else splits.first_where(parts => is_heading(parts, is_first) or is_total(parts[0]))
+  splits.first_where(parts => has_seats_or_stance(parts))
+    else splits.first_where(parts => is_heading_or_total(parts, is_first))
     else cells
 }
 
@@ -131,7 +181,19 @@ fn ends_in_seats_and_stance(name: Str) -> Bool {
   is_stance(words[number_at + 1..].join(" "))
 }
 
-fn is_seats_or_stance(cell: Text) -> Bool { parse_number(cell) is not none or is_stance(cell) }
+fn has_seats_or_stance(cells: [Text]) -> Bool {
+  cells[1..].any(cell => parse_number(cell) is not none or is_stance(cell))
+}
+
+fn is_bloc(cells: [Text]) -> Bool {
+  parse_seats(cells.get(1) else "") is not none
+    and stance_called(unicode.lower(cells.get(2) else "")) is not none
+    and (cells.size <= 3 or cells[3..].all(cell => cell.is_empty()))
+}
+
+fn is_heading_or_total(cells: [Text], is_first: Bool) -> Bool {
+  is_heading(cells, is_first) or is_total(cells[0])
+}
 
 fn is_stance(cell: Str) -> Bool {
   not cell.is_empty() and stance_called(unicode.lower(cell)) is not none

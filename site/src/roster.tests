@@ -34,7 +34,7 @@ test "a mistake is reported with its line" {
   bad = each(
     "Blue,many",
     "Blue,0",
-    `Bl"ue,3`,
+    `"Blue,3`,
     "{"x".repeat(61)},3",
     "Blue,2.5",
     "Blue,3,maybe",
@@ -421,4 +421,48 @@ test "wherever marks stray, no line is swallowed" (lines: FewLines, strays: Stra
   for at, (_, seats, stance) in lines {
     expect text[at].has('"') or blocs[at] == "Bloc {at}|{seats}|{stance.label}"
   }
+}
+
+test "a mark that opens any cell of any line has to be closed" {
+  (others, style) = (each(Style.all), each(Style.all))
+  cells: List<Text> = each(
+    [`"Blue`, "3", "for"],
+    [`"Blue`, `"3"`, "for"],
+    [`"Blue "Sky" Party`, "3"],
+    ["Blue", `"1,200`],
+    ["Blue", "3", `"for`],
+  )
+  text = others.write(["Red", "4"]) + style.write(cells) + others.write([`"Green"`, "5"])
+  expect mistake_in(text) == Mistake { line: 2, message: left_open }
+}
+
+test "lines are counted through a cell's line break, however they end" {
+  (style, ending) = (each(Style.all), each("\n", "\r\n", "\r"))
+  wrapped = style.write(["\"Social\nDemocrats\"", "3"])
+  expect mistake_in("{wrapped}\nBlue;many;for".replace("\n", ending)).line == 4
+  expect mistake_in(style.write(["\"Social\nDemocrats\"", `"3`]).replace("\n", ending)).line == 2
+}
+
+test "a heading and a total may be quoted, or have marks, under any separator" {
+  (others, style) = (each(Style.all), each(Style.all))
+  (heading, total): (List<Text>, List<Text>) = each(
+    ([`"Party"`, `"Seats"`], [`"Total"`, `"4"`]),
+    (["Party", "Seats", `The "whip"`], ["Total", "4", `all "present"`]),
+  )
+  text = style.write(heading) + others.write(["Red", "4"]) + style.write(total)
+  expect listing(text) == ["Red|4|Undecided"]
+}
+
+test "a space before a quoted cell doesn't hide the list's separator" {
+  expect listing("Red; \"1,200\"; for\nSmith, Ann;1;for") == ["Red|1200|For", "Smith, Ann|1|For"]
+}
+
+test "a line that's quoted as a whole is split only if that makes a bloc" {
+  (line, bloc) = each(
+    (`"Blue, 30, against"`, "Blue|30|Against"),
+    (`"Vote, Yes"`, "Vote, Yes|1|Undecided"),
+    (`"Smith, Ann",,`, "Smith, Ann|1|Undecided"),
+    (`"Ward, 3", 1`, "Ward, 3|1|Undecided"),
+  )
+  expect listing("Red\t4\n{line}") == ["Red|4|Undecided", bloc]
 }
