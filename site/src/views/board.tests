@@ -1,6 +1,7 @@
 // The switch that counts the leanings.
 import test_tabs { BrowserTab, css, open_blank_tab, open_tab }
-import ../rules/voting { Rules }
+import ../rules/chamber { Chamber }
+import ../rules/voting { Members, Rules }
 import ../samples { Sample }
 import ../steps {
   cards, chamber_of, choose, drag, leanings_switch, open_with, text_of, totals, with_leaners,
@@ -166,6 +167,55 @@ test "a quorum that needs the leaners is assured only if they hold" {
   tab = switched_on(open_with(Sample.walkout.chamber()))
   expect text_of(tab, ".quorum")
     == "Quorum assured if leanings hold. At least 142 will be present, of 100 required."
+}
+
+fn with_quorum(quorum: Members) -> Chamber {
+  with_leaners(chamber_of(Rules { quorum }, 60, 20, [5]), [], [15])
+}
+
+fn check_quorum(tab: BrowserTab, expected: Str) {
+  expect text_of(tab, ".quorum") == expected
+  tab.click("Briefing")
+  tab.click("Copy")
+  expect (tab.copied() else "").contains("\n{expected}\n")
+}
+
+test "the quorum says once that its figure counts on those who lean" {
+  (quorum, headline, expected) = each(
+    (
+      51,
+      "Certain to pass",
+      "Quorum assured. At least 95 will be present if leanings hold, of 51 required.",
+    ),
+    (
+      90,
+      "Passes if leanings hold",
+      "Quorum assured if leanings hold. At least 95 will be present, of 90 required.",
+    ),
+    (
+      98,
+      "Still open",
+      "Quorum at risk. Only 95 of the 98 required can be relied on if leanings hold. 3 members could break it by staying away.",
+    ),
+    (
+      101,
+      "Certain to lack a quorum",
+      "Quorum out of reach. At most 100 can be present, of 101 required.",
+    ),
+  )
+  tab = switched_on(open_with(with_quorum(quorum)))
+  expect text_of(tab, ".verdict h2") == headline
+  check_quorum(tab, expected)
+}
+
+test "it doesn't with the switch off, or once they're firm" {
+  tab = open_with(with_quorum(51))
+  if each(true, false) {
+    check_quorum(tab, "Quorum assured. At least 80 will be present, of 51 required.")
+  } else {
+    drag(switched_on(tab), "Leaning against 1", :firmly_against)
+    check_quorum(tab, "Quorum assured. At least 95 will be present, of 51 required.")
+  }
 }
 
 test "the switch works from the keyboard, and Undo's keys still do" {
