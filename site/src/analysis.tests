@@ -138,5 +138,6 @@ test "the switch shows what moving the leaning blocs would, and moves none" (dra
   (columns, stored) = (totals(tab), tab.stored(:local, "chamber"))
   tab.click(leanings_switch)
   expect answers(tab) == expected
+  expect briefing.write(chamber, :leanings).contains("\n{text_of(tab, ".quorum")}\n")
   expect totals(tab) == columns and tab.stored(:local, "chamber") == stored
 }

@@ -88,3 +88,15 @@ test "a briefing that counts the leanings has the figures that moving those bloc
   expect figures(text) == figures(write(with_leaners_moved(chamber)))
   expect text.contains(stances(chamber).join("\n"))
 }
+
+test "the quorum promises more than the firm members only if leanings hold" (drawn: Drawn) {
+  (chamber, basis) = (drawn.chamber(), each(Basis.all))
+  line = write(chamber, basis).lines().first_where(line => line.starts_with("Quorum ")) else return
+  var sure: Int = chamber.seats_that_are(:firmly_for) + chamber.seats_that_are(:firmly_against)
+  if chamber.rules.abstainers_make_quorum { sure += chamber.seats_that_are(:abstaining) }
+
+  // The first figure is the fewest who'll attend, unless it's the most who can.
+  figure = line.words().list().filter_map(word => word.to_int())[0]
+  is_overpromised = not line.contains("At most") and figure > sure
+  expect line.split_text("if leanings hold").list().size - 1 == if is_overpromised { 1 } else { 0 }
+}
