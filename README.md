@@ -43,6 +43,7 @@ The form refuses a condition or a quorum's share that's incomplete, out of range
 While **Count the leanings** is on, the verdict, the best and worst cases, the quorum, the votes needed, the decisive counts and the combinations all follow it, and the limits of 12 and 8 blocs count only the undecided. The briefing follows it too, and says that it's on.
 
 - **A lean still isn't a commitment.** A verdict that those who lean could overturn reads "Passes if leanings hold", "Defeated if leanings hold" and so on, and a quorum that needs them is "assured if leanings hold". One that stands whatever they do is worded as it is with the switch off. No further votes or combinations are said to make the motion certain.
+- **Nor is it a promise to attend.** Wherever the fewest who'll attend includes members who lean, the quorum's text says "if leanings hold", once. If the quorum doesn't need them, that's "Quorum assured. At least 95 will be present if leanings hold, of 51 required."
 - **The board stays as it is.** Every bloc keeps its column, on the page and in the briefing. The columns' totals, "If leanings hold" and the seats' picture don't change, nor does the firm count that's written in that picture. **Try** moves only the blocs that it names.
 - **The switch belongs to the tab.** It's off when the page loads, and stays as it is until it's pressed, even if the chamber is replaced. It isn't saved, and isn't a step for Undo.
 
@@ -117,6 +118,7 @@ These hold for every chamber. They cover how the answers are worked out. How the
 
 - The answers are worked out from a copy of the chamber. With the switch off, it's the same chamber. With it on, it has the same rules and blocs, except that those who lean are under For or Against, so just the undecided are left to choose. So with it on, the best and worst cases, the votes needed, the decisive counts and the combinations are proved right only so long as the leanings hold.
 - With the switch on, a settled verdict is marked "if leanings hold" if, and only if, those who lean or are undecided could still change it. An assured quorum is marked if, and only if, they could break it. No other verdict or quorum is marked, and none with the switch off.
+- The fewest who'll attend is the lowest attendance that those who are left to choose could bring about. It's marked if, and only if, those who lean could bring it lower.
 
 **A file's name** (files.stet)
 
@@ -137,7 +139,7 @@ The proofs stop at the rules' answers. They don't say that a call ends, that the
 - That a chamber with no conditions or quorum's share keeps its old briefing.
 - Writing and parsing JSON, including files from earlier versions and ones whose rules are refused, and the names that mending chooses.
 - Reading lists, with their quotation marks, headings and totals, and the notices of lines that give no stance.
-- The seating plan, the wording and the briefing's caveats, the attendance figures, and the order of two combinations that are the same size.
+- The seating plan, the wording and the briefing's caveats, the other attendance figures, and the order of two combinations that are the same size.
 - The rest of the screen. Page tests read back the figures, lists, bars and seats. They also try mistakes in the forms, an interrupted drag, two tabs, damaged or full storage, a phone's width and random use.
 
 A number's range is checked at run time, where it's typed or read. Beside their proofs, the verdict, the decisive counts and the combinations are compared with brute-force models, and the counts with the known figures for the first Council of the EEC.

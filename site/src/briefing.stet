@@ -38,7 +38,7 @@ fn assumptions(basis: Basis) -> List<Text> {
 }
 
 fn prospects(chamber: Chamber, basis: Basis) -> List<Text> {
-  (rules, count) = (chamber.rules, counted(chamber, basis).count())
+  rules = chamber.rules
   var lines: List<Text> = [
     "{wording.headline(verdict_on(chamber, basis))}. {wording.explanation(chamber, basis)}",
   ]
@@ -50,7 +50,7 @@ fn prospects(chamber: Chamber, basis: Basis) -> List<Text> {
 
   if rules.requires_quorum() {
     lines.push(
-      "{wording.quorum_label(quorum_on(chamber, basis))}. {wording.attendance(rules, count)}"
+      "{wording.quorum_label(quorum_on(chamber, basis))}. {wording.attendance(chamber, basis)}"
     )
   }
 

@@ -1,9 +1,9 @@
 // The sentences in which the page gives a chamber's rules and its prospects.
 import ./rules/chamber { Chamber }
 import ./rules/combinations { Combination }
-import ./rules/leanings { Basis, Finding, counted, verdict_on }
+import ./rules/leanings { Basis, Finding, counted, fewest_attending, quorum_on, verdict_on }
 import ./rules/outlook {
-  Count, Goal, Verdict, best_case, hangs_on_quorum_alone, members_needed, quorum, verdict,
+  Count, Goal, Verdict, best_case, hangs_on_quorum_alone, members_needed, verdict,
   worst_case,
 }
 import ./rules/power { Options, Power }
@@ -232,18 +232,22 @@ pub fn quorum_label(found: Finding<outlook.Quorum>) -> Text {
   if found.rests_on_leanings { "{label} if leanings hold" } else { label }
 }
 
-pub fn attendance(rules: Rules, count: Count) -> Text {
-  least = rules.attendance(count.if_all(:stay_away))
+// This follows the quorum's label, which may have given the caveat already.
+pub fn attendance(chamber: Chamber, basis: Basis) -> Text {
+  (rules, count) = (chamber.rules, counted(chamber, basis).count())
+  (found, fewest) = (quorum_on(chamber, basis), fewest_attending(chamber, basis))
+  caveat = if fewest.rests_on_leanings and not found.rests_on_leanings { " if leanings hold" } else { "" }
+  least = fewest.answer.with_commas()
   most = rules.attendance(best_case(rules, count))
   needed = rules.quorum_of(count.firm.seats() + count.uncommitted)
   required = needed.with_commas()
-  match quorum(rules, count) {
-    :assured => "At least {least.with_commas()} will be {attending(rules)}, of {required} required."
+  match found.answer {
+    :assured => "At least {least} will be {attending(rules)}{caveat}, of {required} required."
     :out_of_reach =>
       "At most {most.with_commas()} can be {attending(rules)}, of {required} required."
     :at_risk => {
       way = if rules.abstainers_make_quorum { "staying away" } else { "not voting" }
-      "Only {least.with_commas()} of the {required} required can be relied on. {members(most - needed + 1)} could break it by {way}."
+      "Only {least} of the {required} required can be relied on{caveat}. {members(most - needed + 1)} could break it by {way}."
     }
   }
 }

@@ -73,3 +73,26 @@ pub fn quorum_on(chamber: Chamber, basis: Basis) -> Finding<Quorum> {
   answer = quorum(chamber.rules, narrowed)
   Finding { answer, rests_on_leanings: answer != quorum(chamber.rules, whole) }
 }
+
+// The fewest members who'll count toward the quorum.
+pub fn fewest_attending(chamber: Chamber, basis: Basis) -> Finding<Int> {
+  claim every division: Division {
+    if can_end_as(counted(chamber, basis).count(), division) {
+      chamber.rules.attendance(division) >= result.answer
+    }
+  }
+
+  claim any division: Division {
+    can_end_as(counted(chamber, basis).count(), division)
+      and chamber.rules.attendance(division) == result.answer
+  }
+
+  // It's marked if, and only if, those who lean could bring it lower.
+  claim result.rests_on_leanings == any division: Division {
+    can_end_as(chamber.count(), division) and chamber.rules.attendance(division) < result.answer
+  }
+
+  sure = chamber.rules.attendance(chamber.count().if_all(:stay_away))
+  answer = chamber.rules.attendance(counted(chamber, basis).count().if_all(:stay_away))
+  Finding { answer, rests_on_leanings: answer > sure }
+}

@@ -25,7 +25,8 @@ test "the first chamber's prospects follow the switch, and its board doesn't" {
     "If leanings hold The undecided abstain 68 to pass, 157 present 70–64 Passes",
     "Worst case The undecided all vote against 78 to pass, 157 present 70–85 Defeated",
   ]
-  expect text_of(tab, ".quorum") == "Quorum assured. At least 136 will be present, of 81 required."
+  expect text_of(tab, ".quorum")
+    == "Quorum assured. At least 136 will be present if leanings hold, of 81 required."
 
   expect totals(tab) == "61 9 21 7 57 2 3" and cards(tab, :leaning_for) == ["Coastal League 9"]
   expect seats == 2 and tab.count(css("path[data-stance^=leaning]")) == 2

@@ -16,7 +16,6 @@ table tone_of(found: Verdict) -> Literal {
 
 pub view Prospects() {
   live rules = session.current.rules
-  live count = analysis.counted.count()
 
   <section class="prospects" aria-label="Prospects" data-conditions="{@rules.conditions.size}">
     <div
@@ -39,7 +38,10 @@ pub view Prospects() {
       state = found.answer
       <p class="quorum" data-state={state.name}>
         <Icon name={if state == :assured { icons.user_check } else { icons.user_x }}/>
-        <span><b>"{wording.quorum_label(found)}. "</b>{wording.attendance(@rules, @count)}</span>
+        <span>
+          <b>"{wording.quorum_label(found)}. "</b>
+          {wording.attendance(session.current, analysis.basis)}
+        </span>
       </p>
     }
   </section>
