@@ -27,7 +27,7 @@ fn sent_with(form: Form, field: Field, text: Str) -> BrowserTab {
 
 fn check_refused(tab: BrowserTab, field: Field, text: Str, length: Int) {
   expect text_of(tab, "#problem")
-    == "The {field.noun} has {length} characters. Keep it to {field.limit}."
+    == "The {field.noun} has {length.with_commas()} characters. Keep it to {field.limit}."
   expect tab.value(field.label) == text
   expect text_of(tab, "hgroup") == "Harbour Bridge Bill Assembly of Valmere, 160 seats"
   expect tab.is_disabled("Undo")
@@ -60,5 +60,20 @@ test "a saved chamber keeps longer ones, even as its rules are changed" {
     expect text_of(tab, "#rules").contains("two thirds")
     check_kept(tab, :motion, chamber.motion)
     check_kept(tab, :name, chamber.name)
+  }
+}
+
+// Each is one character, of one to four bytes.
+const letters: List<Text> = ["a", "ж", "议", "𠀀"]
+
+test "what's pasted reaches the board whole, or is refused whole" {
+  (form, field, letter) = (each(Form.all), each(Field.all), each(letters))
+  (length, padding) = (each(field.limit, field.limit + 1, 5000), each("", " \u{3000}"))
+  text = letter.repeat(length)
+  tab = sent_with(form, field, padding + text + padding)
+  if length <= field.limit {
+    check_kept(tab, field, text)
+  } else {
+    check_refused(tab, field, padding + text + padding, length)
   }
 }
