@@ -57,6 +57,7 @@ The brief leaves these open, and the page settles them like this.
 - **A bloc is decisive** in a line-up of the other uncommitted blocs if its own choice then decides between passing, a tie that's left to the chair, and losing. Blocs act as one here. Voting for or against is counted for up to 12 blocs, and abstaining or staying away as well for up to 8. With 9 to 12, the briefing says what isn't counted. If those counts are all 0, the page and the briefing say above them that only the loss of the quorum can stop the motion.
 - **A winning combination** settles the vote whatever the other members do, quorum included, and has no bloc to spare. They're listed for up to 12 uncommitted blocs. Past that, an open vote's briefing says how many there are, and that neither these nor the decisive counts were worked out.
 - **Sizes.** A chamber has up to 10,000 seats, and a share's denominator is up to 1,000. A list has up to 1,000 blocs. Blocs need different names, of up to 60 characters, that aren't blank. Capitals don't make a name different.
+- **A motion** has up to 120 characters and a chamber's name up to 80, not counting spaces at the ends. New and Rules keep all that's typed or pasted, and refuse one that's too long, giving its length and the limit. A saved chamber with a longer one opens with all of it, and Rules lets it stand unless it's edited.
 - **A list's lines** may have commas, semicolons, bars or tabs, and needn't all have the same. Seats may be written as 1,200 if commas don't separate the line, or in quotes.
 - **A cell that's wholly in quotation marks** is read as in a CSV file, even with spaces around it, and whichever separator its line and the others have. So it may hold a separator or a line break, and a doubled mark stands for one: `"Party ""Unity"""` is `Party "Unity"`.
 - **Other marks are part of a name,** if they're in its middle, at its end or a pair around its first words, as in `Robert "Bob" Smith`, `ש"ס` and `"Unity" Party`. A pair in the middle of a name doesn't hide a separator.
@@ -134,6 +135,7 @@ The proofs stop at the rules' answers. They don't say that a call ends, that the
 - That they name the tests that were missed, and say that only the quorum can stop the motion just when the counts for 9 to 12 blocs are all 0.
 - That the page and the briefing follow the switch and say "if leanings hold", and that the switch leaves the board, the saved chamber and Undo alone. For generated chambers, tests compare their figures with those from moving the leaning blocs.
 - That the menus, the forms, dragging and Undo make the change that was asked for.
+- That the forms refuse a motion or a chamber's name that's too long, and keep what was typed.
 - That the page asks before it replaces a chamber, and which forms stay open through another tab's change.
 - The presets, the rules form's preview, which conditions and shares the form refuses, and that its buttons stay in sight.
 - That a chamber with no conditions or quorum's share keeps its old briefing.

@@ -1,8 +1,12 @@
 // The frame and the fields that the forms share.
+import unicode
 import widgets/dialog
 import ../forms
-import ../rules/chamber { Refusal, Stance }
+import ../rules/chamber { Chamber, Refusal, Stance }
 import ../rules/voting { max_seats }
+
+const max_motion_length = 120
+const max_name_length = 80
 
 // A stray click outside doesn't close a form, since that would throw away what was typed.
 pub view FormDialog(
@@ -34,9 +38,21 @@ pub view FormDialog(
 
 pub view TitleFields(edit motion: Text, edit name: Text) {
   <div class="pair">
-    <label>"Motion" <input value={edit @motion} maxlength="120" autocomplete="off"/></label>
-    <label>"Chamber" <input value={edit @name} maxlength="80" autocomplete="off"/></label>
+    <label>"Motion" <input value={edit @motion} autocomplete="off"/></label>
+    <label>"Chamber" <input value={edit @name} autocomplete="off"/></label>
   </div>
+}
+
+// A saved chamber may have a longer motion or name, and keeps it for as long as it isn't edited.
+pub fn title_problem(motion: Str, name: Str, was: Chamber = Chamber("")) -> Text? {
+  length_problem("motion", motion, was.motion, max_motion_length)
+    else length_problem("chamber's name", name, was.name, max_name_length)
+}
+
+fn length_problem(field: Str, typed: Str, was: Str, limit: Int) -> Text? {
+  length = unicode.trim(typed).char_count()
+  if length <= limit or unicode.trim(typed) == unicode.trim(was) { return none }
+  "The {field} has {length.with_commas()} characters. Keep it to {limit}."
 }
 
 pub view StanceField(edit stance: Stance) {

@@ -1,6 +1,6 @@
 // The fields for the motion and the chamber's name, in both of the forms that have them.
 import json
-import test_tabs { BrowserTab, css, open_tab }
+import test_tabs { BrowserTab, css, open_tab, wait }
 import ../rules/chamber { Chamber }
 import ../steps { open_file, open_with, text_of }
 
@@ -76,4 +76,23 @@ test "what's pasted reaches the board whole, or is refused whole" {
   } else {
     check_refused(tab, field, padding + text + padding, length)
   }
+}
+
+test "a longer one that's edited has to fit" {
+  tab = open_with(Chamber("Senate", "m".repeat(150)))
+  tab.click(Form.rules.opener)
+  tab.type("Motion", "m".repeat(149))
+  tab.click("Save")
+  expect text_of(tab, "#problem") == "The motion has 149 characters. Keep it to 120."
+}
+
+test "the refusal comes into sight on a small screen" {
+  tab = open_tab("/")
+  tab.resize(390, 420)
+  tab.click(each(Form.all).opener)
+  tab.paste("Motion", "x".repeat(150))
+  tab.press_in("Motion", "enter")
+  wait(1s)
+  (problem, dialog) = (tab.bounding_box(css("#problem")), tab.bounding_box(css("dialog")))
+  expect dialog.y <= problem.y and problem.y + problem.height <= dialog.y + dialog.height
 }

@@ -5,7 +5,7 @@ import ../roster { Mistake, Roster }
 import ../rules/chamber { Bloc }
 import ../session
 import ../wording
-import ./form_parts { FormDialog, TitleFields }
+import ./form_parts { FormDialog, TitleFields, title_problem }
 
 const example = "Labour, 48, for\nLiberals, 17, leaning against\nIndependents, 6"
 const lines_shown = 3
@@ -18,10 +18,13 @@ pub view NewForm(first_list: Str) {
   var list: Text = first_list
   var was_sent = not first_list.is_empty()
   live reading = read_list(@list)
+  live problem = title_problem(@motion, @name) else problem_in(@reading)
 
   fn start() {
     @was_sent = true
-    :read(listed) = @reading else return
+
+    // The form can be longer than the screen, and Enter may be pressed at the top of it.
+    (:read(listed), none) = (@reading, @problem) else return Window.scroll_into_view("problem")
     var chamber = copy listed.chamber
     (chamber.name, chamber.motion) = (unicode.trim(@name), unicode.trim(@motion))
     if await session.replace_with(chamber) { forms.close() }
@@ -30,13 +33,7 @@ pub view NewForm(first_list: Str) {
   <FormDialog
     title="New chamber"
     accept="Start"
-    problem={
-      if @was_sent and @reading is :unreadable(mistake) {
-        "Line {mistake.line}: {mistake.message}"
-      } else {
-        none
-      }
-    }
+    problem={if @was_sent { @problem } else { none }}
     on.accept={await start()}
   >
     <TitleFields motion={edit @motion} name={edit @name}/>
@@ -70,6 +67,11 @@ pub view NewForm(first_list: Str) {
 
 fn read_list(list: Str) -> Reading {
   :read(roster.read(list) catch mistake { return :unreadable(mistake) })
+}
+
+fn problem_in(reading: Reading) -> Text? {
+  :unreadable(mistake) = reading else return none
+  "Line {mistake.line}: {mistake.message}"
 }
 
 // A total that was taken for a bloc is as large as all the rest, so the largest are named.

@@ -6,7 +6,7 @@ import ../rules/voting { Base, Condition, Members, Rules, Share, Term, TieRule, 
 import ../session
 import ../wording
 import ./conditions { ConditionFields, rows_of }
-import ./form_parts { FormDialog, TitleFields }
+import ./form_parts { FormDialog, TitleFields, title_problem }
 
 table Preset   | label: Str          | numerator: Term | denominator: Term | base: Base  | tie: TieRule {
   simple       | "Simple majority"   | 1               | 2                 | :votes_cast | :falls
@@ -46,6 +46,7 @@ pub view RulesForm() {
   live entered = read_fields()
 
   fn read_fields() -> Reading {
+    if title_problem(@motion, @name, was: session.current) is some(problem) { return :refused(problem) }
     share = share_of(@numerator, @denominator)
       else return :refused("The share has to be a fraction of at most 1, such as 2/3.")
     var conditions = List<Condition>()
