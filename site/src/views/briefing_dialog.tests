@@ -150,7 +150,7 @@ test "with the leanings counted, a briefing says so and leaves each bloc where i
     - Best case: Passes, 91–64 (78 to pass, 157 present). The undecided all vote for.
     - If leanings hold: Passes, 70–64 (68 to pass, 157 present). The undecided abstain.
     - Worst case: Defeated, 70–85 (78 to pass, 157 present). The undecided all vote against.
-    Quorum assured. At least 136 will be present, of 81 required.
+    Quorum assured. At least 136 will be present if leanings hold, of 81 required.
 
     Where the blocs stand:
     - For, 61: Labour Union 50; Greens 11
