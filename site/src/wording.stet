@@ -3,8 +3,7 @@ import ./rules/chamber { Chamber }
 import ./rules/combinations { Combination }
 import ./rules/leanings { Basis, Finding, counted, fewest_attending, quorum_on, verdict_on }
 import ./rules/outlook {
-  Count, Goal, Verdict, best_case, hangs_on_quorum_alone, members_needed, verdict,
-  worst_case,
+  Count, Goal, Verdict, best_case, hangs_on_quorum_alone, members_needed, verdict, worst_case,
 }
 import ./rules/power { Options, Power }
 import ./rules/voting {
@@ -236,7 +235,12 @@ pub fn quorum_label(found: Finding<outlook.Quorum>) -> Text {
 pub fn attendance(chamber: Chamber, basis: Basis) -> Text {
   (rules, count) = (chamber.rules, counted(chamber, basis).count())
   (found, fewest) = (quorum_on(chamber, basis), fewest_attending(chamber, basis))
-  caveat = if fewest.rests_on_leanings and not found.rests_on_leanings { " if leanings hold" } else { "" }
+  caveat = if fewest.rests_on_leanings and not found.rests_on_leanings {
+    " if leanings hold"
+  } else {
+    ""
+  }
+
   least = fewest.answer.with_commas()
   most = rules.attendance(best_case(rules, count))
   needed = rules.quorum_of(count.firm.seats() + count.uncommitted)

@@ -46,7 +46,10 @@ pub view RulesForm() {
   live entered = read_fields()
 
   fn read_fields() -> Reading {
-    if title_problem(@motion, @name, was: session.current) is some(problem) { return :refused(problem) }
+    if title_problem(@motion, @name, was: session.current) is some(problem) {
+      return :refused(problem)
+    }
+
     share = share_of(@numerator, @denominator)
       else return :refused("The share has to be a fraction of at most 1, such as 2/3.")
     var conditions = List<Condition>()
