@@ -56,7 +56,7 @@ The brief leaves these open, and the page settles them like this.
 - **"Cannot pass"** is for a motion that may be either defeated or short of a quorum.
 - **A bloc is decisive** in a line-up of the other uncommitted blocs if its own choice then decides between passing, a tie that's left to the chair, and losing. Blocs act as one here. Voting for or against is counted for up to 12 blocs, and abstaining or staying away as well for up to 8. With 9 to 12, the briefing says what isn't counted. If those counts are all 0, the page and the briefing say above them that only the loss of the quorum can stop the motion.
 - **A winning combination** settles the vote whatever the other members do, quorum included, and has no bloc to spare. They're listed for up to 12 uncommitted blocs. Past that, an open vote's briefing says how many there are, and that neither these nor the decisive counts were worked out.
-- **Sizes.** A chamber has up to 10,000 seats, and a share's denominator is up to 1,000. A list has up to 1,000 blocs. Blocs need different names, of up to 60 characters, that aren't blank. Capitals don't make a name different.
+- **Sizes.** A chamber has up to 10,000 seats, and a share's denominator is up to 1,000. A list has up to 1,000 blocs. Blocs need different names, of up to 60 characters, that aren't blank. Capitals don't usually make a name different, but see the limits below.
 - **A motion** has up to 120 characters and a chamber's name up to 80, not counting spaces at the ends. New and Rules keep all that's typed or pasted, and refuse one that's too long, giving its length and the limit. A saved chamber with a longer one opens with all of it, and Rules lets it stand unless it's edited.
 - **A list's lines** may have commas, semicolons, bars or tabs, and needn't all have the same. Seats may be written as 1,200 if commas don't separate the line, or in quotes.
 - **A cell that's wholly in quotation marks** is read as in a CSV file, even with spaces around it, and whichever separator its line and the others have. So it may hold a separator or a line break, and a doubled mark stands for one: `"Party ""Unity"""` is `Party "Unity"`.
@@ -76,9 +76,14 @@ The brief leaves these open, and the page settles them like this.
 
 - The browser keeps one chamber. One that's replaced or changed can be had back only by Undo or from a file, and a browser that's killed can lose the last minute's changes.
 - The page can't tell whether a download arrived. Once Save is pressed, it takes the chamber for saved and will replace it without asking, so check that the file is there.
-- A tab that still has the page from before further conditions ignores them and a quorum's share, and drops them if it changes the chamber. Reload it first.
+- A tab that has the page from before further conditions ignores them and a quorum's share, without a warning, so reload it. In Chromium, one that was already open when the newer page saved the chamber said that it couldn't save its changes, and the rules were kept. One that loaded afterwards did save a change, and dropped those rules.
+- A printed briefing can have blank pages after it. In Chromium, the first example's fits on one page of US Letter and prints as three.
 - Escape or a reload discards what was typed in a form.
 - Names that only look alike are different. Two may differ by a doubled or an invisible space, and one may be nothing but an invisible space.
+- Capitals can make a Turkish or Greek name different. `İYİ Parti` and `İyi Parti` are two blocs, and so are `Νέα Δημοκρατία` and `ΝΕΑ ΔΗΜΟΚΡΑΤΙΑ`.
+- A blank cell for the seats is one member, with no notice if the line has a stance, as in `Blue, , against`.
+- A first line such as `Bloc, 12 seats, in favour` is skipped as a heading, and `Party, 2024` is a bloc.
+- A list refuses 0 seats, and a stance in the seats' place, as in `Ann, for`.
 - In a list, `Labour 48` can't be told from `Ward 3`, so each is one undecided member. So is `Total 88` or `Total: 88`, with no comma. In a list that has tabs, a first line with nothing but `Party, The` is taken for a typed heading.
 - A line that's quoted as a whole is still split if it reads as a bloc, a heading or a total by a separator other than the list's, since a spreadsheet quotes a line that was typed into one cell. So `"Ward, 3"` among lines with tabs is Ward with 3 seats, and `"Ward, 3", 1` is the way to keep that name. Likewise `"Ward;3",200` is Ward with 3,200.
 - Two stray marks with a line break and no separator between them can't be told from a spreadsheet's cell. So `"Ann` above `Bob", 3` is one bloc.
