@@ -132,10 +132,15 @@ fn saved_with(motion: Str) -> TestFile {
 
 test "a file's name has as much of the motion as fits in 200 bytes, and the file has it all"
     with test_tabs {
-  (piece, written, kept) = each(("议", 80, 65), ("ж", 120, 97), ("a", 120, 120), ("Budget", 1, 1))
+  (piece, written, kept) =
+    each(("🗳", 120, 48), ("议", 80, 65), ("ж", 120, 97), ("a", 120, 120), ("Budget", 1, 1))
   saved = saved_with(piece.repeat(written))
   expect saved.name == "{piece.repeat(kept)}.json"
   other = open_tab("/", browser: "office")
   open_file(other, saved.name, saved.body)
   expect text_of(other, "h1") == piece.repeat(written)
+}
+
+test "a chamber with no motion is saved as Chamber.json" with test_tabs {
+  expect saved_with("").name == "Chamber.json"
 }

@@ -466,3 +466,33 @@ test "a line that's quoted as a whole is split only if that makes a bloc" {
   )
   expect listing("Red\t4\n{line}") == ["Red|4|Undecided", bloc]
 }
+
+test "a line with several mistakes is refused for its name, its cells, its seats, then its stance" {
+  (line, message) = each(
+    ("red, many, maybe", "There's already a bloc called Red."),
+    ("Blue, many, maybe, x", "Give only a name, the seats and a stance."),
+    ("Blue, many, maybe", "“many” isn't a number of seats from 1 to 10,000."),
+    (
+      "Blue, 30, maybe",
+      "“maybe” isn't a stance. Use a column's name, such as For or Leaning against.",
+    ),
+  )
+  expect mistake_in("Red, 40, for\n{line}") == Mistake { line: 2, message }
+}
+
+test "a wrong total is reported only if no bloc's line has a mistake" {
+  expect mistake_in("Red, 40, for\nTotal, 7\nBlue, many").line == 3
+  expect mistake_in("Red, 40, for\nTotal, 7\nBlue, 30")
+    == Mistake { line: 2, message: "The total is 7, but the list's blocs have 70 seats." }
+}
+
+test "0 seats are refused, and so is a stance in the seats' place" {
+  (text, seats) = each(("Red, 0, for", "0"), ("Ann, for", "for"))
+  expect mistake_in(text)
+    == Mistake { line: 1, message: "“{seats}” isn't a number of seats from 1 to 10,000." }
+}
+
+test "capitals can make a Turkish or Greek name different" {
+  (capitals, usual) = each(("İYİ Parti", "İyi Parti"), ("ΝΕΑ ΔΗΜΟΚΡΑΤΙΑ", "Νέα Δημοκρατία"))
+  expect listing("{capitals}, 30, for\n{usual}, 30, for") == ["{capitals}|30|For", "{usual}|30|For"]
+}

@@ -172,3 +172,30 @@ test "two stray marks don't make one bloc of three lines, and the board is uncha
   expect text_of(tab, "#problem").starts_with("Line 1: A quotation mark opens a cell")
   expect totals(tab) == "61 9 21 7 57 2 3" and tab.is_disabled("Undo")
 }
+
+test "a list that mixes separators and quoted lines gives its blocs, with both notices" {
+  tab = form_with("Red\t4\n\"Blue, 30, against\"\n\"Vote, Yes\"\nGreen|1,200|for")
+  expect text_of(tab, "#list-preview").starts_with("1,235 seats in 4 blocs.")
+  expect tab.texts(css("dialog .warning")) == [
+    "1 line gave seats but no stance, and counts as undecided: “Red” with 4 seats.",
+    "1 line gave only a name, and counts as one undecided member: “Vote, Yes”.",
+  ]
+  tab.click("Start")
+  expect cards(tab, :undecided) == ["Red 4", "Vote, Yes 1"]
+  expect cards(tab, :firmly_against) == ["Blue 30"] and cards(tab, :firmly_for) == ["Green 1,200"]
+}
+
+test "blank seats and a first line like a heading get no notice, but a year taken for seats does" {
+  (list, size, notice) = each(
+    ("Red, 40, for\nBlue, , against", "41 seats in 2 blocs.", ""),
+    ("Bloc, 12 seats, in favour\nBlue, 8, against", "8 seats in 1 bloc.", ""),
+    (
+      "Party, 2024\nBlue, 8, against",
+      "2,032 seats in 2 blocs.",
+      "1 line gave seats but no stance, and counts as undecided: “Party” with 2,024 seats.",
+    ),
+  )
+  tab = form_with(list)
+  expect text_of(tab, "#list-preview").starts_with(size)
+  expect text_of(tab, "dialog .warning") == notice
+}

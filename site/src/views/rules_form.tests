@@ -265,3 +265,44 @@ test "the toast that an example brings doesn't cover Save and Cancel on a phone"
   wait(1s)
   expect bottom_of(tab, ".toast") <= tab.bounding_box(css("dialog footer")).y
 }
+
+test "Save names the first mistake from the top, and the number of members outlasts a share" {
+  tab = open_tab("/")
+  enter_quorum(tab, "More than", "2", "2")
+  tab.type("Motion", "x".repeat(121))
+  tab.type("Numerator", "3")
+  tab.click("Add a condition")
+  tab.type("Condition 1 numerator", "")
+  tab.click("Save")
+  expect text_of(tab, "#problem") == "The motion has 121 characters. Keep it to 120."
+  tab.type("Motion", "Budget")
+  expect text_of(tab, "#problem") == "The share has to be a fraction of at most 1, such as 2/3."
+  tab.type("Numerator", "1")
+  expect text_of(tab, "#problem") == "Condition 1 is incomplete. Give both numbers of its share."
+  tab.type("Condition 1 numerator", "1")
+  expect text_of(tab, "#problem").starts_with("The quorum asks for more than the whole.")
+  tab.type("Quorum", "A number of members")
+  expect tab.value("Quorum, in members") == "81" and text_of(tab, "#problem") == ""
+  tab.click("Save")
+  expect text_of(tab, "#rules").ends_with("more than half of all seats. The quorum is 81 present.")
+}
+
+// The field itself stops the form, so the page has no refusal of its own to show.
+test "a main share or a number of members that's out of range keeps the form open" {
+  (field, typed) =
+    each(("Numerator", "0"), ("Denominator", "1001"), ("Quorum, in members", "10001"))
+  tab = open_tab("/")
+  tab.click("Edit the motion and rules")
+  tab.type(field, typed)
+  tab.click("Save")
+  expect tab.count(role(:dialog)) == 1 and tab.value(field) == typed
+  expect text_of(tab, "#problem") == "" and tab.is_disabled("Undo")
+}
+
+test "the main share may be the whole, even if a tie falls" {
+  tab = open_tab("/")
+  tab.click("Edit the motion and rules")
+  tab.type("Numerator", "2")
+  tab.click("Save")
+  expect text_of(tab, "#rules").starts_with("Needs more than 100% of the votes cast.")
+}
