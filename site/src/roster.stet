@@ -1,9 +1,9 @@
 // Reads a list of blocs that was typed, or pasted from a spreadsheet or a CSV file. Each line has a
 // name, then the seats and the stance. A name alone is one undecided member.
 import csv
-import unicode
-import ./rows { Row }
-import ./rules/chamber { Bloc, Chamber, Seats, Stance }
+import ./cells { Cells, parse_number }
+import ./rows { Marks }
+import ./rules/chamber { Bloc, Chamber }
 import ./rules/names
 import ./rules/voting { max_seats }
 import ./wording
@@ -24,17 +24,6 @@ pub data Mistake { line: Int, message: Text }
 // A table's own sum of its seats, with the number as it was written.
 data Total { line: Int, number: Text? }
 
-table stance_called(word: Str) -> Stance? {
-  "for" or "yes" or "aye"   => :firmly_for
-  "leaning for"             => :leaning_for
-  "undecided" or ""         => :undecided
-  "leaning against"         => :leaning_against
-  "against" or "no"         => :firmly_against
-  "abstaining" or "abstain" => :abstaining
-  "absent"                  => :absent
-  _                         => none
-}
-
 pub fn read(text: Str) -> Roster fails Mistake {
   separator = main_separator(text)
   var rest = text, next_line = 1
@@ -54,27 +43,24 @@ pub fn read(text: Str) -> Roster fails Mistake {
     }
 
     rest = rest[row.size..]
-    if cells.all(cell => cell.is_empty()) { continue }
-    is_skipped = chamber.blocs.is_empty() and is_heading(cells, is_first)
+    if cells.is_blank() { continue }
+    is_skipped = chamber.blocs.is_empty() and cells.is_heading(is_first)
     is_first = false
     if is_skipped { continue }
-    if is_total(cells[0]) {
-      totals.push(Total { line, number: cells.first_where(is_number) })
+    if cells.is_total() {
+      totals.push(Total { line, number: cells.first_number() })
       continue
     }
 
-    if is_name_alone(cells) {
-      if ends_in_seats_and_stance(cells[0]) {
-        fail Mistake { line, message: "Put commas between the name, the seats and the stance." }
-      }
-
-      lone_names.push(cells[0])
+    if cells.lacks_separators() {
+      fail Mistake { line, message: "Put commas between the name, the seats and the stance." }
     }
 
-    if taken.problem(cells[0]) is some(message) { fail Mistake { line, message } }
-    taken.add(cells[0])
+    if taken.problem(cells.name()) is some(message) { fail Mistake { line, message } }
+    taken.add(cells.name())
     add_row(edit chamber, cells, line)
-    if not is_name_alone(cells) and (cells.get(2) else "").is_empty() {
+    if cells.is_name_alone() { lone_names.push(cells.name()) }
+    if cells.has_seats_but_no_stance() {
       without_stance.push(chamber.blocs.last() else panic("one has just been added"))
     }
   }
@@ -99,31 +85,33 @@ fn main_separator(text: Str) -> csv.Separator {
   csv.guess_separator(text.replace(` "`, `"`).replace(`" `, `"`))
 }
 
-// The row at the start of `text`, with its cells trimmed.
-fn first_row(text: Str, separator: csv.Separator, is_first: Bool) -> Row {
+// A row, with its cells trimmed.
+data Cut { cells: Cells, marks: Marks, size: Int }
+
+fn first_row(text: Str, separator: csv.Separator, is_first: Bool) -> Cut {
   row = rows.first(text, separator)
   if row.marks is :loose | :left_open { return row_by_own_separator(text, separator, is_first) }
 
   // A spreadsheet quotes a whole line that was typed into one of its cells. Anything else that's
   // quoted stays in one piece.
   cells = cells_in(row.cells, separator, is_first)
-  if row.marks == :unmarked or is_bloc(cells) or is_heading_or_total(cells, is_first) {
-    Row { ..row, cells }
+  if row.marks == :unmarked or cells.is_bloc() or is_heading_or_total(cells, is_first) {
+    Cut { cells, marks: row.marks, size: row.size }
   } else {
     trimmed(row)
   }
 }
 
 // Marks that make no sense with the list's separator may do with another, so each is tried.
-fn row_by_own_separator(text: Str, separator: csv.Separator, is_first: Bool) -> Row {
+fn row_by_own_separator(text: Str, separator: csv.Separator, is_first: Bool) -> Cut {
   tried = all_separators.map(other => trimmed(rows.first(text, other)))
   quoted = tried.filter(row => row.marks == :quoting)
-  if quoted.first_where(row => has_seats_or_stance(row.cells)) is some(row) { return row }
+  if quoted.first_where(row => row.cells.has_seats_or_stance()) is some(row) { return row }
 
   for row in tried {
     // If the search went on, Red;"1,200 would be 200 seats.
     if row.marks == :left_open { break }
-    if has_seats_or_stance(row.cells) { return row }
+    if row.cells.has_seats_or_stance() { return row }
   }
 
   if quoted.first() is some(row) { return row }
@@ -132,124 +120,56 @@ fn row_by_own_separator(text: Str, separator: csv.Separator, is_first: Bool) -> 
   }
 
   own = trimmed(rows.first(text, separator))
-  if not is_name_alone(own.cells) { return own }
+  if not own.cells.is_name_alone() { return own }
   tried.first_where(row => is_heading_or_total(row.cells, is_first)) else own
 }
 
-fn trimmed(row: Row) -> Row {
-  Row { ..row, cells: row.cells.map(cell => Text(unicode.trim(cell))) }
+fn trimmed(row: rows.Row) -> Cut {
+  Cut { cells: Cells(row.cells), marks: row.marks, size: row.size }
 }
 
 // A line may not have the separator that the rest of the list has, as when it's typed under lines
 // from a spreadsheet. It then looks like a name alone, so it's split again if that finds the seats
 // or a stance, or else a heading or a total.
-fn cells_in(row: [Text], separator: csv.Separator, is_first: Bool) -> List<Text> {
+fn cells_in(row: [Text], separator: csv.Separator, is_first: Bool) -> Cells {
   if separator == ',' and with_thousands_restored(row) is some(restored) { return restored }
-  cells = row.map(cell => Text(unicode.trim(cell)))
-  if not is_name_alone(cells) { return cells }
+  cells = Cells(row)
+  if not cells.is_name_alone() { return cells }
 
   // If the list's own separator is in the name, it was quoted.
-  splits = other_separators.filter(other => other != separator).map(other => split(cells[0], other))
-  splits.first_where(parts => has_seats_or_stance(parts))
+  splits =
+    other_separators.filter(other => other != separator).map(other => split(cells.name(), other))
+  splits.first_where(parts => parts.has_seats_or_stance())
     else splits.first_where(parts => is_heading_or_total(parts, is_first))
     else cells
 }
 
 // In a list that has commas, a line such as "Red|1,200" has been cut inside its seats.
-fn with_thousands_restored(row: [Text]) -> List<Text>? {
+fn with_thousands_restored(row: [Text]) -> Cells? {
   line = row.join(",")
-  [split(line, ';'), split(line, '|')].first_where(
-    parts => parts.get(1) is some(seats) and seats.has(',') and parse_number(seats) is not none
-  )
+  [split(line, ';'), split(line, '|')].first_where(parts => parts.has_thousands_of_seats())
 }
 
-fn split(line: Str, separator: csv.Separator) -> List<Text> {
-  line.split(separator).list().map(part => Text(unicode.trim(part)))
+fn split(line: Str, separator: csv.Separator) -> Cells {
+  Cells(line.split(separator).list().map(part => Text(part)))
 }
 
-fn is_name_alone(cells: [Text]) -> Bool {
-  not cells.is_empty() and cells[1..].all(cell => cell.is_empty())
+fn is_heading_or_total(cells: Cells, is_first: Bool) -> Bool {
+  cells.is_heading(is_first) or cells.is_total()
 }
 
-// A number with no stance after it is left alone, since "Labour 48" can't be told from "Ward 3".
-fn ends_in_seats_and_stance(name: Str) -> Bool {
-  words = unicode
-    .split_where(name, char => char.is_space() or char is ',' | ';' | '|')
-    .filter(word => not word.is_empty())
-  number_at =
-    words.find_last_where(word => word.bytes.all(byte => byte.is_digit())) else return false
-  is_stance(words[number_at + 1..].join(" "))
-}
+fn add_row(edit chamber: Chamber, cells: Cells, line: Int) fails Mistake {
+  proved require chamber.allows_name(cells.name(), except: none)
 
-fn has_seats_or_stance(cells: [Text]) -> Bool {
-  cells[1..].any(cell => parse_number(cell) is not none or is_stance(cell))
-}
-
-fn is_bloc(cells: [Text]) -> Bool {
-  parse_seats(cells.get(1) else "") is not none
-    and stance_called(unicode.lower(cells.get(2) else "")) is not none
-    and (cells.size <= 3 or cells[3..].all(cell => cell.is_empty()))
-}
-
-fn is_heading_or_total(cells: [Text], is_first: Bool) -> Bool {
-  is_heading(cells, is_first) or is_total(cells[0])
-}
-
-fn is_stance(cell: Str) -> Bool {
-  not cell.is_empty() and stance_called(unicode.lower(cell)) is not none
-}
-
-// A bloc may be called Group or Member, so only the first line with text is judged by its name.
-fn is_heading(cells: [Text], is_first: Bool) -> Bool {
-  if unicode.lower(cells.get(1) else "") is "seats" | "members" | "votes" { return true }
-  is_first
-    and unicode.lower(cells[0]) is "name" | "party" | "bloc" | "group" | "member"
-    and not cells[1..].any(cell => is_number(cell) or is_stance(cell))
-}
-
-fn is_total(name: Str) -> Bool {
-  unicode.lower(unicode.trim(name.strip_suffix(":") else name)) is "total" | "totals"
-}
-
-// This takes in numbers that can't be seats, such as 2.5, and those with spaces for the thousands.
-fn is_number(cell: Text) -> Bool {
-  unicode.words(cell).join("").replace(",", "").to_float() is not none
-}
-
-fn add_row(edit chamber: Chamber, cells: [Text], line: Int) fails Mistake {
-  proved require cells.size > 0 and chamber.allows_name(cells[0], except: none)
-
-  (name, size, standing) = (cells[0], cells.get(1) else "", cells.get(2) else "")
-  if cells.size > 3 and cells[3..].any(cell => not cell.is_empty()) {
-    fail Mistake { line, message: "Give only a name, the seats and a stance." }
-  }
-
-  seats = parse_seats(size) else fail Mistake {
-    line,
-    message: "“{size}” isn't a number of seats from 1 to {max_seats.with_commas()}.",
-  }
-
-  stance = stance_called(unicode.lower(standing)) else fail Mistake {
-    line,
-    message: "“{standing}” isn't a stance. Use a column's name, such as For or Leaning against.",
+  (seats, stance) = cells.seats_and_stance() catch fault {
+    fail Mistake { line, message: fault.message }
   }
 
   if chamber.blocs.size >= max_blocs {
     fail Mistake { line, message: "A list can have at most {max_blocs.with_commas()} blocs." }
   }
 
-  chamber.add_with_checked_name(name, seats, stance) catch _ {
+  chamber.add_with_checked_name(cells.name(), seats, stance) catch _ {
     fail Mistake { line, message: "That makes more than {max_seats.with_commas()} seats." }
   }
-}
-
-fn parse_seats(cell: Str) -> Seats? {
-  if cell.is_empty() { return 1 }
-  Seats.of(try parse_number(cell))
-}
-
-// A comma may mark the thousands, and nothing else.
-fn parse_number(cell: Str) -> Int? {
-  number = try cell.replace(",", "").to_int()
-  if cell.has(',') and cell != number.with_commas() { none } else { number }
 }

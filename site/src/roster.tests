@@ -1,3 +1,5 @@
+import ./rules/chamber { Seats, Stance }
+
 fn listing(text: Str) -> List<Text> {
   read(text).chamber.blocs.map(bloc => "{bloc.name}|{bloc.seats}|{bloc.stance.label}")
 }
