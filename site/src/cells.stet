@@ -1,5 +1,6 @@
 // What the cells of a list's line say. A bloc's line has its name, then its seats and its stance.
 import unicode
+import ./rows
 import ./rules/chamber { Seats, Stance }
 import ./rules/voting { max_seats }
 
@@ -89,7 +90,7 @@ pub fn Cells.first_number(self) -> Text? { @all.first_where(is_number) }
 pub fn Cells.lacks_separators(self) -> Bool {
   if not @is_name_alone() { return false }
   words = unicode
-    .split_where(@name(), char => char.is_space() or char is ',' | ';' | '|')
+    .split_where(@name(), char => char.is_space() or rows.is_separator(char))
     .filter(word => not word.is_empty())
   number_at =
     words.find_last_where(word => word.bytes.all(byte => byte.is_digit())) else return false

@@ -14,7 +14,9 @@ pub data Row { cells: List<Text>, marks: Marks, size: Int }
 // `size` counts the bytes up to the separator or the line break.
 data Cell { text: Text, marks: Marks, size: Int }
 
-const separators = ascii_set("\t,;|")
+// They're tried in this order. The comma is last, since it may only mark the thousands.
+pub const separators: List<csv.Separator> = ['\t', ';', '|', ',']
+const separator_bytes = ascii_set_where(byte => separators.any(separator => separator == byte))
 const line_ends = ascii_set("\r\n")
 
 pub fn first(text: Str, separator: csv.Separator) -> Row {
@@ -31,6 +33,8 @@ pub fn first(text: Str, separator: csv.Separator) -> Row {
   }
 }
 
+pub fn is_separator(char: Char) -> Bool { separators.any(separator => Char(separator) == char) }
+
 // A line may end in CR LF, or in either by itself.
 pub fn line_breaks_in(text: Str) -> Int {
   text.replace("\r\n", "\n").bytes.count(byte => line_ends.has(byte))
@@ -45,7 +49,7 @@ fn first_cell(text: Str, separator: csv.Separator) -> Cell? {
 
   // A cell that has both would swallow other blocs' lines, so the second mark is another stray.
   has_line_break = inside.bytes.find_in(line_ends) is not none
-  if has_line_break and inside.bytes.find_in(separators) is not none { return none }
+  if has_line_break and inside.bytes.find_in(separator_bytes) is not none { return none }
 
   rest = without_padding(after, separator)
   if rest.is_empty() or ends_cell(rest[0], separator) {
@@ -79,7 +83,8 @@ fn ends_cell(byte: u8, separator: csv.Separator) -> Bool {
 
 fn ends_between_words(text: Str) -> Bool {
   last = text.bytes.last() else return true
-  separators.has(last) or not unicode.split_suffix_where(text, char => char.is_space()).1.is_empty()
+  separator_bytes.has(last)
+    or not unicode.split_suffix_where(text, char => char.is_space()).1.is_empty()
 }
 
 fn without_padding(text: Str, separator: csv.Separator) -> Str {
