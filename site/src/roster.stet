@@ -1,9 +1,10 @@
 // Reads a list of blocs that was typed, or pasted from a spreadsheet or a CSV file. Each line has a
 // name, then the seats and the stance. A name alone is one undecided member.
+import csv { Separator }
 import ./cells { Cells, parse_number }
 import ./rows
 import ./rules/chamber { Bloc, Chamber }
-import ./rules/names
+import ./rules/names { Taken }
 import ./rules/voting { max_seats }
 import ./separators
 import ./wording
@@ -17,76 +18,105 @@ pub data Roster { chamber: Chamber, lone_names: List<Text>, without_stance: List
 
 pub data Mistake { line: Int, message: Text }
 
-// A table's own sum of its seats, with the number as it was written.
-data Total { line: Int, number: Text? }
+// A line that gives a bloc or a total.
+data Item { line: Int, cells: Cells }
 
+// Gives the first mistake in a bloc's line, or else the first total that's wrong.
 pub fn read(text: Str) -> Roster fails Mistake {
-  separator = separators.usual_in(text)
-  var rest = text, next_line = 1
-  var chamber = Chamber(""), lone_names = List<Text>(), without_stance = List<Bloc>()
-  var taken = chamber.taken_names(), totals = List<Total>(), is_first = true
-  while not rest.is_empty() {
-    invariant every bloc in chamber.blocs { taken.has_key(names.key_of(bloc.name)) }
+  var reader = Reader { rest: text, usual_separator: separators.usual_in(text) }
+  var draft = Draft { chamber: Chamber(""), taken: Taken() }, totals = List<Item>()
+  while reader.next() is some(item) {
+    if item.cells.is_total() { totals.push(item) } else { draft.add(item) }
+  }
 
-    row = separators.cut_line(rest, separator, is_first)
-    (cells, line) = (row.cells, next_line)
-    next_line += rows.line_breaks_in(rest[..row.size])
-    if row.marks == :left_open {
-      fail Mistake {
-        line: next_line,
-        message: "A quotation mark opens a cell that isn't closed on this line. Remove the mark, or close the cell on the same line and double any mark inside it.",
-      }
-    }
+  seats = draft.chamber.seats()
+  for total in totals { check_total(total, seats) }
+  draft.roster()
+}
 
-    rest = rest[row.size..]
-    if cells.is_blank() { continue }
-    is_skipped = chamber.blocs.is_empty() and cells.is_heading(is_first)
-    is_first = false
-    if is_skipped { continue }
-    if cells.is_total() {
-      totals.push(Total { line, number: cells.first_number() })
-      continue
-    }
+// Goes through a list one line at a time, so that a long one is read no further than its mistake.
+type Reader {
+  rest: Str,
+  usual_separator: Separator,
+  line: Int = 1,
+  is_first: Bool = true,
+  is_above_blocs: Bool = true,
+}
 
-    if cells.lacks_separators() {
-      fail Mistake { line, message: "Put commas between the name, the seats and the stance." }
-    }
+// Skips blank lines, and the headings above the blocs.
+fn Reader.next(edit self) -> Item? fails Mistake {
+  while not @rest.is_empty() {
+    item = @take_line()
+    if item.cells.is_blank() { continue }
+    is_heading = @is_above_blocs and item.cells.is_heading(@is_first)
+    @is_first = false
+    if is_heading { continue }
+    @is_above_blocs = @is_above_blocs and item.cells.is_total()
+    return item
+  }
 
-    if taken.problem(cells.name()) is some(message) { fail Mistake { line, message } }
-    taken.add(cells.name())
-    add_row(edit chamber, cells, line)
-    if cells.is_name_alone() { lone_names.push(cells.name()) }
-    if cells.has_seats_but_no_stance() {
-      without_stance.push(chamber.blocs.last() else panic("one has just been added"))
+  none
+}
+
+// A quoted cell may have line breaks, so this can move on by several lines.
+fn Reader.take_line(edit self) -> Item fails Mistake {
+  (line, cut) = (@line, separators.cut_line(@rest, @usual_separator, @is_first))
+  @line += rows.line_breaks_in(@rest[..cut.size])
+  if cut.marks == :left_open {
+    fail Mistake {
+      line: @line,
+      message: "A quotation mark opens a cell that isn't closed on this line. Remove the mark, or close the cell on the same line and double any mark inside it.",
     }
   }
 
-  seats = chamber.seats()
-  for total in totals { total.check(seats) }
-  Roster { chamber, lone_names, without_stance }
+  @rest = @rest[cut.size..]
+  Item { line, cells: cut.cells }
 }
 
-fn Total.check(self, seats: Int) fails Mistake {
-  listed = "list's blocs have {wording.seats(seats)}"
-  number = @number
-    else fail Mistake { line: @line, message: "The total has no number. The {listed}." }
-  if parse_number(number) != seats {
-    fail Mistake { line: @line, message: "The total is {number}, but the {listed}." }
+// The blocs that have been read so far, and the cells that each came from. The names are kept in
+// `taken`, since going through the blocs afresh for each line would be slow.
+type Draft { chamber: Chamber, taken: Taken, sources: List<Cells> = [] }
+  claim every bloc in @chamber.blocs { @taken.has_key(names.key_of(bloc.name)) }
+
+fn Draft.add(edit self, take item: Item) fails Mistake {
+  Item { line, cells } = take item
+  if cells.lacks_separators() {
+    fail Mistake { line, message: "Put commas between the name, the seats and the stance." }
   }
-}
 
-fn add_row(edit chamber: Chamber, cells: Cells, line: Int) fails Mistake {
-  proved require chamber.allows_name(cells.name(), except: none)
-
+  name = cells.name()
+  if @taken.problem(name) is some(message) { fail Mistake { line, message } }
   (seats, stance) = cells.seats_and_stance() catch fault {
     fail Mistake { line, message: fault.message }
   }
 
-  if chamber.blocs.size >= max_blocs {
+  if @chamber.blocs.size >= max_blocs {
     fail Mistake { line, message: "A list can have at most {max_blocs.with_commas()} blocs." }
   }
 
-  chamber.add_with_checked_name(cells.name(), seats, stance) catch _ {
+  @chamber.add_with_checked_name(name, seats, stance) catch _ {
     fail Mistake { line, message: "That makes more than {max_seats.with_commas()} seats." }
+  }
+
+  @taken.add(name)
+  @sources.push(cells)
+}
+
+fn Draft.roster(take self) -> Roster {
+  var lone_names = List<Text>(), without_stance = List<Bloc>()
+  for at, bloc in @chamber.blocs {
+    if @sources[at].is_name_alone() { lone_names.push(bloc.name) }
+    if @sources[at].has_seats_but_no_stance() { without_stance.push(bloc) }
+  }
+
+  Roster { chamber: @chamber, lone_names, without_stance }
+}
+
+fn check_total(total: Item, seats: Int) fails Mistake {
+  (line, listed) = (total.line, "list's blocs have {wording.seats(seats)}")
+  number = total.cells.first_number()
+    else fail Mistake { line, message: "The total has no number. The {listed}." }
+  if parse_number(number) != seats {
+    fail Mistake { line, message: "The total is {number}, but the {listed}." }
   }
 }
