@@ -5,10 +5,11 @@ import ./briefing
 import ./rules/chamber { Bloc, Chamber }
 import ./rules/combinations { smallest }
 import ./rules/drawn { Drawn, with_leaners_moved }
+import ./rules/fixtures { chamber_of }
 import ./rules/outlook { Goal, Verdict, verdict }
 import ./rules/power { Options }
 import ./rules/voting { Rules }
-import ./steps { chamber_of, leanings_switch, open_with, text_of, totals }
+import ./steps { leanings_switch, open_with, text_of, totals }
 
 table look_of(answer: Verdict) -> (Str, Str) {
   :certain(:passes)    => ("Certain to pass", "won")

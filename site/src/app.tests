@@ -1,5 +1,5 @@
 import test_tabs { css, open_blank_tab, open_tab, role }
-import ./steps { cards, choose, drag, totals }
+import ./steps { cards, choose, drag, starting_totals, totals }
 
 with test_tabs
 
@@ -7,7 +7,7 @@ test "the first chamber's blocs are sorted from for to against" {
   tab = open_tab("/")
   expect tab.texts(css(".column h3"))
     == ["For", "Leaning for", "Undecided", "Leaning against", "Against", "Abstaining", "Absent"]
-  expect totals(tab) == "61 9 21 7 57 2 3"
+  expect totals(tab) == starting_totals
   expect cards(tab, :undecided) == ["Centre Party 12", "Farmers' List 6", "Islanders 3"]
 }
 
@@ -17,7 +17,7 @@ test "a drag is saved, and can be undone and redone" {
   drag(tab, "Centre Party", :absent)
   expect totals(tab) == "61 9 9 7 57 2 15"
   tab.click("Undo")
-  expect totals(tab) == "61 9 21 7 57 2 3" and tab.is_disabled("Undo")
+  expect totals(tab) == starting_totals and tab.is_disabled("Undo")
   tab.click("Redo")
   tab.reload()
   expect totals(tab) == "61 9 9 7 57 2 15"
@@ -30,7 +30,7 @@ test "a drag that's called off changes nothing" {
   tab.point_at(css("#column-firmly_against ul"), 40.0, 20.0)
   tab.press("escape")
   tab.pointer_up()
-  expect totals(tab) == "61 9 21 7 57 2 3" and tab.is_disabled("Undo")
+  expect totals(tab) == starting_totals and tab.is_disabled("Undo")
 }
 
 test "a bloc can be moved by the keys" {
@@ -53,7 +53,7 @@ test "the keys undo and redo, but not behind a form" {
   tab = open_tab("/")
   choose(tab, "Greens", "Remove")
   tab.press("ctrl+z")
-  expect totals(tab) == "61 9 21 7 57 2 3"
+  expect totals(tab) == starting_totals
   tab.press("ctrl+shift+z")
   tab.click("Add a bloc")
   tab.press_in("Cancel", "ctrl+z")
@@ -74,7 +74,7 @@ test "a saved chamber that can't be read is replaced by an example, with a warni
   tab.store(:local, "chamber", "\{ damaged")
   tab.visit("/")
   expect tab.texts(role(:alert)) == ["The saved chamber couldn't be read, so this is an example."]
-  expect totals(tab) == "61 9 21 7 57 2 3"
+  expect totals(tab) == starting_totals
 }
 
 test "the board goes on working when the browser can't save it" {

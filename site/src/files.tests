@@ -1,7 +1,8 @@
 import test_tabs { TestFile, open_tab }
 import ./rules/chamber { Bloc, Chamber }
+import ./rules/fixtures { chamber_of, three_conditions, with_absent }
 import ./rules/voting { Rules, more_than_half }
-import ./steps { chamber_of, open_file, open_with, text_of, three_conditions, with_absent }
+import ./steps { open_file, open_with, text_of }
 
 // A control character is the longest kind in JSON, at six bytes.
 test "the largest chamber that can be saved isn't too large to open" {

@@ -1,8 +1,9 @@
 // Changes that are made through the menus and forms, set beside a plain list of blocs.
 import test_tabs { BrowserTab, role }
 import ./rules/chamber { Stance }
+import ./rules/fixtures { chamber_of }
 import ./rules/voting { Rules }
-import ./steps { cards, chamber_of, choose, open_with, text_of }
+import ./steps { cards, choose, open_with, text_of }
 
 with test_tabs
 

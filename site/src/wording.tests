@@ -1,4 +1,4 @@
-import ./steps { double_majority, three_conditions }
+import ./rules/fixtures { double_majority, three_conditions }
 
 // Whether the chair is called on just when the ayes equal the noes, as a reader would take "a tie"
 // to mean. Some members sit out, since that's what tells the bases apart.

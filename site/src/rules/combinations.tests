@@ -1,18 +1,18 @@
-import ./chamber { Seats }
+import ./chamber
 import ./drawn { Drawn }
+import ./fixtures { chamber_of }
 
-// The undecided blocs are called A, B, C and so on.
-fn chamber_of(rules: Rules, ayes: Seats, noes: Seats, undecided: [Int]) -> Chamber {
-  var chamber = Chamber("Senate", rules: rules)
-  chamber.add("Ayes", ayes, :firmly_for)
-  chamber.add("Noes", noes, :firmly_against)
-  for at, seats in undecided { chamber.add("ABCDEFGHIJKLM"[at..at + 1], seats, :undecided) }
-  chamber
+// The first uncommitted bloc is A, the second B and so on.
+fn letter_of(chamber: Chamber, bloc: Bloc) -> Text {
+  at = chamber.uncommitted_blocs().find(bloc) else panic("only the uncommitted are combined")
+  "ABCDEFGHIJKL"[at..at + 1]
 }
 
 fn names(chamber: Chamber, goal: Goal) -> List<Text> {
   found = smallest(chamber, goal) else panic("there are too many blocs")
-  found.map(combination => combination.blocs.map(bloc => bloc.name).sorted().join(""))
+  found.map(
+    combination => combination.blocs.map(bloc => letter_of(chamber, bloc)).sorted().join("")
+  )
 }
 
 // Of 100 seats, 11 more make 51 for, and 8 more make 50 against.
@@ -56,7 +56,9 @@ fn names_by_trying(chamber: Chamber, goal: Goal) -> List<Text> {
   for bits in 0..secured.size {
     members = List.filled_by(blocs.size, at => at).filter(at => ((bits >> at) & 1) == 1)
     has_spare = members.any(at => secured[bits - (1 << at)])
-    if secured[bits] and not has_spare { found.push(members.map(at => blocs[at].name).join("")) }
+    if secured[bits] and not has_spare {
+      found.push(members.map(at => letter_of(chamber, blocs[at])).join(""))
+    }
   }
 
   found.sorted()

@@ -1,6 +1,7 @@
 // Small chambers for generated tests, under every kind of rule.
 import ./chamber { Chamber, Stance }
-import ./voting { Base, Bound, Condition, Portion, Rules, Share, Term, TieRule }
+import ./fixtures { at_least, more_than }
+import ./voting { Base, Bound, Condition, Portion, Rules, Share, TieRule }
 
 pub type Few = Int where 0 <= it <= 9
 pub type Lean = Int where 0 <= it <= 2
@@ -9,14 +10,6 @@ pub type Uncommitted = List<(Few, Lean)> where it.size <= 5
 pub data DrawnPortion { bound: Bound, terms: (Few, Few) }
 pub type DrawnCondition = share(DrawnPortion, Base) | votes(Few)
 pub type DrawnConditions = List<DrawnCondition> where it.size <= 3
-
-pub fn at_least(numerator: Term, denominator: Term) -> Portion {
-  Portion { bound: :at_least, share: Share { numerator, denominator } }
-}
-
-pub fn more_than(numerator: Term, denominator: Term) -> Portion {
-  Portion { bound: :more_than, share: Share { numerator, denominator } }
-}
 
 pub fn DrawnPortion.portion(self) -> Portion {
   (part, rest) = (@terms.0 + 1, @terms.1)

@@ -1,14 +1,7 @@
-import ./chamber { Seats }
+import ./chamber
 import ./drawn { Drawn }
+import ./fixtures { chamber_of }
 import ./voting { Outcome }
-
-fn chamber_of(rules: Rules, ayes: Seats, noes: Seats, undecided: [Int]) -> Chamber {
-  var chamber = Chamber("Senate", rules: rules)
-  chamber.add("Ayes", ayes, :firmly_for)
-  chamber.add("Noes", noes, :firmly_against)
-  for at, seats in undecided { chamber.add("Bloc {at}", seats, :undecided) }
-  chamber
-}
 
 fn counts(chamber: Chamber, options: Options) -> List<Text> {
   found = powers(chamber, options) else panic("there are too many blocs")

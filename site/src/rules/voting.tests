@@ -1,4 +1,5 @@
-import ./drawn { Drawn, at_least, more_than }
+import ./drawn { Drawn }
+import ./fixtures { at_least, more_than }
 
 const two_thirds = Share { numerator: 2, denominator: 3 }
 

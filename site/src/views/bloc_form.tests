@@ -1,6 +1,6 @@
 import test_tabs { css, open_tab, role }
 import ../rules/chamber { Chamber }
-import ../steps { cards, choose, open_with, text_of, totals }
+import ../steps { cards, choose, open_with, starting_totals, text_of, totals }
 
 with test_tabs
 
@@ -31,7 +31,7 @@ test "a mistake in the form is explained, and changes nothing" {
   tab.click("Add")
   expect text_of(tab, "dialog [role=alert]") == expected
   tab.click("Cancel")
-  expect totals(tab) == "61 9 21 7 57 2 3" and tab.is_disabled("Undo")
+  expect totals(tab) == starting_totals and tab.is_disabled("Undo")
 }
 
 test "seats that aren't a whole number above zero aren't taken" {
@@ -39,7 +39,7 @@ test "seats that aren't a whole number above zero aren't taken" {
   choose(tab, "Greens", "Edit…")
   tab.type("Seats", each("0", "-3", "2.5", "many"))
   tab.click("Save")
-  expect tab.count(role(:dialog)) == 1 and totals(tab) == "61 9 21 7 57 2 3"
+  expect tab.count(role(:dialog)) == 1 and totals(tab) == starting_totals
 }
 
 test "a bloc is edited under its own name, moved from its menu and removed" {

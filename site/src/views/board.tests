@@ -1,10 +1,11 @@
 // The switch that counts the leanings.
 import test_tabs { BrowserTab, css, open_blank_tab, open_tab }
 import ../rules/chamber { Chamber }
+import ../rules/fixtures { chamber_of, with_leaners }
 import ../rules/voting { Members, Rules }
 import ../samples { Sample }
 import ../steps {
-  cards, chamber_of, choose, drag, leanings_switch, open_with, text_of, totals, with_leaners,
+  cards, choose, drag, leanings_switch, open_with, starting_totals, text_of, totals,
 }
 
 with test_tabs
@@ -28,7 +29,7 @@ test "the first chamber's prospects follow the switch, and its board doesn't" {
   expect text_of(tab, ".quorum")
     == "Quorum assured. At least 136 will be present if leanings hold, of 81 required."
 
-  expect totals(tab) == "61 9 21 7 57 2 3" and cards(tab, :leaning_for) == ["Coastal League 9"]
+  expect totals(tab) == starting_totals and cards(tab, :leaning_for) == ["Coastal League 9"]
   expect seats == 2 and tab.count(css("path[data-stance^=leaning]")) == 2
   expect text_of(tab, "figcaption") == "61–57 37 uncommitted"
   tab.click(leanings_switch)
@@ -60,8 +61,7 @@ test "the figures keep up with a drag, and the switch isn't a step for Undo" {
   expect text_of(tab, ".label:has(.sway)")
     == "Centre Party 12 Decisive 1 of 2 | Farmers' List 6 Decisive 1 of 2"
   tab.click("Undo")
-  expect totals(tab) == "61 9 21 7 57 2 3"
-    and text_of(tab, ".verdict").contains(" 8 more in favour")
+  expect totals(tab) == starting_totals and text_of(tab, ".verdict").contains(" 8 more in favour")
   expect tab.is_checked(leanings_switch) and tab.is_disabled("Undo")
   tab.click(leanings_switch)
   expect not tab.is_disabled("Redo")
@@ -174,7 +174,7 @@ fn with_quorum(quorum: Members) -> Chamber {
   with_leaners(chamber_of(Rules { quorum }, 60, 20, [5]), [], [15])
 }
 
-fn check_quorum(tab: BrowserTab, expected: Str) {
+fn check_quorum_text(tab: BrowserTab, expected: Str) {
   expect text_of(tab, ".quorum") == expected
   tab.click("Briefing")
   tab.click("Copy")
@@ -206,16 +206,16 @@ test "the quorum says once that its figure counts on those who lean" {
   )
   tab = switched_on(open_with(with_quorum(quorum)))
   expect text_of(tab, ".verdict h2") == headline
-  check_quorum(tab, expected)
+  check_quorum_text(tab, expected)
 }
 
 test "it doesn't with the switch off, or once they're firm" {
   tab = open_with(with_quorum(51))
   if each(true, false) {
-    check_quorum(tab, "Quorum assured. At least 80 will be present, of 51 required.")
+    check_quorum_text(tab, "Quorum assured. At least 80 will be present, of 51 required.")
   } else {
     drag(switched_on(tab), "Leaning against 1", :firmly_against)
-    check_quorum(tab, "Quorum assured. At least 95 will be present, of 51 required.")
+    check_quorum_text(tab, "Quorum assured. At least 95 will be present, of 51 required.")
   }
 }
 

@@ -1,9 +1,8 @@
 import test_tabs { BrowserTab, css }
+import ../rules/fixtures { chamber_of, double_majority, with_absent, with_leaners }
 import ../rules/voting { Rules }
 import ../samples { Sample }
-import ../steps {
-  chamber_of, double_majority, leanings_switch, open_with, text_of, with_absent, with_leaners,
-}
+import ../steps { leanings_switch, open_with, text_of }
 
 with test_tabs
 

@@ -1,6 +1,7 @@
 import test_tabs { css, open_tab }
+import ../rules/fixtures { chamber_of }
 import ../rules/voting { Rules }
-import ../steps { chamber_of, open_with, text_of, totals }
+import ../steps { open_with, text_of, totals }
 
 with test_tabs
 

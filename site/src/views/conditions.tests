@@ -1,8 +1,8 @@
 import json
 import test_tabs { BrowserTab, css, role, wait }
-import ../rules/drawn { at_least }
+import ../rules/fixtures { at_least, chamber_of, double_majority, three_conditions, with_absent }
 import ../rules/voting { Rules }
-import ../steps { chamber_of, double_majority, open_with, text_of, three_conditions, with_absent }
+import ../steps { open_with, text_of }
 
 with test_tabs
 

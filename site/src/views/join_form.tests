@@ -1,5 +1,5 @@
 import test_tabs { open_tab }
-import ../steps { cards, choose, text_of, totals }
+import ../steps { cards, choose, starting_totals, text_of, totals }
 
 with test_tabs
 
@@ -14,5 +14,5 @@ test "a bloc that joins another takes its stance, and Undo parts them" {
   tab.click("Join")
   expect cards(tab, :leaning_for) == ["Coastal League 12"] and totals(tab) == "61 12 18 7 57 2 3"
   tab.click("Undo")
-  expect totals(tab) == "61 9 21 7 57 2 3"
+  expect totals(tab) == starting_totals
 }

@@ -1,8 +1,9 @@
 import json
 import test_tabs { BrowserTab, css, open_tab, role }
 import ../rules/chamber { Stance }
+import ../rules/fixtures { chamber_of }
 import ../rules/voting { Rules }
-import ../steps { cards, chamber_of, open_file, open_with, text_of, totals }
+import ../steps { cards, open_file, open_with, starting_totals, text_of, totals }
 
 with test_tabs
 
@@ -44,7 +45,7 @@ test "a line without commas is refused, and the board is unchanged" {
   tab.click("Start")
   expect tab.texts(role(:alert))
     == ["Line 2: Put commas between the name, the seats and the stance."]
-  expect totals(tab) == "61 9 21 7 57 2 3" and tab.is_disabled("Undo")
+  expect totals(tab) == starting_totals and tab.is_disabled("Undo")
 }
 
 test "the form says which lines gave only a name, before they become members" {
@@ -170,7 +171,7 @@ test "two stray marks don't make one bloc of three lines, and the board is uncha
   tab = form_with("\"Red\t40\tfor\nBlue\t30\tagainst\nGreen\"\t5\tfor")
   tab.click("Start")
   expect text_of(tab, "#problem").starts_with("Line 1: A quotation mark opens a cell")
-  expect totals(tab) == "61 9 21 7 57 2 3" and tab.is_disabled("Undo")
+  expect totals(tab) == starting_totals and tab.is_disabled("Undo")
 }
 
 test "a list that mixes separators and quoted lines gives its blocs, with both notices" {

@@ -1,6 +1,7 @@
 import test_tabs { css, open_tab }
+import ../rules/fixtures { chamber_of }
 import ../rules/voting { Rules }
-import ../steps { chamber_of, choose, open_with, text_of }
+import ../steps { choose, open_with, text_of }
 
 with test_tabs
 

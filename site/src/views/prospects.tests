@@ -1,12 +1,12 @@
 import test_tabs { BrowserTab, css, open_tab }
 import ../briefing
 import ../rules/chamber { Chamber }
-import ../rules/drawn { at_least, more_than }
+import ../rules/fixtures {
+  at_least, chamber_of, double_majority, more_than, three_conditions, with_absent,
+}
 import ../rules/voting { Rules, TieRule }
 import ../samples { Sample }
-import ../steps {
-  chamber_of, choose, double_majority, drag, open_with, text_of, three_conditions, with_absent,
-}
+import ../steps { choose, drag, open_with, text_of }
 
 with test_tabs
 
@@ -225,7 +225,7 @@ test "no test is named for a vote that lacks a quorum, or that has only the one"
   }
 }
 
-fn check_quorum(tab: BrowserTab, share: Str, members: Int, headline: Str) {
+fn check_quorum_share(tab: BrowserTab, share: Str, members: Int, headline: Str) {
   expect text_of(tab, "#rules")
     == "Needs more than half of the votes cast. The quorum is {share} of all seats, which comes to {members} present."
   expect text_of(tab, ".quorum").ends_with(" present, of {members} required.")
@@ -234,7 +234,7 @@ fn check_quorum(tab: BrowserTab, share: Str, members: Int, headline: Str) {
 
 test "half of all seats is one short of a quorum of more than half" {
   chamber = with_absent(chamber_of(Rules { quorum_share: more_than(1, 2) }, 30, 20, []), 50)
-  check_quorum(open_with(chamber), "more than half", 51, "Certain to lack a quorum")
+  check_quorum_share(open_with(chamber), "more than half", 51, "Certain to lack a quorum")
   expect briefing.write(chamber).contains(" of all seats, which comes to 51 present.\n")
   expect briefing.write(chamber).contains("At most 50 can be present, of 51 required.\n")
 }
@@ -242,26 +242,26 @@ test "half of all seats is one short of a quorum of more than half" {
 test "a quorum that's a share follows the chamber's seats" {
   rules = Rules { quorum_share: at_least(1, 2) }
   tab = open_with(with_absent(chamber_of(rules, 30, 20, []), 50))
-  check_quorum(tab, "at least half", 50, passes)
+  check_quorum_share(tab, "at least half", 50, passes)
   choose(tab, "Ayes", "Split off rebels…")
   tab.click("Split")
-  check_quorum(tab, "at least half", 50, passes)
+  check_quorum_share(tab, "at least half", 50, passes)
 
   tab.click("Add a bloc")
   tab.type("Name", "Vacant")
   tab.type("Seats", "1")
   tab.type("Stance", "Absent")
   tab.click("Add")
-  check_quorum(tab, "at least half", 51, "Certain to lack a quorum")
+  check_quorum_share(tab, "at least half", 51, "Certain to lack a quorum")
   tab.click("Undo")
-  check_quorum(tab, "at least half", 50, passes)
+  check_quorum_share(tab, "at least half", 50, passes)
 
   choose(tab, "Away", "Edit…")
   tab.type("Seats", "40")
   tab.click("Save")
-  check_quorum(tab, "at least half", 45, passes)
+  check_quorum_share(tab, "at least half", 45, passes)
   choose(tab, "Away", "Remove")
-  check_quorum(tab, "at least half", 25, passes)
+  check_quorum_share(tab, "at least half", 25, passes)
 }
 
 // Two thirds of all 19 seats is 13. Ten are sure to vote and 14 can.

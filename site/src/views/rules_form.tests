@@ -1,8 +1,8 @@
 import test_tabs { BrowserTab, css, open_tab, role, wait }
-import ../rules/drawn { at_least }
+import ../rules/fixtures { at_least, chamber_of, three_conditions }
 import ../rules/voting { Rules, Share }
 import ../samples { Sample }
-import ../steps { chamber_of, open_with, text_of, three_conditions }
+import ../steps { open_with, text_of }
 
 with test_tabs
 

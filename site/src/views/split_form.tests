@@ -1,6 +1,7 @@
 import test_tabs { open_tab, role }
+import ../rules/fixtures { chamber_of }
 import ../rules/voting { Rules }
-import ../steps { cards, chamber_of, choose, open_with, text_of, totals }
+import ../steps { cards, choose, open_with, starting_totals, text_of, totals }
 
 with test_tabs
 
@@ -17,7 +18,7 @@ test "rebels split off to the other side, and rejoin, in a chamber of the same s
 
   choose(tab, "Labour Union rebels", "Rejoin Labour Union")
   expect cards(tab, :firmly_for) == ["Labour Union 50", "Greens 11"]
-  expect totals(tab) == "61 9 21 7 57 2 3"
+  expect totals(tab) == starting_totals
 }
 
 test "a second group of abstainers gets a name of its own" {
@@ -40,7 +41,7 @@ test "a whole bloc can't split off from itself" {
   expect text_of(tab, "#split-preview") == "Up to 2 can split off."
   tab.click("Split")
   expect text_of(tab, "dialog [role=alert]") == "At least one member has to stay in the bloc."
-  expect totals(tab) == "61 9 21 7 57 2 3"
+  expect totals(tab) == starting_totals
 }
 
 test "a single member can't be split" {
@@ -80,7 +81,7 @@ test "rebels who have split again, moved and been joined can still rejoin" {
 
   choose(tab, "Deep Greens", "Rejoin Greens")
   expect cards(tab, :firmly_for) == ["Labour Union 50", "Greens 11"]
-  expect totals(tab) == "61 9 21 7 57 2 3"
+  expect totals(tab) == starting_totals
 }
 
 test "rebels need a name of their own" {
@@ -89,7 +90,7 @@ test "rebels need a name of their own" {
   tab.type("Name", " greens ")
   tab.click("Split")
   expect text_of(tab, "dialog [role=alert]") == "There's already a bloc called Greens."
-  expect totals(tab) == "61 9 21 7 57 2 3"
+  expect totals(tab) == starting_totals
 }
 
 test "the name that's offered for rebels is never too long to use" {

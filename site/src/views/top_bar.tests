@@ -1,8 +1,9 @@
 import json
 import test_tabs { BrowserTab, css, open_tab, role }
+import ../rules/fixtures { chamber_of }
 import ../samples { Sample }
 import ../rules/voting { Rules }
-import ../steps { cards, chamber_of, choose, open_file, open_with, text_of, totals }
+import ../steps { cards, choose, open_file, open_with, starting_totals, text_of, totals }
 
 with test_tabs
 
@@ -76,7 +77,7 @@ test "a file that isn't a chamber leaves the board alone" {
   crowded = json.encode(Sample.senate.chamber()).replace(`"seats":33`, `"seats":9999`)
   open_file(tab, "crowd.json", crowded)
   expect tab.is_visible("crowd.json isn't a chamber that this page saved.")
-  expect totals(tab) == "61 9 21 7 57 2 3" and tab.is_disabled("Undo")
+  expect totals(tab) == starting_totals and tab.is_disabled("Undo")
 }
 
 test "a file whose bloc is split from itself, and whose ids have run out, can still be worked on" {
