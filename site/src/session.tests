@@ -1,13 +1,13 @@
-// Changes that are made through the menus and forms, set beside a plain list of blocs.
-import test_tabs { BrowserTab, role }
+import test_tabs { BrowserTab, open_blank_tab, open_tab, role }
 import ./rules/chamber { Stance }
 import ./rules/fixtures { chamber_of }
 import ./rules/voting { Rules }
-import ./steps { cards, choose, open_with, text_of }
+import ./steps { cards, choose, drag, open_with, starting_totals, text_of, totals }
 
 with test_tabs
 
-// A Pick is a position in the list.
+// Changes are made through the menus and forms, and set beside a plain list of blocs. A Pick is a
+// position in that list.
 type Pick = Size
 
 type Step =
@@ -121,4 +121,26 @@ test "the last 200 changes can be undone" {
 
   for _ in 0..200 { tab.click("Undo") }
   expect text_of(tab, "h1") == "The motion"
+}
+
+test "two tabs share a chamber, and Undo in one can't erase the other's work" {
+  (first, second) = (open_tab("/"), open_tab("/"))
+  drag(first, "Islanders", :firmly_for)
+  drag(second, "Heritage", :absent)
+  expect totals(first) == "64 9 18 7 45 2 15" and first.is_disabled("Undo")
+}
+
+test "a saved chamber that can't be read is replaced by an example, with a warning" {
+  tab = open_blank_tab()
+  tab.store(:local, "chamber", "\{ damaged")
+  tab.visit("/")
+  expect tab.texts(role(:alert)) == ["The saved chamber couldn't be read, so this is an example."]
+  expect totals(tab) == starting_totals
+}
+
+test "the board goes on working when the browser can't save it" {
+  tab = open_tab("/")
+  tab.set_storage_full(true)
+  choose(tab, "Greens", "Remove")
+  expect totals(tab) == "50 9 21 7 57 2 3"
 }

@@ -29,6 +29,11 @@ pub fn open_with(chamber: Chamber) -> BrowserTab {
 
 pub const leanings_switch = "Count the leanings"
 
+pub fn switched_on(tab: BrowserTab) -> BrowserTab {
+  tab.click(leanings_switch)
+  tab
+}
+
 pub fn text_of(tab: BrowserTab, selector: Str) -> Text { tab.texts(css(selector)).join(" | ") }
 
 // Picks an item from a bloc's menu.

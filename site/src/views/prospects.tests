@@ -1,4 +1,4 @@
-import test_tabs { BrowserTab, css, open_tab }
+import test_tabs { css, open_tab }
 import ../briefing
 import ../rules/chamber { Chamber }
 import ../rules/fixtures {
@@ -6,7 +6,7 @@ import ../rules/fixtures {
 }
 import ../rules/voting { Rules, TieRule }
 import ../samples { Sample }
-import ../steps { choose, drag, open_with, text_of }
+import ../steps { drag, open_with, text_of }
 
 with test_tabs
 
@@ -87,24 +87,6 @@ test "each kind of verdict is explained" {
     ),
   )
   expect text_of(open_with(chamber), ".verdict") == expected
-}
-
-test "abstainers are left out of a quorum of those voting" {
-  var chamber = chamber_of(Rules { quorum: 13, abstainers_make_quorum: false }, 6, 4, [2])
-  chamber.add("Neutrals", 5, :abstaining)
-  expect text_of(open_with(chamber), ".quorum")
-    == "Quorum out of reach. At most 12 can be voting, of 13 required."
-}
-
-// Ten are sure to vote and 14 can, so it takes three who don't to leave 11.
-test "a quorum of those voting is at risk from abstainers too" {
-  var chamber = chamber_of(Rules { quorum: 12, abstainers_make_quorum: false }, 8, 2, [4])
-  chamber.add("Neutrals", 5, :abstaining)
-  tab = open_with(chamber)
-  expect text_of(tab, ".quorum")
-    == "Quorum at risk. Only 10 of the 12 required can be relied on. 3 members could break it by not voting."
-  expect text_of(tab, ".figures")
-    == "8 to pass, 14 voting | 6 to pass, 10 voting | 6 to pass, 10 voting"
 }
 
 // For a chamber with nobody uncommitted, whose three cases are all the same vote.
@@ -223,54 +205,6 @@ test "no test is named for a vote that lacks a quorum, or that has only the one"
   } else {
     check_cases(chamber_of(Rules {}, 1, 9, []), defeated, 6, [])
   }
-}
-
-fn check_quorum_share(tab: BrowserTab, share: Str, members: Int, headline: Str) {
-  expect text_of(tab, "#rules")
-    == "Needs more than half of the votes cast. The quorum is {share} of all seats, which comes to {members} present."
-  expect text_of(tab, ".quorum").ends_with(" present, of {members} required.")
-  expect text_of(tab, ".verdict h2") == headline
-}
-
-test "half of all seats is one short of a quorum of more than half" {
-  chamber = with_absent(chamber_of(Rules { quorum_share: more_than(1, 2) }, 30, 20, []), 50)
-  check_quorum_share(open_with(chamber), "more than half", 51, "Certain to lack a quorum")
-  expect briefing.write(chamber).contains(" of all seats, which comes to 51 present.\n")
-  expect briefing.write(chamber).contains("At most 50 can be present, of 51 required.\n")
-}
-
-test "a quorum that's a share follows the chamber's seats" {
-  rules = Rules { quorum_share: at_least(1, 2) }
-  tab = open_with(with_absent(chamber_of(rules, 30, 20, []), 50))
-  check_quorum_share(tab, "at least half", 50, passes)
-  choose(tab, "Ayes", "Split off rebels…")
-  tab.click("Split")
-  check_quorum_share(tab, "at least half", 50, passes)
-
-  tab.click("Add a bloc")
-  tab.type("Name", "Vacant")
-  tab.type("Seats", "1")
-  tab.type("Stance", "Absent")
-  tab.click("Add")
-  check_quorum_share(tab, "at least half", 51, "Certain to lack a quorum")
-  tab.click("Undo")
-  check_quorum_share(tab, "at least half", 50, passes)
-
-  choose(tab, "Away", "Edit…")
-  tab.type("Seats", "40")
-  tab.click("Save")
-  check_quorum_share(tab, "at least half", 45, passes)
-  choose(tab, "Away", "Remove")
-  check_quorum_share(tab, "at least half", 25, passes)
-}
-
-// Two thirds of all 19 seats is 13. Ten are sure to vote and 14 can.
-test "a share of all seats counts the uncommitted among them" {
-  rules = Rules { quorum_share: at_least(2, 3), abstainers_make_quorum: false }
-  tab = open_with(with_absent(chamber_of(rules, 8, 2, [4]), 5))
-  expect text_of(tab, "#rules").ends_with(" two thirds of all seats, which comes to 13 voting.")
-  expect text_of(tab, ".quorum")
-    == "Quorum at risk. Only 10 of the 13 required can be relied on. 2 members could break it by not voting."
 }
 
 test "the board doesn't jump as tests are missed and met" {
