@@ -2,7 +2,8 @@ import test_tabs { TestFile, open_tab }
 import ./rules/chamber { Bloc, Chamber }
 import ./rules/fixtures { chamber_of, three_conditions, with_absent }
 import ./rules/voting { Rules, more_than_half }
-import ./steps { open_file, open_with, text_of }
+import ./samples { Sample }
+import ./steps { cards, choose, open_file, open_with, starting_totals, text_of, totals }
 
 // A control character is the longest kind in JSON, at six bytes.
 test "the largest chamber that can be saved isn't too large to open" {
@@ -16,6 +17,111 @@ test "the largest chamber that can be saved isn't too large to open" {
 
   written = Written { name: "", motion: "", rules: Rules {}, blocs, next_id: 1_000_000_000 }
   expect 4_000_000 < json.encode(read(written) else panic("it keeps the rules")).size <= max_bytes
+}
+
+test "a saved file opens in another browser, with its rules" with test_tabs {
+  tab = open_tab("/")
+  tab.click("Save to a file")
+  [saved] = tab.downloads() else panic("one file is saved")
+  expect saved.name == "Harbour Bridge Bill.json"
+
+  other = open_tab("/", browser: "office")
+  open_file(other, "senate.json", json.encode(Sample.senate.chamber()))
+  expect text_of(other, "#rules")
+    == "Needs at least two thirds of all seats. The quorum is 46 present."
+  open_file(other, "bridge.json", saved.body)
+  expect text_of(other, "main") == text_of(tab, "main")
+}
+
+test "a file with the same blocs still brings its rules, but the same chamber is no change"
+    with test_tabs {
+  tab = open_tab("/")
+  var chamber = Sample.assembly.chamber()
+  open_file(tab, "same.json", json.encode(chamber))
+  expect tab.is_disabled("Undo")
+  chamber.rules.quorum = 159
+  open_file(tab, "stricter.json", json.encode(chamber))
+  expect text_of(tab, ".verdict h2") == "Certain to lack a quorum"
+}
+
+test "a CSV file is shown in the form before it's used" with test_tabs {
+  tab = open_tab("/")
+  open_file(tab, "diet.csv", "Party,Seats\nHats,30\nCaps,31\n")
+  tab.click("Start")
+  expect cards(tab, :undecided) == ["Hats 30", "Caps 31"]
+}
+
+test "a file that isn't a chamber leaves the board alone" with test_tabs {
+  tab = open_tab("/")
+  open_file(tab, "notes.json", `{"name": "Diet"}`)
+  expect tab.is_visible("notes.json isn't a chamber that this page saved.")
+  open_file(tab, "photo.txt", [0xff, 0xd8])
+  expect tab.is_visible("photo.txt isn't UTF-8 text.")
+  crowded = json.encode(Sample.senate.chamber()).replace(`"seats":33`, `"seats":9999`)
+  open_file(tab, "crowd.json", crowded)
+  expect tab.is_visible("crowd.json isn't a chamber that this page saved.")
+  expect totals(tab) == starting_totals and tab.is_disabled("Undo")
+}
+
+const not_a_chamber = "edited.json isn't a chamber that this page saved."
+
+test "a file whose quorum is misspelt isn't opened as if it had none" with test_tabs {
+  tab = open_tab("/")
+  edited = json.encode(Sample.walkout.chamber()).replace(`"quorum"`, `"quorom"`)
+  open_file(tab, "edited.json", edited)
+  expect text_of(tab, ".verdict h2") == "Still open" and tab.is_visible(not_a_chamber)
+}
+
+test "a file whose bloc is split from itself, and whose ids have run out, can still be worked on"
+    with test_tabs {
+  tab = open_tab("/")
+  open_file(tab, "edited.json", concat([
+    `{"name":"Diet","motion":"","rules":{},"next_id":9223372036854775807,"blocs":[`,
+    `{"id":7,"name":"Hats","seats":30,"stance":"firmly_for","split_from":7}]}`,
+  ]))
+  tab.click("Options for Hats")
+  expect not tab.is_visible("Rejoin Hats")
+  tab.click("Split off rebels…")
+  tab.click("Split")
+  tab.reload()
+  expect totals(tab) == "29 0 0 0 1 0 0"
+  choose(tab, "Hats rebels", "Rejoin Hats")
+  expect cards(tab, :firmly_for) == ["Hats 30"]
+}
+
+fn with_bad_names() -> Text {
+  var blocs = List<Text>()
+  for id, name in ["A", "a", "", "x".repeat(80)] {
+    blocs.push(json.fill(`{"id":?,"name":?,"seats":?,"stance":"absent"}`, id, name, id + 1))
+  }
+
+  `{"name":"Diet","motion":"","rules":{},"next_id":4,"blocs":[` + blocs.join(",") + "]}"
+}
+
+const renamed = "Blocs whose names were blank, too long or repeated have been renamed."
+
+test "a file's repeated, blank and long names are mended, and the page says so" with test_tabs {
+  tab = open_tab("/")
+  open_file(tab, "senate.json", json.encode(Sample.senate.chamber()))
+  expect not tab.is_visible(renamed)
+  open_file(tab, "edited.json", with_bad_names())
+  expect cards(tab, :absent) == ["A 1", "a (2) 2", "Unnamed 3", "{"x".repeat(59)}… 4"]
+  expect tab.is_visible(renamed)
+}
+
+test "a chamber that was kept in the browser with such names isn't lost" with test_tabs {
+  tab = open_tab("/")
+  tab.store(:local, "chamber", with_bad_names())
+  tab.reload()
+  expect cards(tab, :absent) == ["A 1", "a (2) 2", "Unnamed 3", "{"x".repeat(59)}… 4"]
+}
+
+test "a saved chamber isn't a list, so it keeps a bloc whatever that's called" with test_tabs {
+  var chamber = chamber_of(Rules {}, 48, 40, [])
+  chamber.add("Total", 88, :undecided)
+  from_file = open_tab("/", browser: "office")
+  open_file(from_file, "saved.json", json.encode(chamber))
+  for tab in [from_file, open_with(chamber)] { expect cards(tab, :undecided) == ["Total 88"] }
 }
 
 fn strict_chamber() -> Chamber {

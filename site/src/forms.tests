@@ -1,5 +1,5 @@
 import test_tabs { BrowserTab, css, open_tab, role }
-import ./steps { choose }
+import ./steps { choose, totals }
 
 with test_tabs
 
@@ -65,4 +65,20 @@ test "the rules form closes when another tab adds a condition, and reopens with 
   expect first.count(role(:dialog)) == 0 and first.is_visible(closed)
   first.click("Edit the motion and rules")
   expect first.count(css(".condition")) == 1
+}
+
+test "a list that's being typed isn't lost when another tab changes the chamber" {
+  (first, second) = (open_tab("/"), open_tab("/"))
+  first.click("New chamber")
+  first.type(css("#list"), "Hats, 30")
+  choose(second, "Greens", "Remove")
+  expect first.count(role(:dialog)) == 1 and first.value(css("#list")) == "Hats, 30"
+}
+
+test "a bloc's form closes if another tab removes that bloc" {
+  (first, second) = (open_tab("/"), open_tab("/"))
+  choose(first, "Greens", "Edit…")
+  expect first.count(role(:dialog)) == 1
+  choose(second, "Greens", "Remove")
+  expect first.count(role(:dialog)) == 0 and totals(first) == "50 9 21 7 57 2 3"
 }

@@ -1,8 +1,10 @@
-import test_tabs { BrowserTab, open_blank_tab, open_tab, role }
+import json
+import test_tabs { BrowserTab, css, open_blank_tab, open_tab, role }
 import ./rules/chamber { Stance }
 import ./rules/fixtures { chamber_of }
 import ./rules/voting { Rules }
-import ./steps { cards, choose, drag, open_with, starting_totals, text_of, totals }
+import ./samples { Sample }
+import ./steps { cards, choose, drag, open_file, open_with, starting_totals, text_of, totals }
 
 with test_tabs
 
@@ -143,4 +145,97 @@ test "the board goes on working when the browser can't save it" {
   tab.set_storage_full(true)
   choose(tab, "Greens", "Remove")
   expect totals(tab) == "50 9 21 7 57 2 3"
+}
+
+test "a look at an example in another tab doesn't lose the chamber" {
+  first = open_with(chamber_of(Rules {}, 9, 7, [5]))
+  second = open_tab("/")
+  second.click("Examples")
+  second.click("A tie and the casting vote")
+  second.close()
+  expect text_of(first, "#chamber") == "Senate, 21 seats"
+}
+
+// How the chamber on the board came about, and whether it could be had again without this browser.
+table Origin         | has_copy: Bool {
+  example            | true
+  changed_example    | false
+  changed_rules      | false
+  typed              | false
+  reloaded           | false
+  saved              | true
+  changed_after_save | false
+  opened             | true
+  changed_after_open | false
+}
+
+fn Origin.make(self, tab: BrowserTab) {
+  match self {
+    :example | :changed_rules => {}
+    :changed_example | :reloaded | :saved => choose(tab, "Greens", "Remove")
+    :changed_after_save => tab.click("Save to a file")
+    :opened | :changed_after_open =>
+      open_file(tab, "mine.json", json.encode(chamber_of(Rules {}, 9, 7, [5])))
+    :typed => {
+      tab.click("New chamber")
+      tab.type(css("#list"), "Mine, 3")
+      tab.click("Start")
+    }
+  }
+
+  if self == :reloaded { tab.reload() }
+  if self == :saved { tab.click("Save to a file") }
+  if self is :changed_rules | :changed_after_save | :changed_after_open {
+    tab.click("Edit the motion and rules")
+    tab.click("Two thirds")
+    tab.click("Save")
+  }
+}
+
+// Each brings in a chamber of 14 seats.
+type Replacement = from_examples | from_form | from_saved_file | from_csv_file
+
+fn Replacement.ask_for(self, tab: BrowserTab) {
+  match self {
+    :from_examples => {
+      tab.click("Examples")
+      tab.click(Sample.council.label)
+    }
+    :from_form => {
+      tab.click("New chamber")
+      tab.type(css("#list"), "Hats, 14")
+      tab.click("Start")
+    }
+    :from_saved_file => open_file(tab, "other.json", json.encode(Sample.council.chamber()))
+    :from_csv_file => {
+      open_file(tab, "other.csv", "Hats, 14")
+      tab.click("Start")
+    }
+  }
+}
+
+test "a chamber that has no other copy is replaced only if its owner agrees" {
+  (origin, replacement) = (each(Origin.all), each(Replacement.all))
+  tab = open_tab("/")
+  origin.make(tab)
+  (kept, shown) = (tab.stored(:local, "chamber"), text_of(tab, "#chamber"))
+  replacement.ask_for(tab)
+  if not origin.has_copy {
+    expect tab.stored(:local, "chamber") == kept
+    tab.click("Keep it")
+    expect tab.stored(:local, "chamber") == kept
+
+    // The list isn't lost either.
+    if replacement is :from_form | :from_csv_file {
+      expect tab.value(css("#list")) == "Hats, 14"
+      tab.click("Cancel")
+    }
+
+    replacement.ask_for(tab)
+    tab.click("Replace")
+  }
+
+  expect text_of(tab, "#chamber").ends_with("14 seats") and tab.count(css("dialog")) == 0
+  tab.click("Undo")
+  expect text_of(tab, "#chamber") == shown
 }

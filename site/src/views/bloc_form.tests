@@ -59,14 +59,6 @@ test "a bloc is edited under its own name, moved from its menu and removed" {
   expect tab.is_visible("Removed Greens and its 14 seats.")
 }
 
-test "a form closes if another tab changes the chamber under it" {
-  (first, second) = (open_tab("/"), open_tab("/"))
-  choose(first, "Greens", "Edit…")
-  expect first.count(role(:dialog)) == 1
-  choose(second, "Greens", "Remove")
-  expect first.count(role(:dialog)) == 0 and totals(first) == "50 9 21 7 57 2 3"
-}
-
 test "the focus follows a bloc that's edited into another column" {
   tab = open_tab("/")
   choose(tab, "Greens", "Edit…")

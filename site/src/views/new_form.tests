@@ -1,9 +1,6 @@
-import json
 import test_tabs { BrowserTab, css, open_tab, role }
 import ../rules/chamber { Stance }
-import ../rules/fixtures { chamber_of }
-import ../rules/voting { Rules }
-import ../steps { cards, open_file, open_with, starting_totals, text_of, totals }
+import ../steps { cards, open_file, starting_totals, text_of, totals }
 
 with test_tabs
 
@@ -12,6 +9,44 @@ fn form_with(list: Str) -> BrowserTab {
   tab.click("New chamber")
   tab.type(css("#list"), list)
   tab
+}
+
+test "a chamber starts from a list, once its mistake is mended" {
+  tab = open_tab("/")
+  tab.click("New chamber")
+  tab.type("Chamber", "Diet")
+  tab.type(css("#list"), "Hats, 30, for\nCaps, lots")
+  tab.click("Start")
+  expect tab.texts(role(:alert)) == ["Line 2: “lots” isn't a number of seats from 1 to 10,000."]
+
+  tab.type(css("#list"), "Hats, 30, for\nCaps, 31")
+  expect tab.has_text(css("#list-preview"), "61 seats in 2 blocs.")
+  tab.click("Start")
+  expect text_of(tab, "hgroup") == "Untitled motion Diet, 61 seats"
+  expect totals(tab) == "30 0 31 0 0 0 0"
+}
+
+test "a chamber can start with a motion and no blocs" {
+  tab = open_tab("/")
+  tab.click("New chamber")
+  tab.type("Motion", " Budget ")
+  tab.click("Start")
+  expect text_of(tab, "hgroup") == "Budget 0 seats"
+}
+
+test "a click outside the form doesn't lose what was typed" {
+  tab = open_tab("/")
+  tab.click("New chamber")
+  tab.type(css("#list"), "Hats, 30")
+  tab.hover(css("dialog h2"))
+  tab.pointer_down()
+  tab.point_at(css("dialog"), -100.0, 50.0)
+  tab.pointer_up()
+  tab.pointer_down()
+  tab.pointer_up()
+  expect tab.value(css("#list")) == "Hats, 30"
+  tab.press("escape")
+  expect tab.count(css("dialog")) == 0 and tab.is_disabled("Undo")
 }
 
 test "a table with a total gives the chamber that it lists, whether typed or opened" {
@@ -23,14 +58,6 @@ test "a table with a total gives the chamber that it lists, whether typed or ope
   tab.click("Start")
   expect text_of(tab, ".verdict h2") == "Certain to pass"
   expect tab.texts(css(".result")) == List.filled(3, Text("48–40 Passes"))
-}
-
-test "a saved chamber isn't a list, so it keeps a bloc whatever that's called" {
-  var chamber = chamber_of(Rules {}, 48, 40, [])
-  chamber.add("Total", 88, :undecided)
-  from_file = open_tab("/", browser: "office")
-  open_file(from_file, "saved.json", json.encode(chamber))
-  for tab in [from_file, open_with(chamber)] { expect cards(tab, :undecided) == ["Total 88"] }
 }
 
 test "a heading doesn't leave a settled vote open" {
