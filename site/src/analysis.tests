@@ -90,7 +90,8 @@ test "the page and the briefing give the rules' answers" (drawn: Drawn) with tes
   check_page(chamber)
 }
 
-test "so they do in the cases that a few generated chambers would miss" with test_tabs {
+test "the page and the briefing give the rules' answers in cases that are rarely generated"
+    with test_tabs {
   var voters_only = chamber_of(Rules { quorum: 13, abstainers_make_quorum: false }, 9, 1, [3])
   voters_only.add("Neutrals", 5, :abstaining)
   chair = Rules { tie: :chair_undeclared, quorum: 1 }

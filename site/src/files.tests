@@ -109,7 +109,8 @@ test "a file's repeated, blank and long names are mended, and the page says so" 
   expect tab.is_visible(renamed)
 }
 
-test "a chamber that was kept in the browser with such names isn't lost" with test_tabs {
+test "the browser's copy has its repeated, blank and long names mended, and isn't lost"
+    with test_tabs {
   tab = open_tab("/")
   tab.store(:local, "chamber", with_bad_names())
   tab.reload()

@@ -223,7 +223,7 @@ test "a first line with a number that can't be seats is refused, and isn't skipp
   expect listing("Group\t{rest}\nRed\t3") fails Mistake { line: 1, .. }
 }
 
-test "a heading that names the seats may come under another" {
+test "a heading that names the seats may come under another heading" {
   expect listing("Name\nList, Votes\nRed, 3") == ["Red|3|Undecided"]
 }
 
@@ -242,7 +242,12 @@ test "a heading adds no seat, however it's written" (heading: Heading, style: St
   expect listing(top + written(lines).join("")) == listed(lines)
 }
 
-test "no other line is taken for one" (heading: Heading, line: Line, lines: Lines, place: u8) {
+test "a bloc's line isn't taken for a heading, unless it's first and only a heading's word" (
+  heading: Heading,
+  line: Line,
+  lines: Lines,
+  place: u8,
+) {
   name = each(heading.first_cell, "{heading.first_cell} A")
   at = Int(place) % (lines.size + 1)
   var text = written(lines), expected = listed(lines)
@@ -267,7 +272,7 @@ test "seats and a stance never end up in a name" (
     == Mistake { line: at + 1, message: "Put commas between the name, the seats and the stance." }
 }
 
-test "that goes for any whole number, and any name before it" {
+test "a line that lacks its commas is refused, whatever its whole number and its name" {
   line = each(
     "Red 1,200 for",
     "Red 0 no",
@@ -286,7 +291,7 @@ test "a name that doesn't end in a whole number and a stance is kept" {
   expect listing(name) == ["{name}|1|Undecided"]
 }
 
-test "so is one that does, if its line gives more than the name" {
+test "a name may end in a number and a stance, if its line gives more than the name" {
   expect listing("Prop 8 No, 3\nProp 8 Yes,, for") == ["Prop 8 No|3|Undecided", "Prop 8 Yes|1|For"]
 }
 

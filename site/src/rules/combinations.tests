@@ -69,7 +69,7 @@ test "every smallest combination is listed, and only once" (drawn: Drawn, goal: 
 }
 
 // With 72 firm votes against, it takes all twelve to pass the motion.
-test "so is every one among twelve blocs, however many of them it takes" {
+test "every smallest combination among twelve blocs is listed, however many of them it takes" {
   chamber = chamber_of(Rules {}, 1, each(1, 40, 60, 72), [1, 2, 3, 4, 5, 6, 7, 8, 9, 9, 9, 9])
   goal = each(Goal.all)
   expect names(chamber, goal).sorted() == names_by_trying(chamber, goal)

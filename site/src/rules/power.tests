@@ -88,7 +88,7 @@ test "the counts agree with a table of every line-up" (drawn: Drawn) {
   expect counts(chamber, options) == counts_by_table(chamber, drawn.uncommitted.size, ways)
 }
 
-test "so do the counts for as many blocs as are allowed" {
+test "the counts for as many blocs as are allowed agree with a table of every line-up" {
   (options, ways, blocs) = each((Options.for_or_against, 2, 12), (Options.any_choice, 4, 8))
   rules = Rules {
     share: voting.Share { numerator: 3, denominator: 5 },

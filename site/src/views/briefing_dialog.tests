@@ -59,12 +59,6 @@ test "a briefing with eight combinations leaves none out" {
   expect text.ends_with("Bloc 8 (7 seats)")
 }
 
-test "with too many blocs to count, a briefing still says where they stand" {
-  text = copied_briefing(open_with(chamber_of(Rules {}, 5, 5, List.filled(13, 1))))
-  expect text.contains("\nStill open. ")
-    and text.ends_with("- Against, 5: Noes 5\n\n{not_worked_out}")
-}
-
 const only_the_quorum = "Votes against can't stop the motion, and only the loss of the quorum can."
 const not_counted = "Abstaining and staying away aren't counted past 8 uncommitted blocs, so a bloc with 0 may still matter."
 
@@ -77,7 +71,7 @@ test "nine members who can only break the quorum aren't left looking as if none 
   expect text_of(tab, "#power").starts_with("Who is decisive? {only_the_quorum}")
 }
 
-test "eight such members have their walkouts counted, and need neither sentence" {
+test "eight members who can only break the quorum have their walkouts counted, with no caveat" {
   tab = open_with(chamber_of(Rules { quorum: 55 }, 40, 10, List.filled(8, 1)))
   text = copied_briefing(tab)
   expect text.contains("\n- Bloc 8: 0 of 128 (2,835 of 16,384 if blocs may sit it out)\n")
@@ -95,12 +89,14 @@ test "nine members whose votes matter only need the note on what isn't counted" 
 const not_worked_out =
   "13 blocs are uncommitted. Decisive counts and combinations are worked out for up to 12."
 
-test "a briefing says why thirteen blocs have no counts or combinations" {
-  text = copied_briefing(open_with(chamber_of(Rules {}, 40, 40, List.filled(13, 1))))
-  expect text.ends_with("- Against, 40: Noes 40\n\n{not_worked_out}")
+test "a briefing says where thirteen blocs stand, and why they have no counts or combinations" {
+  firm = each(5, 40)
+  text = copied_briefing(open_with(chamber_of(Rules {}, firm, firm, List.filled(13, 1))))
+  expect text.contains("\nStill open. ")
+    and text.ends_with("- Against, {firm}: Noes {firm}\n\n{not_worked_out}")
 }
 
-test "a settled vote needs neither, so its briefing says nothing of the limit" {
+test "a settled vote's briefing says nothing of the limit of twelve blocs" {
   text = copied_briefing(open_with(chamber_of(Rules {}, 60, 40, List.filled(13, 1))))
   expect text.contains("\nCertain to pass. ") and text.ends_with("- Against, 40: Noes 40")
 }

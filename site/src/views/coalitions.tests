@@ -42,7 +42,7 @@ test "trying a combination settles the vote, in one step that can be undone" {
   expect text_of(tab, "#coalitions p") == "The motion is already stopped."
 }
 
-test "a long list starts short" {
+test "a long list of combinations shows eight, until all are asked for" {
   tab = open_with(chamber_of(Rules {}, 5, 5, List.filled(5, 1)))
   expect tab.count(css("#coalitions li")) == 8
   tab.click("Show all 10")

@@ -43,13 +43,13 @@ test "a motion or a name that's too long is refused, and stays whole in the form
   check_refused(sent_with(each(Form.all), field, text), field, text, length)
 }
 
-test "one that's just at its limit is accepted, with or without a space after it" {
+test "a motion or a name at its limit is accepted, with or without a space after it" {
   field = each(Field.all)
   text = "x".repeat(field.limit)
   check_kept(sent_with(each(Form.all), field, text + each("", " ")), field, text)
 }
 
-test "a saved chamber keeps longer ones, even as its rules are changed" {
+test "a saved chamber keeps an over-long motion and name, even as its rules are changed" {
   chamber = Chamber("n".repeat(90), "m".repeat(150))
   from_file = open_tab("/", browser: "office")
   open_file(from_file, "long.json", json.encode(chamber))
@@ -78,7 +78,7 @@ test "what's pasted reaches the board whole, or is refused whole" {
   }
 }
 
-test "a longer one that's edited has to fit" {
+test "a saved motion that's over the limit has to fit once it's edited" {
   tab = open_with(Chamber("Senate", "m".repeat(150)))
   tab.click(Form.rules.opener)
   tab.type("Motion", "m".repeat(149))
@@ -86,7 +86,7 @@ test "a longer one that's edited has to fit" {
   expect text_of(tab, "#problem") == "The motion has 149 characters. Keep it to 120."
 }
 
-test "the refusal comes into sight on a small screen" {
+test "a long motion's refusal comes into sight on a small screen" {
   tab = open_tab("/")
   tab.resize(390, 420)
   tab.click(each(Form.all).opener)

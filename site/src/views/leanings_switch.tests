@@ -30,7 +30,7 @@ test "the first chamber's prospects follow the switch, and its board doesn't" {
   expect text_of(tab, "main") == page
 }
 
-test "only the undecided are decisive, or in a combination" {
+test "with the switch on, only the undecided are decisive, or in a combination" {
   tab = switched_on(open_tab("/"))
   expect tab.texts(css("#power tbody tr")) == [
     "Centre Party 12 3 of 4 15 of 16",
@@ -76,7 +76,7 @@ test "the switch isn't saved, and belongs to its tab" {
   expect not tab.is_checked(leanings_switch) and text_of(tab, "main") == text_of(other, "main")
 }
 
-test "Try moves only the blocs that it names" {
+test "with the switch on, Try moves only the blocs that it names" {
   tab = switched_on(open_tab("/"))
   tab.click("Try Centre Party")
   expect totals(tab) == "73 9 9 7 57 2 3"
@@ -100,7 +100,7 @@ test "the switch stays on for the double majority example" {
     == "Guild Members | 2 of 2 | Northern List | 0 of 2"
 }
 
-test "leaning blocs don't use up the limits" {
+test "with the switch on, leaning blocs don't use up the limit of 12" {
   chamber = chamber_of(Rules {}, 40, 40, [4, 3, 2])
   tab = open_with(with_leaners(chamber, List.filled(6, 1), List.filled(4, 1)))
   expect text_of(tab, "#power p").starts_with("13 blocs are uncommitted")
@@ -111,7 +111,7 @@ test "leaning blocs don't use up the limits" {
   expect text_of(tab, ".partners") == "Bloc 1 4 | Bloc 2 3 Bloc 3 2"
 }
 
-test "the limits of 8 and 12 apply to the undecided" {
+test "with the switch on, the limits of 8 and 12 blocs apply to the undecided" {
   (undecided, meters) = each((8, 16), (9, 9), (12, 12), (13, 0))
   chamber = with_leaners(chamber_of(Rules {}, 5, 5, List.filled(undecided, 1)), [1], [1])
   tab = switched_on(open_with(chamber))
@@ -121,7 +121,7 @@ test "the limits of 8 and 12 apply to the undecided" {
   expect tab.count(css(".findings p", text: too_many)) == if undecided == 13 { 2 } else { 0 }
 }
 
-test "a result that the leaners can't change is certain either way" {
+test "a result that the leaners can't change is certain with the switch on or off" {
   tab = open_with(with_leaners(chamber_of(Rules {}, 60, 20, [5]), [], [5]))
   certain =
     "Certain to pass Nothing that the 10 members still uncommitted can do would change that."

@@ -101,7 +101,7 @@ test "the form owns up to every member that it made of a name alone" (givens: Gi
   }
 }
 
-test "the notice is worded for few names, and there's none for a heading or a total" {
+test "the notice of lone names is worded for few, and there's none for a heading or a total" {
   (list, notice) = each(
     ("Ann", "1 line gave only a name, and counts as one undecided member: “Ann”."),
     (
@@ -115,7 +115,7 @@ test "the notice is worded for few names, and there's none for a heading or a to
   expect text_of(form_with(list), "#lone-names") == notice
 }
 
-test "the longest name in the notice fits a phone" {
+test "the longest name in the notice of lone names fits a phone" {
   tab = form_with("W".repeat(60))
   tab.resize(340, 800)
   expect not tab.overflows_horizontally(css("#lone-names"))
@@ -130,13 +130,13 @@ test "the form warns of a total that it took for a bloc, and still starts" {
   expect totals(tab) == "60 0 88 0 28 0 0"
 }
 
-test "there's no such warning for a total that's skipped" {
+test "a total that's skipped brings no warning" {
   tab = form_with("Red, 60, for\nBlue, 28, against\nTotal, 88")
   expect text_of(tab, "#list-preview").starts_with("88 seats in 2 blocs.")
   expect tab.count(css("dialog .warning")) == 0
 }
 
-test "the warning names the three largest, and equals in the list's order" {
+test "the notice of lines with no stance names the three largest, and equals in the list's order" {
   (last_line, lines, largest) = each(
     (
       "Grand Total, 100",

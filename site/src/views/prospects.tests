@@ -198,7 +198,7 @@ test "every test needs a vote for, even if nobody votes" {
   check_cases(chamber, defeated, 1, List.filled(2, "at least half of the votes cast (1 needed)"))
 }
 
-test "no test is named for a vote that lacks a quorum, or that has only the one" {
+test "no missed test is named without a quorum, or without further conditions" {
   if each(true, false) {
     chamber = chamber_of(Rules { conditions: [:votes(8)], quorum: 11 }, 1, 9, [])
     check_cases(chamber, "Certain to lack a quorum", 8, [])

@@ -120,7 +120,7 @@ test "the quorum says once that its figure counts on those who lean" {
   check_quorum_text(tab, expected)
 }
 
-test "it doesn't with the switch off, or once they're firm" {
+test "the quorum doesn't mention leanings with the switch off, or once the leaners are firm" {
   tab = open_with(with_quorum(51))
   if each(true, false) {
     check_quorum_text(tab, "Quorum assured. At least 80 will be present, of 51 required.")
