@@ -1,10 +1,11 @@
 // The count as plain text, to paste into the reply to whoever asked.
 import ./rules/chamber { Chamber, Stance }
 import ./rules/combinations { Combination, max_blocs, smallest }
-import ./rules/leanings { Basis, counted, quorum_on, verdict_on }
+import ./rules/leanings { Basis, counted, verdict_on }
 import ./rules/power { Options, Power, powers }
 import ./scenarios { scenarios }
 import ./wording
+import ./wording/quorum
 
 const combinations_listed = 8
 
@@ -48,12 +49,7 @@ fn prospects(chamber: Chamber, basis: Basis) -> List<Text> {
     lines.push(if case.why_defeated is some(why) { "{line} {why}" } else { line })
   }
 
-  if rules.requires_quorum() {
-    lines.push(
-      "{wording.quorum_label(quorum_on(chamber, basis))}. {wording.attendance(chamber, basis)}"
-    )
-  }
-
+  if quorum.report(chamber, basis) is some(report) { lines.push(report.text()) }
   lines
 }
 

@@ -1,10 +1,8 @@
 // The sentences in which the page gives a chamber's rules and its prospects.
 import ./rules/chamber { Chamber }
 import ./rules/combinations { Combination }
-import ./rules/leanings { Basis, Finding, counted, fewest_attending, quorum_on, verdict_on }
-import ./rules/outlook {
-  Count, Goal, Verdict, best_case, hangs_on_quorum_alone, members_needed, verdict, worst_case,
-}
+import ./rules/leanings { Basis, Finding, counted, verdict_on }
+import ./rules/outlook { Count, Goal, Verdict, hangs_on_quorum_alone, members_needed, verdict, worst_case }
 import ./rules/power { Options, Power }
 import ./rules/voting {
   Base, Bound, Condition, Division, Hurdle, Members, Outcome, Portion, Rules, Share, TieRule,
@@ -218,41 +216,6 @@ fn to_block(rules: Rules, count: Count) -> Text {
     "Too few are left to vote it down, but a walkout could stop it."
   } else {
     "At worst it ties, and the chair decides."
-  }
-}
-
-pub fn quorum_label(found: Finding<outlook.Quorum>) -> Text {
-  label = match found.answer {
-    :assured => "Quorum assured"
-    :at_risk => "Quorum at risk"
-    :out_of_reach => "Quorum out of reach"
-  }
-
-  if found.rests_on_leanings { "{label} if leanings hold" } else { label }
-}
-
-// This follows the quorum's label, which may have given the caveat already.
-pub fn attendance(chamber: Chamber, basis: Basis) -> Text {
-  (rules, count) = (chamber.rules, counted(chamber, basis).count())
-  (found, fewest) = (quorum_on(chamber, basis), fewest_attending(chamber, basis))
-  caveat = if fewest.rests_on_leanings and not found.rests_on_leanings {
-    " if leanings hold"
-  } else {
-    ""
-  }
-
-  least = fewest.answer.with_commas()
-  most = rules.attendance(best_case(rules, count))
-  needed = rules.quorum_of(count.firm.seats() + count.uncommitted)
-  required = needed.with_commas()
-  match found.answer {
-    :assured => "At least {least} will be {attending(rules)}{caveat}, of {required} required."
-    :out_of_reach =>
-      "At most {most.with_commas()} can be {attending(rules)}, of {required} required."
-    :at_risk => {
-      way = if rules.abstainers_make_quorum { "staying away" } else { "not voting" }
-      "Only {least} of the {required} required can be relied on{caveat}. {members(most - needed + 1)} could break it by {way}."
-    }
   }
 }
 

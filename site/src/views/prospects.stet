@@ -2,11 +2,11 @@
 import icons { Icon }
 import ../analysis
 import ../rules/chamber { Stance }
-import ../rules/leanings { quorum_on }
 import ../rules/outlook { Verdict }
 import ../scenarios { Scenario, scenarios }
 import ../session
 import ../wording
+import ../wording/quorum
 
 table tone_of(found: Verdict) -> Literal {
   :certain(:passes)        => "won"
@@ -33,15 +33,10 @@ pub view Prospects() {
         <ScenarioRow scenario={scenario}/>
       }
     </ul>
-    if @rules.requires_quorum() {
-      found = quorum_on(session.current, analysis.basis)
-      state = found.answer
-      <p class="quorum" data-state={state.name}>
-        <Icon name={if state == :assured { icons.user_check } else { icons.user_x }}/>
-        <span>
-          <b>"{wording.quorum_label(found)}. "</b>
-          {wording.attendance(session.current, analysis.basis)}
-        </span>
+    if quorum.report(session.current, analysis.basis) is some(report) {
+      <p class="quorum" data-state={report.state.name}>
+        <Icon name={if report.state == :assured { icons.user_check } else { icons.user_x }}/>
+        <span><b>"{report.headline} "</b>{report.figures}</span>
       </p>
     }
   </section>
