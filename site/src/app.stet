@@ -19,6 +19,7 @@ import ./views/rules_form { RulesForm }
 import ./views/split_form { SplitForm }
 import ./views/top_bar { TopBar }
 import ./wording
+import ./wording/summary
 
 type Shortcut = step_back | step_forward
 
@@ -99,7 +100,7 @@ view Heading() {
       <p id="chamber">{wording.venue(chamber)}</p>
     </hgroup>
     <div class="rules">
-      <p id="rules">{wording.rules_summary(chamber.rules, chamber.seats())}</p>
+      <p id="rules">{summary.of_rules(chamber.rules, chamber.seats())}</p>
       <button class="small" aria-label="Edit the motion and rules" on.click={forms.open(:rules)}>
         <Icon name={icons.scale}/>"Rules"
       </button>

@@ -5,7 +5,10 @@ import ./rules/leanings { Basis, counted, verdict_on }
 import ./rules/power { Options, Power, powers }
 import ./scenarios { scenarios }
 import ./wording
+import ./wording/notes
 import ./wording/quorum
+import ./wording/summary
+import ./wording/verdict
 
 const combinations_listed = 8
 
@@ -27,7 +30,7 @@ fn heading(chamber: Chamber) -> List<Text> {
   [
     wording.motion(chamber),
     wording.venue(chamber),
-    wording.rules_summary(chamber.rules, chamber.seats()),
+    summary.of_rules(chamber.rules, chamber.seats()),
   ]
 }
 
@@ -41,7 +44,7 @@ fn assumptions(basis: Basis) -> List<Text> {
 fn prospects(chamber: Chamber, basis: Basis) -> List<Text> {
   rules = chamber.rules
   var lines: List<Text> = [
-    "{wording.headline(verdict_on(chamber, basis))}. {wording.explanation(chamber, basis)}",
+    "{verdict.headline(verdict_on(chamber, basis))}. {verdict.explanation(chamber, basis)}",
   ]
   for case in scenarios(chamber, basis) {
     outcome = wording.outcome_label(case.outcome)
@@ -82,12 +85,12 @@ fn who_can_change_it(chamber: Chamber, basis: Basis) -> List<List<Text>> {
 fn decisive_blocs(chamber: Chamber, basis: Basis, voting: Map<Int, Power>) -> List<Text> {
   any_choice = powers(chamber, :any_choice)
   var lines = List<Text>()
-  if wording.why_none_is_decisive(chamber, basis) is some(reason) { lines.push(reason) }
+  if notes.why_none_is_decisive(chamber, basis) is some(reason) { lines.push(reason) }
   lines.push("Line-ups in which each bloc is decisive, if each votes as one, for or against:")
   for bloc in chamber.uncommitted_blocs().sorted_by(bloc => -bloc.seats) {
-    var line = "- {bloc.name}: {wording.times(voting.get(bloc.id) else panic("each is counted"))}"
+    var line = "- {bloc.name}: {notes.times(voting.get(bloc.id) else panic("each is counted"))}"
     if any_choice?.get(bloc.id) is some(wider) {
-      line += " ({wording.times(wider)} if blocs may sit it out)"
+      line += " ({notes.times(wider)} if blocs may sit it out)"
     }
 
     lines.push(line)
@@ -108,7 +111,7 @@ fn winning_combinations(found: [Combination], basis: Basis) -> List<Text> {
     "Smallest combinations that would {wording.passing(basis)}{wording.proviso(basis)}:",
   ]
   for combination in found[..min(found.size, combinations_listed)] {
-    lines.push("- {wording.partners(combination)} ({wording.seats(combination.seats())})")
+    lines.push("- {notes.partners(combination)} ({wording.seats(combination.seats())})")
   }
 
   if found.size > combinations_listed {

@@ -4,6 +4,7 @@ import ./rules/leanings { Basis, counted }
 import ./rules/outlook { best_case, worst_case, worst_choice }
 import ./rules/voting { Division, Outcome, Rules }
 import ./wording
+import ./wording/summary
 
 pub data Scenario {
   key title: Text,
@@ -27,7 +28,7 @@ pub fn scenarios(chamber: Chamber, basis: Basis) -> List<Scenario> {
 
 fn scenario(rules: Rules, title: Str, premise: Str, division: Division) -> Scenario {
   ayes_needed = rules.ayes_to_pass(division)
-  why_defeated = wording.why_defeated(rules, division)
+  why_defeated = summary.why_defeated(rules, division)
   Scenario { title, premise, division, outcome: rules.decide(division), ayes_needed, why_defeated }
 }
 

@@ -6,7 +6,8 @@ import ../forms
 import ../rules/chamber { Bloc, Stance }
 import ../session
 import ../spotlight
-import ../wording
+import ../wording/notes
+import ../wording/verdict
 import ./bloc_menu { BlocMenu }
 
 pub view Board() {
@@ -43,7 +44,7 @@ pub view Board() {
       </div>
     }
     if not session.current.blocs.is_empty() {
-      <p class="ticker" aria-hidden="true">{wording.headline(analysis.found)}</p>
+      <p class="ticker" aria-hidden="true">{verdict.headline(analysis.found)}</p>
     }
   </section>
 }
@@ -55,7 +56,7 @@ fn drop(move: sortable.Move<Int>) {
 // A count of zero is left off the card, since it would read as if the bloc couldn't matter at all.
 fn sway(id: Int) -> Text? {
   voting = try analysis.voting_power?.get(id)
-  if voting.decisive > 0 { return "Decisive {wording.times(voting)}" }
+  if voting.decisive > 0 { return "Decisive {notes.times(voting)}" }
   any_choice = try analysis.any_choice_power?.get(id)
   if any_choice.decisive > 0 { "Can still matter" } else { none }
 }

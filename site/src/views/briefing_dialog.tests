@@ -111,12 +111,6 @@ test "a level vote that isn't a tie comes with what a tie is" {
   expect copied_briefing(tab).contains("\n{summary}\n\n{headline}. ")
 }
 
-test "on half of the votes cast, a tie is a level vote and needs no explaining" {
-  tab = open_with(chamber_of(Rules { tie: :chair_for }, 6, 6, []))
-  expect text_of(tab, "#rules")
-    == "Needs more than half of the votes cast. On a tie, the chair casts a vote for. No quorum is required."
-}
-
 test "a briefing gives the conditions, and the tests that each defeated case missed" {
   chamber = with_absent(chamber_of(double_majority, 42, 20, [9, 6, 4]), 19)
   expect copied_briefing(open_with(chamber)).lines()[2..8] == [

@@ -7,6 +7,7 @@ import ../rules/outlook { Goal, members_needed }
 import ../session
 import ../spotlight
 import ../wording
+import ../wording/notes
 
 const shown_at_first = 8
 
@@ -38,12 +39,12 @@ pub view Coalitions() {
 view Answer(goal: Goal) {
   live needed = members_needed(analysis.counted.rules, analysis.counted.count(), goal)
 
-  <p class="muted">{wording.requirement(goal, @needed, analysis.basis)}</p>
+  <p class="muted">{notes.requirement(goal, @needed, analysis.basis)}</p>
   if @needed is some(members) and members > 0 {
     if smallest(analysis.counted, goal) is some(found) {
       <Listing goal={goal} combinations={found}/>
     } else {
-      <p class="muted">{wording.too_many_blocs(analysis.counted, analysis.basis, max_blocs)}</p>
+      <p class="muted">{notes.too_many_blocs(analysis.counted, analysis.basis, max_blocs)}</p>
     }
   }
 }
@@ -79,7 +80,7 @@ view Entry(goal: Goal, combination: Combination) {
     <span class="sum">{wording.seats(combination.seats())}</span>
     <button
       class="small"
-      aria-label="Try {wording.partners(combination)}"
+      aria-label="Try {notes.partners(combination)}"
       on.click={commit(combination, goal)}
     >
       "Try"

@@ -6,6 +6,7 @@ import ../rules/chamber { Stance }
 import ../rules/power { Options, Power }
 import ../spotlight
 import ../wording
+import ../wording/notes
 
 data Row { id: Int, name: Text, stance: Stance, seats: Int, voting: Power?, any_choice: Power? }
 Row is fields.Fields
@@ -21,10 +22,10 @@ pub view PowerTable() {
       </p>
     } else if analysis.voting_power is none {
       <p class="muted">
-        {wording.too_many_blocs(analysis.counted, analysis.basis, Options.for_or_against.max_blocs)}
+        {notes.too_many_blocs(analysis.counted, analysis.basis, Options.for_or_against.max_blocs)}
       </p>
     } else {
-      if wording.why_none_is_decisive(analysis.counted, analysis.basis) is some(reason) {
+      if notes.why_none_is_decisive(analysis.counted, analysis.basis) is some(reason) {
         <p class="alert warning">{reason}</p>
       }
       <p class="muted">
@@ -90,7 +91,7 @@ view Meter(power: Power?) {
   counted = power else return
 
   <span class="meter">
-    {wording.times(counted)}
+    {notes.times(counted)}
     <span class="well" aria-hidden="true">
       <span style.width="{F64(counted.decisive) * 100.0 / F64(counted.line_ups)}%"></span>
     </span>

@@ -7,6 +7,7 @@ import ../scenarios { Scenario, scenarios }
 import ../session
 import ../wording
 import ../wording/quorum
+import ../wording/verdict
 
 table tone_of(found: Verdict) -> Literal {
   :certain(:passes)        => "won"
@@ -25,8 +26,8 @@ pub view Prospects() {
       role="status"
       data-tone={tone_of(analysis.found.answer)}
     >
-      <h2>{wording.headline(analysis.found)}</h2>
-      <p>{wording.explanation(session.current, analysis.basis)}</p>
+      <h2>{verdict.headline(analysis.found)}</h2>
+      <p>{verdict.explanation(session.current, analysis.basis)}</p>
     </div>
     <ul class="scenarios">
       for scenario in scenarios(session.current, analysis.basis) {

@@ -5,6 +5,7 @@ import ../forms
 import ../rules/voting { Base, Condition, Members, Rules, Share, Term, TieRule, more_than_half }
 import ../session
 import ../wording
+import ../wording/previews
 import ./conditions { ConditionFields, rows_of }
 import ./form_parts { FormDialog, TitleFields, title_problem }
 
@@ -151,7 +152,9 @@ pub view RulesForm() {
       "Abstainers count toward it"
     </label>
     if @entered is :read(rules) and session.current.seats() > 0 {
-      <p class="preview" id="rules-preview">{wording.full_house(rules, session.current.seats())}</p>
+      <p class="preview" id="rules-preview">
+        {previews.full_house(rules, session.current.seats())}
+      </p>
     }
   </FormDialog>
 }
@@ -177,7 +180,7 @@ view QuorumFields(edit entry: Entry, edit members: Members?) {
       </div>
       if (@entry.portion() catch _ { none }) is some(portion) {
         <small id="quorum-preview" class="muted">
-          {wording.quorum_preview(portion, session.current.seats())}
+          {previews.quorum_share(portion, session.current.seats())}
         </small>
       }
     }

@@ -87,16 +87,6 @@ test "rules that nothing could meet are pointed out" {
   expect preview(tab) == "No vote can count, since the quorum is more than the 160 members."
 }
 
-test "a share of a hundred, or of everything, is given as a percentage" {
-  (share, expected) = each(
-    (Share { numerator: 55, denominator: 100 }, "55%"),
-    (Share { numerator: 1, denominator: 1 }, "100%"),
-  )
-  tab = open_with(chamber_of(Rules { share, tie: :carries }, 7, 7, []))
-  expect text_of(tab, "#rules")
-    == "Needs at least {expected} of the votes cast. No quorum is required."
-}
-
 test "a blank quorum is none" {
   tab = open_tab("/")
   tab.click("Edit the motion and rules")
