@@ -16,5 +16,5 @@ pub live found = verdict_on(session.current, @basis)
 pub live is_open = @found.answer == :open
 
 // These are none if there's nothing left to decide, or if there are too many blocs to count.
-pub live voting_power = if @is_open { powers(@counted, :for_or_against) } else { none }
-pub live any_choice_power = if @is_open { powers(@counted, :any_choice) } else { none }
+pub live voting_power = if @is_open { powers(@counted.chamber, :for_or_against) } else { none }
+pub live any_choice_power = if @is_open { powers(@counted.chamber, :any_choice) } else { none }

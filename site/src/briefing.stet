@@ -1,7 +1,7 @@
 // The count as plain text, to paste into the reply to whoever asked.
 import ./rules/chamber { Chamber, Stance }
 import ./rules/combinations { Combination, max_blocs, smallest }
-import ./rules/leanings { Basis, counted, verdict_on }
+import ./rules/leanings { Basis, Counted, verdict_on }
 import ./rules/power { Options, Power, powers }
 import ./scenarios { scenarios }
 import ./wording
@@ -20,7 +20,7 @@ pub fn write(chamber: Chamber, basis: Basis = :firm_votes) -> Text {
     stances(chamber),
   ]
   if verdict_on(chamber, basis).answer == :open {
-    sections += who_can_change_it(counted(chamber, basis), basis)
+    sections += who_can_change_it(leanings.counted(chamber, basis))
   }
 
   sections.filter(lines => not lines.is_empty()).map(lines => lines.join("\n")).join("\n\n")
@@ -72,9 +72,10 @@ fn stances(chamber: Chamber) -> List<Text> {
 // One sentence gives the limit for both the counts and the combinations.
 claim Options.for_or_against.max_blocs == max_blocs
 
-fn who_can_change_it(chamber: Chamber, basis: Basis) -> List<List<Text>> {
+fn who_can_change_it(counted: Counted) -> List<List<Text>> {
+  Counted { chamber, basis } = counted
   if powers(chamber, :for_or_against) is some(voting) and smallest(chamber, :pass) is some(found) {
-    return [decisive_blocs(chamber, basis, voting), winning_combinations(found, basis)]
+    return [decisive_blocs(counted, voting), winning_combinations(found, basis)]
   }
 
   blocs = chamber.uncommitted_blocs().size.with_commas()
@@ -82,10 +83,11 @@ fn who_can_change_it(chamber: Chamber, basis: Basis) -> List<List<Text>> {
   [["{blocs} blocs are {wording.choosers(basis)}. {limit}"]]
 }
 
-fn decisive_blocs(chamber: Chamber, basis: Basis, voting: Map<Int, Power>) -> List<Text> {
+fn decisive_blocs(counted: Counted, voting: Map<Int, Power>) -> List<Text> {
+  Counted { chamber, basis } = counted
   any_choice = powers(chamber, :any_choice)
   var lines = List<Text>()
-  if notes.why_none_is_decisive(chamber, basis) is some(reason) { lines.push(reason) }
+  if notes.why_none_is_decisive(counted) is some(reason) { lines.push(reason) }
   lines.push("Line-ups in which each bloc is decisive, if each votes as one, for or against:")
   for bloc in chamber.uncommitted_blocs().sorted_by(bloc => -bloc.seats) {
     var line = "- {bloc.name}: {notes.times(voting.get(bloc.id) else panic("each is counted"))}"

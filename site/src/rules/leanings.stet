@@ -8,14 +8,24 @@ must only panic explicitly
 // The votes that are taken as given: just the firm ones, or the leanings as well.
 pub type Basis = firm_votes | leanings
 
-// The chamber that the answers are worked out from. It's never put on the board.
-pub fn counted(chamber: Chamber, basis: Basis) -> Chamber {
-  claim result == if basis == :leanings { chamber.with_leanings_firm() } else { chamber }
+// The copy of a chamber that the answers are worked out from, and its basis. It may have lost who
+// only leans, so it has a type of its own, which can't be mistaken for the chamber on the board.
+pub type Counted { pub readonly chamber: Chamber, pub readonly basis: Basis }
+
+pub fn counted(chamber: Chamber, basis: Basis) -> Counted {
+  claim result.chamber == if basis == :leanings { chamber.with_leanings_firm() } else { chamber }
+  claim result.basis == basis
 
   match basis {
-    :firm_votes => chamber
-    :leanings => chamber.with_leanings_firm()
+    :firm_votes => Counted { chamber, basis }
+    :leanings => Counted { chamber: chamber.with_leanings_firm(), basis }
   }
+}
+
+pub fn Counted.count(self) -> Count {
+  claim result == @chamber.count()
+
+  @chamber.count()
 }
 
 // A lean isn't a commitment even while it's counted, so an answer that rests on one isn't certain.

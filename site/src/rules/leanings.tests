@@ -6,11 +6,11 @@ import ./voting { Rules }
 
 test "counting the leanings gives what moving those blocs would" (drawn: Drawn) {
   chamber = drawn.chamber()
-  (firmed, moved) = (counted(chamber, :leanings), with_leaners_moved(chamber))
+  (firmed, moved) = (counted(chamber, :leanings).chamber, with_leaners_moved(chamber))
   expect firmed.count() == moved.count() and firmed.if_leanings_hold() == chamber.if_leanings_hold()
   for options in Options.all { expect powers(firmed, options) == powers(moved, options) }
   for goal in Goal.all { expect smallest(firmed, goal) == smallest(moved, goal) }
-  expect counted(chamber, :firm_votes) == chamber
+  expect counted(chamber, :firm_votes).chamber == chamber
 }
 
 fn leaning_for(rules: Rules, ayes: Int, leaning: Int, noes: Int) -> Chamber {

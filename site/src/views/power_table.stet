@@ -22,10 +22,10 @@ pub view PowerTable() {
       </p>
     } else if analysis.voting_power is none {
       <p class="muted">
-        {notes.too_many_blocs(analysis.counted, analysis.basis, Options.for_or_against.max_blocs)}
+        {notes.too_many_blocs(analysis.counted, Options.for_or_against.max_blocs)}
       </p>
     } else {
-      if notes.why_none_is_decisive(analysis.counted, analysis.basis) is some(reason) {
+      if notes.why_none_is_decisive(analysis.counted) is some(reason) {
         <p class="alert warning">{reason}</p>
       }
       <p class="muted">
@@ -45,7 +45,7 @@ pub view PowerTable() {
 }
 
 view Counts() {
-  live rows = analysis.counted.uncommitted_blocs().map(bloc => Row {
+  live rows = analysis.counted.chamber.uncommitted_blocs().map(bloc => Row {
     id: bloc.id,
     name: bloc.name,
     stance: bloc.stance,

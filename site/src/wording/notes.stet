@@ -1,7 +1,6 @@
 // The notes on the decisive counts and the winning combinations.
-import ../rules/chamber { Chamber }
 import ../rules/combinations { Combination }
-import ../rules/leanings { Basis }
+import ../rules/leanings { Basis, Counted }
 import ../rules/outlook { Goal, hangs_on_quorum_alone }
 import ../rules/power { Options, Power }
 import ../wording { choosers, proviso }
@@ -11,16 +10,15 @@ pub fn times(power: Power) -> Text {
 }
 
 // What goes above the decisive counts if they're all 0 only because walkouts aren't counted.
-// Here and below, the chamber is the one that's been counted on that basis.
-pub fn why_none_is_decisive(chamber: Chamber, basis: Basis) -> Text? {
-  if chamber.uncommitted_blocs().size <= Options.any_choice.max_blocs { return none }
-  if not hangs_on_quorum_alone(chamber.rules, chamber.count()) { return none }
-  "Votes against can't stop the motion, and only the loss of the quorum can{proviso(basis)}."
+pub fn why_none_is_decisive(counted: Counted) -> Text? {
+  if counted.chamber.uncommitted_blocs().size <= Options.any_choice.max_blocs { return none }
+  if not hangs_on_quorum_alone(counted.chamber.rules, counted.count()) { return none }
+  "Votes against can't stop the motion, and only the loss of the quorum can{proviso(counted.basis)}."
 }
 
-pub fn too_many_blocs(chamber: Chamber, basis: Basis, limit: Int) -> Text {
-  blocs = chamber.uncommitted_blocs().size.with_commas()
-  "{blocs} blocs are {choosers(basis)}, and this is worked out for up to {limit}. Place or join some of them."
+pub fn too_many_blocs(counted: Counted, limit: Int) -> Text {
+  blocs = counted.chamber.uncommitted_blocs().size.with_commas()
+  "{blocs} blocs are {choosers(counted.basis)}, and this is worked out for up to {limit}. Place or join some of them."
 }
 
 // What a combination of blocs has to bring, given the members that the goal still needs.
