@@ -12,5 +12,5 @@
 
 .condition > select, .amount { grid-column: 1 / -1 }
 .amount { display: flex; flex-wrap: wrap; align-items: center; gap: 0.375rem 0.5rem }
-.amount input { width: 4.5rem; text-align: center }
+.amount :global(input) { width: 4.5rem; text-align: center }
 .amount select { flex: 1 1 12rem; width: auto; min-width: 0 }

@@ -1,11 +1,11 @@
 // The rules form's list of further conditions.
 import icons { Icon }
-import ../entries { Entry, Kind }
-import ../rules/voting { Base, Condition, max_conditions }
-import ../wording
+import ../entries { ConditionEntry, Kind }
+import ../rules/voting { Condition, max_conditions }
+import ./form_parts { BaseOptions, ShareFields }
 
 // The id keeps what's typed in a row with that row, when one above it is removed.
-pub data Row { key id: Int, entry: Entry }
+pub data Row { key id: Int, entry: ConditionEntry }
 
 pub fn rows_of(conditions: [Condition]) -> List<Row> {
   List.filled_by(conditions.size, id => Row { id, entry: entries.of_condition(conditions[id]) })
@@ -20,7 +20,7 @@ table kind_label(kind: Kind) -> Str {
 pub view ConditionFields(edit rows: List<Row>) {
   fn add() {
     id = (@rows.last()?.id else 0) + 1
-    @rows.push(Row { id, entry: Entry {} })
+    @rows.push(Row { id, entry: ConditionEntry {} })
     Window.focus("condition-{id}")
   }
 
@@ -62,21 +62,15 @@ pub view ConditionFields(edit rows: List<Row>) {
   </div>
 }
 
-view Amount(name: Str, edit entry: Entry) {
+view Amount(name: Str, edit entry: ConditionEntry) {
   <div class="amount">
     if @entry.kind == :number {
-      <input aria-label="{name} votes" inputmode="numeric" value={edit @entry.number}/>
+      <input aria-label="{name} votes" inputmode="numeric" value={edit @entry.votes}/>
       <span>"votes for"</span>
     } else {
-      <input aria-label="{name} numerator" inputmode="numeric" value={edit @entry.numerator}/>
-      <b>"/"</b>
-      <input aria-label="{name} denominator" inputmode="numeric" value={edit @entry.denominator}/>
+      <ShareFields name={name} entry={edit @entry.share}/>
       <span>"of"</span>
-      <select aria-label="{name} out of" value={edit @entry.base}>
-        for base in Base.all {
-          <option value={base.name}>{wording.base_label(base)}</option>
-        }
-      </select>
+      <select aria-label="{name} out of" value={edit @entry.base}><BaseOptions/></select>
     }
   </div>
 }

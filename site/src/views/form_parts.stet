@@ -1,9 +1,11 @@
 // The frame and the fields that the forms share.
 import unicode
 import widgets/dialog
+import ../entries { ShareEntry }
 import ../forms
 import ../rules/chamber { Chamber, Refusal, Stance }
-import ../rules/voting { max_seats }
+import ../rules/voting { Base, max_seats }
+import ../wording
 
 const max_motion_length = 120
 const max_name_length = 80
@@ -53,6 +55,18 @@ fn length_problem(field: Str, typed: Str, was: Str, limit: Int) -> Text? {
   length = unicode.trim(typed).char_count()
   if length <= limit or unicode.trim(typed) == unicode.trim(was) { return none }
   "The {field} has {length.with_commas()} characters. Keep it to {limit}."
+}
+
+pub view ShareFields(name: Str, edit entry: ShareEntry) {
+  <input aria-label="{name} numerator" inputmode="numeric" value={edit @entry.numerator}/>
+  <b>"/"</b>
+  <input aria-label="{name} denominator" inputmode="numeric" value={edit @entry.denominator}/>
+}
+
+pub view BaseOptions() {
+  for base in Base.all {
+    <option value={base.name}>{wording.base_label(base)}</option>
+  }
 }
 
 pub view StanceField(edit stance: Stance) {

@@ -3,7 +3,7 @@
 
 .share { display: grid; grid-template-columns: minmax(0, 1fr) auto minmax(0, 1fr); align-items: center; gap: 0.375rem 0.5rem }
 .share span { grid-column: 1 / -1; font-weight: 500 }
-.share input { min-width: 0; text-align: center }
+.share :global(input) { min-width: 0; text-align: center }
 
 .quorum { grid-template-columns: minmax(0, 3fr) minmax(0, 2fr); row-gap: 0.375rem }
 .quorum small { grid-column: 1 / -1 }

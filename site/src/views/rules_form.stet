@@ -1,25 +1,21 @@
 // The form for the chamber's name, the motion and the voting rules.
 import unicode
-import ../entries { Entry, Kind }
+import ../entries { Kind, QuorumEntry, ShareEntry }
 import ../forms
-import ../rules/voting { Base, Condition, Members, Rules, Share, Term, TieRule, more_than_half }
+import ../rules/voting { Base, Condition, Rules, Share, Term, TieRule, more_than_half }
 import ../session
 import ../wording
 import ../wording/previews
 import ./conditions { ConditionFields, rows_of }
-import ./form_parts { FormDialog, TitleFields, title_problem }
+import ./form_parts { BaseOptions, FormDialog, ShareFields, TitleFields, title_problem }
 
-table Preset   | label: Str          | numerator: Term | denominator: Term | base: Base  | tie: TieRule {
-  simple       | "Simple majority"   | 1               | 2                 | :votes_cast | :falls
-  absolute     | "Absolute majority" | 1               | 2                 | :all_seats  | :falls
-  three_fifths | "Three fifths"      | 3               | 5                 | :all_seats  | :carries
-  two_thirds   | "Two thirds"        | 2               | 3                 | :votes_cast | :carries
-  double       | "Double majority"   | 2               | 3                 | :votes_cast | :carries
-}
-
-table conditions_of(preset: Preset) -> List<Condition> {
-  :double => [:share(more_than_half, :all_seats)]
-  _       => []
+table Preset | label: Str | share: (Term, Term) | base: Base | tie: TieRule
+    | conditions: List<Condition> {
+  simple       | "Simple majority"   | (1, 2) | :votes_cast | :falls   | []
+  absolute     | "Absolute majority" | (1, 2) | :all_seats  | :falls   | []
+  three_fifths | "Three fifths"      | (3, 5) | :all_seats  | :carries | []
+  two_thirds   | "Two thirds"        | (2, 3) | :votes_cast | :carries | []
+  double       | "Double majority"   | (2, 3) | :votes_cast | :carries | [:share(more_than_half, :all_seats)]
 }
 
 table quorum_label(kind: Kind) -> Str {
@@ -38,9 +34,7 @@ pub view RulesForm() {
   var base = session.current.rules.base
   var tie = session.current.rules.tie
   var rows = rows_of(session.current.rules.conditions)
-  var quorum: Members? = session.current.rules.quorum
-  var quorum_entry = session.current.rules.quorum_share.map(entries.of_portion)
-    else Entry { kind: :number }
+  var quorum = entries.of_quorum(session.current.rules)
   var abstainers_make_quorum = session.current.rules.abstainers_make_quorum
   var was_sent = false
 
@@ -51,8 +45,10 @@ pub view RulesForm() {
       return :refused(problem)
     }
 
-    share = share_of(@numerator, @denominator)
-      else return :refused("The share has to be a fraction of at most 1, such as 2/3.")
+    share = ShareEntry { numerator: @numerator, denominator: @denominator }.share() catch _ {
+      return :refused("The share has to be a fraction of at most 1, such as 2/3.")
+    }
+
     var conditions = List<Condition>()
     for at, row in @rows {
       conditions.push(row.entry.condition() catch fault {
@@ -60,34 +56,31 @@ pub view RulesForm() {
       })
     }
 
-    quorum_share = @quorum_entry.portion() catch fault {
-      return :refused("The quorum {fault.complaint}")
-    }
+    quorum_share = @quorum.portion() catch fault { return :refused("The quorum {fault.complaint}") }
 
     :read(Rules {
       share,
       base: @base,
       tie: @tie,
       conditions,
-      quorum: if quorum_share is none { @quorum else 0 } else { 0 },
+      quorum: @quorum.number(),
       quorum_share,
       abstainers_make_quorum: @abstainers_make_quorum,
     })
   }
 
   fn use_preset(preset: Preset) {
-    (@numerator, @denominator) = (preset.numerator, preset.denominator)
+    (@numerator, @denominator) = preset.share
     (@base, @tie) = (preset.base, preset.tie)
-    @rows = rows_of(conditions_of(preset))
+    @rows = rows_of(preset.conditions)
   }
 
   fn is_preset(preset: Preset) -> Bool {
-    @numerator == preset.numerator
-      and @denominator == preset.denominator
+    @numerator == preset.share.0
+      and @denominator == preset.share.1
       and @base == preset.base
       and @tie == preset.tie
-      and (@rows.map(row => row.entry.condition()) catch _ { return false })
-        == conditions_of(preset)
+      and (@rows.map(row => row.entry.condition()) catch _ { return false }) == preset.conditions
   }
 
   fn save() {
@@ -122,20 +115,13 @@ pub view RulesForm() {
       }
     </div>
     <div class="pair">
-      <div class="share" role="group" aria-label="Share needed">
-        <span>"Share needed"</span>
+      <ShareGroup label="Share needed">
+        // Unlike ShareFields, these are tied to Terms, so one that's out of range stops the form.
         <input aria-label="Numerator" inputmode="numeric" value={edit @numerator}/>
         <b>"/"</b>
         <input aria-label="Denominator" inputmode="numeric" value={edit @denominator}/>
-      </div>
-      <label>
-        "Out of"
-        <select value={edit @base}>
-          for base in Base.all {
-            <option value={base.name}>{wording.base_label(base)}</option>
-          }
-        </select>
-      </label>
+      </ShareGroup>
+      <label>"Out of" <select value={edit @base}><BaseOptions/></select></label>
     </div>
     <label>
       "On a tie, with exactly that share for"
@@ -146,7 +132,7 @@ pub view RulesForm() {
       </select>
     </label>
     <ConditionFields rows={edit @rows}/>
-    <QuorumFields entry={edit @quorum_entry} members={edit @quorum}/>
+    <QuorumFields entry={edit @quorum}/>
     <label>
       <input type="checkbox" checked={edit @abstainers_make_quorum}/>
       "Abstainers count toward it"
@@ -159,7 +145,7 @@ pub view RulesForm() {
   </FormDialog>
 }
 
-view QuorumFields(edit entry: Entry, edit members: Members?) {
+view QuorumFields(edit entry: QuorumEntry) {
   <div class="pair quorum">
     <label>
       "Quorum"
@@ -169,15 +155,13 @@ view QuorumFields(edit entry: Entry, edit members: Members?) {
     </label>
     if @entry.kind == :number {
       <label>
-        "Quorum, in members" <input inputmode="numeric" placeholder="None" value={edit @members}/>
+        "Quorum, in members"
+        <input inputmode="numeric" placeholder="None" value={edit @entry.members}/>
       </label>
     } else {
-      <div class="share" role="group" aria-label="Quorum, as a share">
-        <span>"Quorum, as a share"</span>
-        <input aria-label="Quorum numerator" inputmode="numeric" value={edit @entry.numerator}/>
-        <b>"/"</b>
-        <input aria-label="Quorum denominator" inputmode="numeric" value={edit @entry.denominator}/>
-      </div>
+      <ShareGroup label="Quorum, as a share">
+        <ShareFields name="Quorum" entry={edit @entry.share}/>
+      </ShareGroup>
       if (@entry.portion() catch _ { none }) is some(portion) {
         <small id="quorum-preview" class="muted">
           {previews.quorum_share(portion, session.current.seats())}
@@ -187,8 +171,6 @@ view QuorumFields(edit entry: Entry, edit members: Members?) {
   </div>
 }
 
-fn share_of(numerator: Term?, denominator: Term?) -> Share? {
-  (top, bottom) = (try numerator, try denominator)
-  if top > bottom { return none }
-  Share { numerator: top, denominator: bottom }
+view ShareGroup(label: Str, children: view()) {
+  <div class="share" role="group" aria-label={label}><span>{label}</span>children()</div>
 }
