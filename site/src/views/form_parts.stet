@@ -38,6 +38,41 @@ pub view FormDialog(
   </dialog.AlertDialog>
 }
 
+// What a form's fields come to, or the first thing that's wrong with them.
+pub type Reading<T> = read(T) | refused(problem: Text)
+
+// A form whose fields are read as they're typed. It keeps a refusal to itself until it's first
+// sent, and from then on shows whichever one applies.
+pub view CheckedForm<T: Copy + Owned>(
+  title: Str,
+  accept: Str,
+  reading: Reading<T>,
+  starts_as_sent: Bool = false,
+  is_long: Bool = false,
+  on.accept: T,
+  children: view(),
+) {
+  var was_sent = starts_as_sent
+
+  fn send() {
+    @was_sent = true
+
+    // The form can be longer than the screen, and Enter may be pressed at the top of it.
+    :read(entered) = reading else return Window.scroll_into_view("problem")
+    on.accept(entered)
+  }
+
+  <FormDialog
+    title={title}
+    accept={accept}
+    is_long={is_long}
+    problem={if @was_sent and reading is :refused(problem) { problem } else { none }}
+    on.accept={send()}
+  >
+    children()
+  </FormDialog>
+}
+
 pub view TitleFields(edit motion: Text, edit name: Text) {
   <div class="pair">
     <label>"Motion" <input value={edit @motion} autocomplete="off"/></label>

@@ -1,40 +1,39 @@
 // The form that starts a chamber from a list of its blocs.
 import unicode
 import ../forms
-import ../roster { Mistake, Roster }
-import ../rules/chamber { Bloc }
+import ../roster { Roster }
+import ../rules/chamber { Bloc, Chamber }
 import ../session
 import ../wording
-import ./form_parts { FormDialog, TitleFields, title_problem }
+import ./form_parts { CheckedForm, Reading, TitleFields, title_problem }
 
 const example = "Labour, 48, for\nLiberals, 17, leaning against\nIndependents, 6"
 const lines_shown = 3
-
-type Reading = read(Roster) | unreadable(Mistake)
 
 pub view NewForm(first_list: Str) {
   var name = ""
   var motion = ""
   var list: Text = first_list
-  var was_sent = not first_list.is_empty()
-  live reading = read_list(@list)
-  live problem = title_problem(@motion, @name) else problem_in(@reading)
 
-  fn start() {
-    @was_sent = true
+  // The list has its preview even while the motion or the name is refused.
+  live listed = read_list(@list)
+  live entered: Reading<Roster> = if title_problem(@motion, @name) is some(problem) {
+    :refused(problem)
+  } else {
+    @listed
+  }
 
-    // The form can be longer than the screen, and Enter may be pressed at the top of it.
-    (:read(listed), none) = (@reading, @problem) else return Window.scroll_into_view("problem")
-    var chamber = copy listed.chamber
+  fn start(take chamber: Chamber) {
     (chamber.name, chamber.motion) = (unicode.trim(@name), unicode.trim(@motion))
     if await session.replace_with(chamber) { forms.close() }
   }
 
-  <FormDialog
+  <CheckedForm
     title="New chamber"
     accept="Start"
-    problem={if @was_sent { @problem } else { none }}
-    on.accept={await start()}
+    reading={@entered}
+    starts_as_sent={not first_list.is_empty()}
+    on.accept={await start(value.chamber)}
   >
     <TitleFields motion={edit @motion} name={edit @name}/>
     <label>
@@ -50,7 +49,7 @@ pub view NewForm(first_list: Str) {
         "One on each line, with commas between its name, seats and stance. You can paste from a spreadsheet, or leave this blank and add them later."
       </small>
     </label>
-    if @reading is :read(Roster { chamber, lone_names, without_stance })
+    if @listed is :read(Roster { chamber, lone_names, without_stance })
         and not chamber.blocs.is_empty() {
       <p id="list-preview">
         "{wording.seats(chamber.seats())} in {Int(chamber.blocs.size).with_noun("bloc", "blocs")}. The rules start as a simple majority with no quorum."
@@ -62,16 +61,13 @@ pub view NewForm(first_list: Str) {
         <p id="lone-names" class="alert warning">{lone_names_notice(lone_names)}</p>
       }
     }
-  </FormDialog>
+  </CheckedForm>
 }
 
-fn read_list(list: Str) -> Reading {
-  :read(roster.read(list) catch mistake { return :unreadable(mistake) })
-}
-
-fn problem_in(reading: Reading) -> Text? {
-  :unreadable(mistake) = reading else return none
-  "Line {mistake.line}: {mistake.message}"
+fn read_list(list: Str) -> Reading<Roster> {
+  :read(roster.read(list) catch mistake {
+    return :refused("Line {mistake.line}: {mistake.message}")
+  })
 }
 
 // A total that was taken for a bloc is as large as all the rest, so the largest are named.

@@ -227,3 +227,18 @@ test "blank seats and a first line like a heading get no notice, but a year take
   expect text_of(tab, "#list-preview").starts_with(size)
   expect text_of(tab, "dialog .warning") == notice
 }
+
+test "a typed list's mistake waits for Start, but an opened one's shows at once" {
+  (typed, opened) = (form_with("Hats, lots"), open_tab("/"))
+  open_file(opened, "diet.csv", "Hats, lots")
+  expect text_of(typed, "#problem") == "" and text_of(opened, "#problem").starts_with("Line 1: ")
+}
+
+test "a long motion is refused ahead of the list's mistake, and a good list keeps its preview" {
+  tab = form_with("Hats, lots")
+  tab.type("Motion", "x".repeat(121))
+  tab.click("Start")
+  expect text_of(tab, "#problem").starts_with("The motion has 121 characters.")
+  tab.type(css("#list"), "Hats, 30")
+  expect text_of(tab, "#list-preview").starts_with("30 seats in 1 bloc.")
+}

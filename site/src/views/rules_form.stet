@@ -2,12 +2,12 @@
 import unicode
 import ../entries { Kind, QuorumEntry, ShareEntry }
 import ../forms
-import ../rules/voting { Base, Condition, Rules, Share, Term, TieRule, more_than_half }
+import ../rules/voting { Base, Condition, Rules, Term, TieRule, more_than_half }
 import ../session
 import ../wording
 import ../wording/previews
 import ./conditions { ConditionFields, rows_of }
-import ./form_parts { BaseOptions, FormDialog, ShareFields, TitleFields, title_problem }
+import ./form_parts { BaseOptions, CheckedForm, Reading, ShareFields, TitleFields, title_problem }
 
 table Preset | label: Str | share: (Term, Term) | base: Base | tie: TieRule
     | conditions: List<Condition> {
@@ -24,8 +24,6 @@ table quorum_label(kind: Kind) -> Str {
   :number    => "A number of members"
 }
 
-type Reading = read(Rules) | refused(problem: Text)
-
 pub view RulesForm() {
   var name = copy session.current.name
   var motion = copy session.current.motion
@@ -36,11 +34,10 @@ pub view RulesForm() {
   var rows = rows_of(session.current.rules.conditions)
   var quorum = entries.of_quorum(session.current.rules)
   var abstainers_make_quorum = session.current.rules.abstainers_make_quorum
-  var was_sent = false
 
   live entered = read_fields()
 
-  fn read_fields() -> Reading {
+  fn read_fields() -> Reading<Rules> {
     if title_problem(@motion, @name, was: session.current) is some(problem) {
       return :refused(problem)
     }
@@ -83,23 +80,19 @@ pub view RulesForm() {
       and (@rows.map(row => row.entry.condition()) catch _ { return false }) == preset.conditions
   }
 
-  fn save() {
-    @was_sent = true
-
-    // The form can be longer than the screen, and Enter may be pressed at the top of it.
-    :read(rules) = @entered else return Window.scroll_into_view("problem")
+  fn save(rules: Rules) {
     session.change(
       it => (it.name, it.motion, it.rules) = (unicode.trim(@name), unicode.trim(@motion), rules)
     )
     forms.close()
   }
 
-  <FormDialog
+  <CheckedForm
     title="Motion and rules"
     accept="Save"
     is_long
-    problem={if @was_sent and @entered is :refused(problem) { problem } else { none }}
-    on.accept={save()}
+    reading={@entered}
+    on.accept={save(value)}
   >
     <TitleFields motion={edit @motion} name={edit @name}/>
     <div class="presets" role="group" aria-label="Common rules">
@@ -142,7 +135,7 @@ pub view RulesForm() {
         {previews.full_house(rules, session.current.seats())}
       </p>
     }
-  </FormDialog>
+  </CheckedForm>
 }
 
 view QuorumFields(edit entry: QuorumEntry) {
