@@ -16,7 +16,7 @@ pub data Scenario {
 }
 
 pub fn scenarios(chamber: Chamber, basis: Basis) -> List<Scenario> {
-  (rules, count) = (chamber.rules, counted(chamber, basis).count())
+  (rules, count) = (chamber.rules, counted(chamber, basis).chamber.count())
   who = wording.choosers(basis)
   worst = if worst_choice(rules, count) == :stay_away { "stay away" } else { "vote against" }
   [

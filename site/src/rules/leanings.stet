@@ -22,12 +22,6 @@ pub fn counted(chamber: Chamber, basis: Basis) -> Counted {
   }
 }
 
-pub fn Counted.count(self) -> Count {
-  claim result == @chamber.count()
-
-  @chamber.count()
-}
-
 // A lean isn't a commitment even while it's counted, so an answer that rests on one isn't certain.
 pub data Finding<T> { answer: T, rests_on_leanings: Bool }
 
@@ -41,7 +35,7 @@ spec fn narrows(whole: Count, narrowed: Count) -> Bool {
 }
 
 pub fn verdict_on(chamber: Chamber, basis: Basis) -> Finding<Verdict> {
-  claim result.answer == verdict(chamber.rules, counted(chamber, basis).count())
+  claim result.answer == verdict(chamber.rules, counted(chamber, basis).chamber.count())
   claim if basis == :firm_votes { not result.rests_on_leanings }
 
   // A result stands by itself if, and only if, nobody who leans or is undecided could change it.
@@ -60,7 +54,7 @@ pub fn verdict_on(chamber: Chamber, basis: Basis) -> Finding<Verdict> {
   // Counting the leanings never reopens a vote that's settled without them.
   claim if result.answer == :open { not result.rests_on_leanings }
 
-  (whole, narrowed) = (chamber.count(), counted(chamber, basis).count())
+  (whole, narrowed) = (chamber.count(), counted(chamber, basis).chamber.count())
   prove narrows(whole, narrowed)
   answer = verdict(chamber.rules, narrowed)
   prove can_end_as(whole, best_case(chamber.rules, narrowed))
@@ -69,7 +63,7 @@ pub fn verdict_on(chamber: Chamber, basis: Basis) -> Finding<Verdict> {
 }
 
 pub fn quorum_on(chamber: Chamber, basis: Basis) -> Finding<Quorum> {
-  claim result.answer == quorum(chamber.rules, counted(chamber, basis).count())
+  claim result.answer == quorum(chamber.rules, counted(chamber, basis).chamber.count())
   claim if basis == :firm_votes { not result.rests_on_leanings }
 
   // Only an assured quorum can rest on the leanings, and it does just when a walkout could break
@@ -79,7 +73,7 @@ pub fn quorum_on(chamber: Chamber, basis: Basis) -> Finding<Quorum> {
       can_end_as(chamber.count(), division) and chamber.rules.decide(division) == :no_quorum
     })
 
-  (whole, narrowed) = (chamber.count(), counted(chamber, basis).count())
+  (whole, narrowed) = (chamber.count(), counted(chamber, basis).chamber.count())
   answer = quorum(chamber.rules, narrowed)
   Finding { answer, rests_on_leanings: answer != quorum(chamber.rules, whole) }
 }
@@ -87,13 +81,13 @@ pub fn quorum_on(chamber: Chamber, basis: Basis) -> Finding<Quorum> {
 // The fewest members who'll count toward the quorum.
 pub fn fewest_attending(chamber: Chamber, basis: Basis) -> Finding<Int> {
   claim every division: Division {
-    if can_end_as(counted(chamber, basis).count(), division) {
+    if can_end_as(counted(chamber, basis).chamber.count(), division) {
       chamber.rules.attendance(division) >= result.answer
     }
   }
 
   claim any division: Division {
-    can_end_as(counted(chamber, basis).count(), division)
+    can_end_as(counted(chamber, basis).chamber.count(), division)
       and chamber.rules.attendance(division) == result.answer
   }
 
@@ -103,6 +97,6 @@ pub fn fewest_attending(chamber: Chamber, basis: Basis) -> Finding<Int> {
   }
 
   sure = chamber.rules.attendance(chamber.count().if_all(:stay_away))
-  answer = chamber.rules.attendance(counted(chamber, basis).count().if_all(:stay_away))
+  answer = chamber.rules.attendance(counted(chamber, basis).chamber.count().if_all(:stay_away))
   Finding { answer, rests_on_leanings: answer > sure }
 }

@@ -37,7 +37,8 @@ pub view Coalitions() {
 }
 
 view Answer(goal: Goal) {
-  live needed = members_needed(analysis.counted.chamber.rules, analysis.counted.count(), goal)
+  live needed =
+    members_needed(analysis.counted.chamber.rules, analysis.counted.chamber.count(), goal)
 
   <p class="muted">{notes.requirement(goal, @needed, analysis.basis)}</p>
   if @needed is some(members) and members > 0 {

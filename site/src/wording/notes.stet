@@ -12,7 +12,7 @@ pub fn times(power: Power) -> Text {
 // What goes above the decisive counts if they're all 0 only because walkouts aren't counted.
 pub fn why_none_is_decisive(counted: Counted) -> Text? {
   if counted.chamber.uncommitted_blocs().size <= Options.any_choice.max_blocs { return none }
-  if not hangs_on_quorum_alone(counted.chamber.rules, counted.count()) { return none }
+  if not hangs_on_quorum_alone(counted.chamber.rules, counted.chamber.count()) { return none }
   "Votes against can't stop the motion, and only the loss of the quorum can{proviso(counted.basis)}."
 }
 

@@ -29,7 +29,7 @@ pub fn report(chamber: Chamber, basis: Basis) -> Report? {
   (found, fewest) = (quorum_on(chamber, basis), fewest_attending(chamber, basis))
   (headline_caveat, caveat) = caveats(found.rests_on_leanings, fewest.rests_on_leanings)
 
-  most = rules.attendance(best_case(rules, counted(chamber, basis).count()))
+  most = rules.attendance(best_case(rules, counted(chamber, basis).chamber.count()))
   needed = rules.quorum_of(chamber.seats())
   (least, required) = (fewest.answer.with_commas(), needed.with_commas())
   figures = match found.answer {

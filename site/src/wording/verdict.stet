@@ -23,7 +23,7 @@ pub fn headline(found: Finding<Verdict>) -> Text {
 
 // Why the verdict is what it is, and what would settle it if it's open.
 pub fn explanation(chamber: Chamber, basis: Basis) -> Text {
-  (rules, count) = (chamber.rules, counted(chamber, basis).count())
+  (rules, count) = (chamber.rules, counted(chamber, basis).chamber.count())
   found = verdict_on(chamber, basis)
   if found.answer == :open {
     lead = if basis == :leanings { "With the leanings counted, " } else { "" }
