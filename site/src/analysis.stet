@@ -15,6 +15,9 @@ pub live counted = leanings.counted(session.current, @basis)
 pub live found = verdict_on(session.current, @basis)
 pub live is_open = @found.answer == :open
 
+// What's worked out from this isn't worked out again if the switch is pressed while nobody leans.
+pub live counted_chamber = @counted.chamber
+
 // These are none if there's nothing left to decide, or if there are too many blocs to count.
-pub live voting_power = if @is_open { powers(@counted.chamber, :for_or_against) } else { none }
-pub live any_choice_power = if @is_open { powers(@counted.chamber, :any_choice) } else { none }
+pub live voting_power = if @is_open { powers(@counted_chamber, :for_or_against) } else { none }
+pub live any_choice_power = if @is_open { powers(@counted_chamber, :any_choice) } else { none }

@@ -38,11 +38,11 @@ pub view Coalitions() {
 
 view Answer(goal: Goal) {
   live needed =
-    members_needed(analysis.counted.chamber.rules, analysis.counted.chamber.count(), goal)
+    members_needed(analysis.counted_chamber.rules, analysis.counted_chamber.count(), goal)
 
   <p class="muted">{notes.requirement(goal, @needed, analysis.basis)}</p>
   if @needed is some(members) and members > 0 {
-    if smallest(analysis.counted.chamber, goal) is some(found) {
+    if smallest(analysis.counted_chamber, goal) is some(found) {
       <Listing goal={goal} combinations={found}/>
     } else {
       <p class="muted">{notes.too_many_blocs(analysis.counted, max_blocs)}</p>

@@ -45,7 +45,7 @@ pub view PowerTable() {
 }
 
 view Counts() {
-  live rows = analysis.counted.chamber.uncommitted_blocs().map(bloc => Row {
+  live rows = analysis.counted_chamber.uncommitted_blocs().map(bloc => Row {
     id: bloc.id,
     name: bloc.name,
     stance: bloc.stance,
