@@ -18,19 +18,27 @@ pub data Roster { chamber: Chamber, lone_names: List<Text>, without_stance: List
 
 pub data Mistake { line: Int, message: Text }
 
-// A line that gives a bloc or a total.
-data Item { line: Int, cells: Cells }
+// A line's cells, and its place in the list.
+data Source { line: Int, cells: Cells }
+
+// A table's own sum of its seats, with the number as it was written.
+data Total { line: Int, number: Text? }
+
+type Item = bloc(Source) | total(Total)
 
 // Gives the first mistake in a bloc's line, or else the first total that's wrong.
 pub fn read(text: Str) -> Roster fails Mistake {
   var reader = Reader { rest: text, usual_separator: separators.usual_in(text) }
-  var draft = Draft { chamber: Chamber(""), taken: Taken() }, totals = List<Item>()
+  var draft = Draft { chamber: Chamber(""), taken: Taken() }, totals = List<Total>()
   while reader.next() is some(item) {
-    if item.cells.is_total() { totals.push(item) } else { draft.add(item) }
+    match take item {
+      :bloc(source) => draft.add(source)
+      :total(total) => totals.push(total)
+    }
   }
 
   seats = draft.chamber.seats()
-  for total in totals { check_total(total, seats) }
+  for total in totals { total.check(seats) }
   draft.roster()
 }
 
@@ -46,20 +54,21 @@ type Reader {
 // Skips blank lines, and the headings above the blocs.
 fn Reader.next(edit self) -> Item? fails Mistake {
   while not @rest.is_empty() {
-    item = @take_line()
-    if item.cells.is_blank() { continue }
-    is_heading = @is_above_blocs and item.cells.is_heading(@is_first)
+    Source { line, cells } = @take_line()
+    if cells.is_blank() { continue }
+    is_heading = @is_above_blocs and cells.is_heading(@is_first)
     @is_first = false
     if is_heading { continue }
-    @is_above_blocs = @is_above_blocs and item.cells.is_total()
-    return item
+    if cells.is_total() { return :total(Total { line, number: cells.first_number() }) }
+    @is_above_blocs = false
+    return :bloc(Source { line, cells })
   }
 
   none
 }
 
 // A quoted cell may have line breaks, so this can move on by several lines.
-fn Reader.take_line(edit self) -> Item fails Mistake {
+fn Reader.take_line(edit self) -> Source fails Mistake {
   (line, cut) = (@line, separators.cut_line(@rest, @usual_separator, @is_first))
   @line += rows.line_breaks_in(@rest[..cut.size])
   if cut.marks == :left_open {
@@ -70,16 +79,16 @@ fn Reader.take_line(edit self) -> Item fails Mistake {
   }
 
   @rest = @rest[cut.size..]
-  Item { line, cells: cut.cells }
+  Source { line, cells: cut.cells }
 }
 
 // The blocs that have been read so far, and the cells that each came from. The names are kept in
 // `taken`, since going through the blocs afresh for each line would be slow.
-type Draft { chamber: Chamber, taken: Taken, sources: List<Cells> = [] }
+type Draft { chamber: Chamber, taken: Taken, cells: List<Cells> = [] }
   claim every bloc in @chamber.blocs { @taken.has_key(names.key_of(bloc.name)) }
 
-fn Draft.add(edit self, take item: Item) fails Mistake {
-  Item { line, cells } = take item
+fn Draft.add(edit self, take source: Source) fails Mistake {
+  Source { line, cells } = take source
   if cells.lacks_separators() {
     fail Mistake { line, message: "Put commas between the name, the seats and the stance." }
   }
@@ -99,24 +108,24 @@ fn Draft.add(edit self, take item: Item) fails Mistake {
   }
 
   @taken.add(name)
-  @sources.push(cells)
+  @cells.push(cells)
 }
 
 fn Draft.roster(take self) -> Roster {
   var lone_names = List<Text>(), without_stance = List<Bloc>()
   for at, bloc in @chamber.blocs {
-    if @sources[at].is_name_alone() { lone_names.push(bloc.name) }
-    if @sources[at].has_seats_but_no_stance() { without_stance.push(bloc) }
+    if @cells[at].is_name_alone() { lone_names.push(bloc.name) }
+    if @cells[at].has_seats_but_no_stance() { without_stance.push(bloc) }
   }
 
   Roster { chamber: @chamber, lone_names, without_stance }
 }
 
-fn check_total(total: Item, seats: Int) fails Mistake {
-  (line, listed) = (total.line, "list's blocs have {wording.seats(seats)}")
-  number = total.cells.first_number()
-    else fail Mistake { line, message: "The total has no number. The {listed}." }
+fn Total.check(self, seats: Int) fails Mistake {
+  listed = "list's blocs have {wording.seats(seats)}"
+  number = @number
+    else fail Mistake { line: @line, message: "The total has no number. The {listed}." }
   if parse_number(number) != seats {
-    fail Mistake { line, message: "The total is {number}, but the {listed}." }
+    fail Mistake { line: @line, message: "The total is {number}, but the {listed}." }
   }
 }
