@@ -1,4 +1,4 @@
-// The worked example in README.md, step by step.
+// The worked example in README.md, step by step, and the same chamber with a quorum.
 import test_tabs { BrowserTab, css, open_tab }
 import ./steps { leanings_switch, text_of }
 
@@ -32,10 +32,8 @@ test "the README's list gives the answers that it shows" {
   expect text_of(tab, ".partners") == "Green 8 Grey 3 | Green 8 Gold 5"
   tab.click(leanings_switch)
   expect text_of(tab, ".verdict h2") == "Passes if leanings hold"
-}
-
-test "the README's motion is certain to pass once Green is tried" {
-  tab = started_from_the_list()
+  tab.click(leanings_switch)
+  tab.click("To pass")
   tab.click("Try Green")
   expect text_of(tab, ".verdict h2") == "Certain to pass"
 }
